@@ -1,0 +1,67 @@
+// Angles as the instrument's circles count them, in whole steps of 0.0001 degree (0.36").
+import vectors { vec3 }
+import ./marks { Point }
+
+pub const degree = 10_000
+pub const half_turn = 180 * degree
+pub const full_turn = 360 * degree
+
+pub type Angle = Int where 0 <= it < full_turn
+
+pub fn wrap(steps: Int) -> Angle { steps.floor_mod(full_turn) }
+
+// The shorter way round from one angle to another, which is positive if it's clockwise.
+pub fn turn_between(from: Angle, to: Angle) -> Int {
+  claim -half_turn <= result < half_turn and wrap(from + result) == to
+
+  wrap(to - from + half_turn) - half_turn
+}
+
+pub fn from_radians(radians: F64) -> Angle {
+  wrap((radians.to_degrees() * F64(degree)).round().to_int() else panic("an angle is finite"))
+}
+
+pub fn to_radians(steps: Int) -> F64 { (F64(steps) / F64(degree)).to_radians() }
+
+// In face two, the telescope has been flipped over and turned to look at the same place.
+pub type Face = one | two
+
+// What the two circles show. `horizontal` runs clockwise from wherever its zero happens to lie, and
+// `vertical` runs from straight up, so it's 90 degrees for a level sight in face one, and 270 in
+// two.
+pub data Reading { horizontal: Angle, vertical: Angle }
+
+pub fn Reading.face(self) -> Face {
+  if @vertical <= half_turn { :one } else { :two }
+}
+
+pub fn Reading.flipped(self) -> Reading {
+  Reading { horizontal: wrap(@horizontal + half_turn), vertical: wrap(-@vertical) }
+}
+
+pub fn Reading.plus(self, horizontal: Int, vertical: Int) -> Reading {
+  Reading { horizontal: wrap(@horizontal + horizontal), vertical: wrap(@vertical + vertical) }
+}
+
+// What a perfect instrument would show in face one. An offset's y is toward the circle's zero.
+pub fn Reading.toward(offset: Point) -> Reading {
+  Reading {
+    horizontal: from_radians(offset.x.atan2(offset.y)),
+    vertical: from_radians(offset.xy().length().atan2(offset.z)),
+  }
+}
+
+// Undoes `toward`, for a reading in either face.
+pub fn Reading.offset(self, distance: F64) -> Point {
+  (bearing, zenith) = (to_radians(@horizontal), to_radians(@vertical))
+  vec3(zenith.sin() * bearing.sin(), zenith.sin() * bearing.cos(), zenith.cos()).scale(distance)
+}
+
+// Averages a reading in each face, and gives the result in face one.
+pub fn mean_of_faces(one: Reading, two: Reading) -> Reading {
+  other = two.flipped()
+  one.plus(
+    turn_between(one.horizontal, other.horizontal) / 2,
+    turn_between(one.vertical, other.vertical) / 2,
+  )
+}
