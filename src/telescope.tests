@@ -1,0 +1,60 @@
+// A level direction, in tenths of a degree.
+fn bearing(tenths: Int) -> Reading {
+  Reading { horizontal: angles.wrap(tenths * 1000), vertical: 90 * degree }
+}
+
+fn echo_at(source: Reflector, tenths: Int) -> Echo {
+  Echo { source, face_one: bearing(tenths), face_two: bearing(tenths).flipped(), distance: 20.0 }
+}
+
+test "a lock takes the reflector nearest the center, and notes a second one" {
+  var telescope = Telescope()
+  telescope.lock_nearest([echo_at(:post, 10), echo_at(:sign, -9)])
+  expect telescope.pointing == bearing(-9)
+  expect telescope.lock is some(lock) and lock.target == :sign and lock.is_crowded
+
+  telescope.lock_nearest([echo_at(:post, 12), echo_at(:sign, -9)])
+  expect telescope.lock is some(lock) and lock.target == :sign and not lock.is_crowded
+
+  telescope.lock_nearest([echo_at(:post, 2)])
+  expect telescope.lock is none
+}
+
+test "a search stops at the first reflector either way, or else at the end of its sweep" {
+  echoes = [echo_at(:post, 300), echo_at(:shed, 100), echo_at(:sign, -200)]
+  var telescope = Telescope()
+  telescope.search(10 * degree, echoes)
+  expect telescope.lock?.target == :shed
+
+  telescope.search(-full_turn, echoes)
+  expect telescope.lock?.target == :sign
+
+  telescope.search(15 * degree, echoes)
+  expect telescope.lock is none and telescope.pointing == bearing(-50)
+}
+
+test "repeated searches visit each reflector once a turn, even those on one bearing" {
+  sources = [Reflector.post, :shed, :sign]
+  echoes = sources.map(source => echo_at(source, each(0, 1, -1)))
+  sweep = each(full_turn, -full_turn)
+  var telescope = Telescope(), visited = List<Reflector>()
+  if each(true, false) { telescope.flip(echoes) }
+  for _ in 0..6 {
+    telescope.search(sweep, echoes)
+    visited.push(telescope.lock?.target else panic("a full turn finds something"))
+  }
+
+  expect sources.all(source => visited[..3].has(source))
+  expect visited[..3] == visited[3..]
+}
+
+test "a flip keeps the lock, and a turn lets go" {
+  echoes = [echo_at(:post, 5)]
+  var telescope = Telescope()
+  telescope.lock_nearest(echoes)
+  telescope.flip(echoes)
+  expect telescope.lock?.target == :post and telescope.pointing == bearing(5).flipped()
+
+  telescope.turn_to(bearing(5))
+  expect telescope.lock is none
+}
