@@ -10,6 +10,19 @@ fn ask(line: Str, caller: Str = "surveyor") -> Text {
   write_bytes(caller, "{line}\n", 1s).bytes().utf8_lossy().trim()
 }
 
+// The value of a reply's `name=value` field.
+fn field(reply: Str, name: Str) -> Text {
+  for word in reply.words() {
+    if word.strip_prefix("{name}=") is some(value) { return value }
+  }
+
+  panic("there's no {name} in {reply}")
+}
+
+fn number(reply: Str, name: Str) -> F64 {
+  field(reply, name).to_float() else panic("{name} isn't a number in {reply}")
+}
+
 test "MARKS lists the published coordinates" with scenarios {
   with_server(() => {
     expect ask("MARKS").starts_with("OK A=10.000,70.000,102.400 B=90.000,72.000,104.020 C=")
@@ -26,6 +39,29 @@ test "a bad argument keeps the connection, and a line that's no command ends it"
     long = write_bytes("b", "MARKS{" ".repeat(1020)}\n", 1s)
     expect long.bytes() == "ERR line_too_long\n"
     expect long.is_closed()
+  })
+}
+
+test "the telescope turns and flips, and every caller sees the same one" with scenarios {
+  with_server(() => {
+    expect ask("TURN 270.5 85.0025").starts_with("OK hz=270.5000 v=85.0025 target=unlocked")
+    expect ask("FLIP").starts_with("OK hz=90.5000 v=274.9975 target=unlocked")
+    expect ask("ANGLES", "trainer").starts_with("OK hz=90.5000 v=274.9975 target=unlocked")
+    expect ask("LOCK").starts_with("ERR no_target")
+  })
+}
+
+test "searches go round the reflectors, and warn of the two that are close" with scenarios {
+  with_server(() => {
+    found = List.filled_by(11, _ => ask("SEARCH"))
+    expect Set.of(found).size == 11 and found.all(reply => field(reply, "target") == "locked")
+    expect found.count(reply => field(reply, "warn") == "crowded") == 2
+    expect ask("SEARCH") == found[0]
+    expect ask("SEARCH -360") == found[10]
+
+    // A rough aim is enough to lock onto one again.
+    _ = ask("TURN {number(found[0], "hz") + 0.3} {number(found[0], "v") - 0.3}")
+    expect ask("LOCK") == found[0]
   })
 }
 

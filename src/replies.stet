@@ -1,12 +1,31 @@
 // What a command answers, and how that's worded on the wire.
+import ./angles { Angle, Reading, degree }
 import ./marks { Mark, Point }
+import ./station { Aim, Refusal, Warning }
 
-pub type Answer = marks
+pub type Answer = refused(Refusal) | marks | aim(Aim)
 
-pub fn Answer.line(self) -> Text {
+pub data Reply { answer: Answer }
+
+pub fn Reply.line(self) -> Text { @answer.words() }
+
+fn Answer.words(self) -> Text {
   match self {
+    :refused(refusal) => "ERR {refusal.name}"
     :marks => "OK {Mark.all.map(mark => "{mark.label()}={triple(mark.published())}").join(" ")}"
+    :aim(aim) => "OK {circles(aim.reading)} target={aim.lock.name} {warning_field(aim.warnings)}"
   }
+}
+
+fn circles(reading: Reading) -> Text {
+  "hz={degrees(reading.horizontal)} v={degrees(reading.vertical)}"
+}
+
+fn degrees(angle: Angle) -> Text { "{angle / degree}.{(angle % degree).zero_pad(4)}" }
+
+fn warning_field(warnings: [Warning]) -> Text {
+  if warnings.is_empty() { return "warn=none" }
+  "warn={warnings.map(warning => warning.name).join(",")}"
 }
 
 fn meters(length: F64) -> Text { length.to_fixed(3) }

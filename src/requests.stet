@@ -1,6 +1,8 @@
 // Reads a caller's line as a request.
+import ./angles { Angle, Reading, degree, full_turn }
+import ./telescope { Sweep }
 
-pub type Request = marks
+pub type Request = marks | angles | turn(Reading) | flip | lock | search(Sweep)
 
 pub type BadLine = unknown_command | bad_argument
 
@@ -12,6 +14,11 @@ pub fn parse(line: Str) -> Request fails BadLine {
   arguments = words[1..]
   request = match verb {
     "marks" => alone(:marks, arguments)
+    "angles" => alone(:angles, arguments)
+    "turn" => parse_turn(arguments)
+    "flip" => alone(:flip, arguments)
+    "lock" => alone(:lock, arguments)
+    "search" => parse_search(arguments)
     else => fail BadLine.unknown_command
   }
 
@@ -20,4 +27,26 @@ pub fn parse(line: Str) -> Request fails BadLine {
 
 fn alone(take request: Request, arguments: [Str]) -> Request? {
   if arguments.is_empty() { request } else { none }
+}
+
+fn parse_turn(arguments: [Str]) -> Request? {
+  [horizontal, vertical] = arguments else return none
+  :turn(Reading { horizontal: try parse_angle(horizontal), vertical: try parse_angle(vertical) })
+}
+
+fn parse_search(arguments: [Str]) -> Request? {
+  match arguments {
+    [] => :search(full_turn)
+    [sweep] => :search(try parse_degrees(sweep))
+    else => none
+  }
+}
+
+fn parse_angle(word: Str) -> Angle? {
+  steps = try parse_degrees(word)
+  if steps < 0 { none } else { angles.wrap(steps) }
+}
+
+fn parse_degrees(word: Str) -> Sweep? {
+  ((try word.to_float()) * F64(degree)).round().to_int(-full_turn, full_turn)
 }

@@ -1,10 +1,15 @@
 // Handles one connection: it reads each line, runs it, and sends the reply.
 import net
+import shared_state { SharedState }
 import server/listener
 import ./commands
 import ./requests
+import ./station { Station }
 
 const max_line_size = 1024
+
+// There's one instrument, whoever calls.
+pub shared port Instrument = SharedState<Station>
 
 pub const options: listener.Options = listener.Options {
   idle_timeout: 10m,  // A surveyor may think for a while between two shots.
@@ -26,7 +31,8 @@ pub fn handle_connection(edit connection: listener.Connection) {
       continue
     }
 
-    connection.send("{commands.run(request).line()}\n")
+    reply = shared_state.change(Instrument, (station, _) => commands.run(edit station, request))
+    connection.send("{reply.line()}\n")
   }
 }
 

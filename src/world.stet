@@ -45,7 +45,7 @@ pub fn World.position_of(self, reflector: Reflector) -> Point {
   match reflector {
     :mark(:h) => Mark.h.published() + vec3(0.07, -0.05, 0.0)  // A truck has run over it.
     :mark(mark) => mark.published()
-    :post => lot.above(vec2(22.0, 62.0), 1.5)  // beyond the low fence
+    :post => lot.above(vec2(26.0, 64.0), 1.5)  // beyond the low fence
     :shed => lot.above(vec2(72.0, 30.0), 2.2)
     :sign => lot.above(vec2(93.0, 73.5), 1.8)  // just past mark B
     :vest => lot.above(vec2(64.0, 22.2), 1.8)  // hung on the tall fence

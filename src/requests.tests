@@ -1,0 +1,12 @@
+test "angles are in degrees, up to a full turn" {
+  expect parse("TURN 360 90.00004") == :turn(Reading { horizontal: 0, vertical: 90 * degree })
+  expect parse("search -12.5") == :search(-125_000)
+
+  bad = each("-1", "360.0001", "nan", "inf", "1e300", "north")
+  expect parse("TURN {bad} 90") fails :bad_argument
+  expect parse("TURN 90 {bad}") fails :bad_argument
+}
+
+test "a command needs the right number of arguments" {
+  expect parse(each("TURN 1", "TURN 1 2 3", "FLIP 1", "SEARCH 1 2")) fails :bad_argument
+}
