@@ -28,5 +28,6 @@ fn carry_out(edit station: Station, request: Request) -> Answer fails Refusal {
       station.search(sweep)
       :aim(station.aim())
     }
+    :measure(faces) => :measured(station.measure(faces))
   }
 }

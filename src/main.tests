@@ -65,6 +65,23 @@ test "searches go round the reflectors, and warn of the two that are close" with
   })
 }
 
+test "the two faces disagree, and MEASURE BOTH gives their mean" with scenarios {
+  with_server(() => {
+    expect ask("MEASURE").starts_with("ERR no_target")
+    _ = ask("SEARCH")
+    one = ask("MEASURE")
+    _ = ask("FLIP")
+    two = ask("MEASURE")
+    both = ask("MEASURE BOTH")
+    expect [one, two, both].map(reply => field(reply, "face")) == ["one", "two", "both"]
+
+    (first_zenith, second_zenith) = (number(one, "v"), 360.0 - number(two, "v"))
+    expect (first_zenith - second_zenith).abs() > 0.01
+    expect number(both, "v").is_near((first_zenith + second_zenith) / 2.0, 0.0007)
+    expect number(both, "sd").is_near(number(one, "sd"), 0.0031)
+  })
+}
+
 test "a shutdown doesn't wait for an idle caller" with scenarios {
   with_server(() => {
     expect ask("MARKS").starts_with("OK")

@@ -1,9 +1,9 @@
 // What a command answers, and how that's worded on the wire.
 import ./angles { Angle, Reading, degree }
 import ./marks { Mark, Point }
-import ./station { Aim, Refusal, Warning }
+import ./station { Aim, Measurement, Refusal, Warning }
 
-pub type Answer = refused(Refusal) | marks | aim(Aim)
+pub type Answer = refused(Refusal) | marks | aim(Aim) | measured(Measurement)
 
 pub data Reply { answer: Answer }
 
@@ -14,7 +14,18 @@ fn Answer.words(self) -> Text {
     :refused(refusal) => "ERR {refusal.name}"
     :marks => "OK {Mark.all.map(mark => "{mark.label()}={triple(mark.published())}").join(" ")}"
     :aim(aim) => "OK {circles(aim.reading)} target={aim.lock.name} {warning_field(aim.warnings)}"
+    :measured(measurement) => "OK {measurement_fields(measurement)}"
   }
+}
+
+fn measurement_fields(measurement: Measurement) -> Text {
+  face = match measurement.faces {
+    :current => measurement.reading.face().name
+    :both => "both"
+  }
+
+  fields = "{circles(measurement.reading)} sd={meters(measurement.distance)} face={face}"
+  "{fields} {warning_field(measurement.warnings)}"
 }
 
 fn circles(reading: Reading) -> Text {

@@ -1,8 +1,9 @@
 // Reads a caller's line as a request.
 import ./angles { Angle, Reading, degree, full_turn }
+import ./station { Faces }
 import ./telescope { Sweep }
 
-pub type Request = marks | angles | turn(Reading) | flip | lock | search(Sweep)
+pub type Request = marks | angles | turn(Reading) | flip | lock | search(Sweep) | measure(Faces)
 
 pub type BadLine = unknown_command | bad_argument
 
@@ -19,6 +20,7 @@ pub fn parse(line: Str) -> Request fails BadLine {
     "flip" => alone(:flip, arguments)
     "lock" => alone(:lock, arguments)
     "search" => parse_search(arguments)
+    "measure" => parse_measure(arguments)
     else => fail BadLine.unknown_command
   }
 
@@ -38,6 +40,14 @@ fn parse_search(arguments: [Str]) -> Request? {
   match arguments {
     [] => :search(full_turn)
     [sweep] => :search(try parse_degrees(sweep))
+    else => none
+  }
+}
+
+fn parse_measure(arguments: [Str]) -> Request? {
+  match arguments {
+    [] => :measure(:current)
+    ["both"] => :measure(:both)
     else => none
   }
 }

@@ -1,10 +1,15 @@
 // The instrument as a whole, and the rules for what it will and won't report.
+import random
 import ./angles { Reading }
 import ./telescope { Sweep, Telescope }
-import ./world { World }
+import ./world { Echo, World }
+
+// The most that noise adds to one reading, either way.
+const angle_noise = 3  // about 1"
+const distance_noise = 0.001
 
 // Why a command wasn't carried out.
-pub type Refusal = no_target
+pub type Refusal = no_target | lost_sight
 
 // A reason to doubt what's reported.
 pub type Warning = crowded
@@ -14,9 +19,16 @@ pub type LockState = unlocked | locked
 // Where the telescope is pointing.
 pub data Aim { reading: Reading, lock: LockState, warnings: List<Warning> }
 
-pub type Station { pub readonly world: World, pub readonly telescope: Telescope }
+// Whether to measure in the face that the telescope is in, or in both.
+pub type Faces = current | both
 
-pub fn Station.new(seed: Int) -> Station { Station { world: World(seed), telescope: Telescope() } }
+pub data Measurement { reading: Reading, distance: F64, faces: Faces, warnings: List<Warning> }
+
+pub type Station { pub readonly world: World, pub readonly telescope: Telescope, noise: random.Rng }
+
+pub fn Station.new(seed: Int) -> Station {
+  Station { world: World(seed), telescope: Telescope(), noise: random.stream(seed, 1) }
+}
 
 // ## Aiming
 
@@ -46,4 +58,35 @@ pub fn Station.lock_nearest(edit self) {
 pub fn Station.search(edit self, sweep: Sweep) {
   @telescope.search(sweep, @world.echoes())
   if @telescope.lock is none { fail Refusal.no_target }
+}
+
+// ## Measuring
+
+// Every distance that a caller gets comes from here.
+pub fn Station.measure(edit self, faces: Faces) -> Measurement {
+  claim if succeeds { @has_clear_shot() }
+
+  lock = @telescope.lock else fail Refusal.no_target
+  echo = @world.echo(lock.target) else fail Refusal.lost_sight
+  (reading, distance) = match faces {
+    :current => shoot(echo, @telescope.pointing.face(), edit @noise)
+    :both => {
+      (one, first_distance) = shoot(echo, :one, edit @noise)
+      (two, second_distance) = shoot(echo, :two, edit @noise)
+      (angles.mean_of_faces(one, two), (first_distance + second_distance) / 2.0)
+    }
+  }
+
+  Measurement { reading, distance, faces, warnings: @warnings() }
+}
+
+pub spec fn Station.has_clear_shot(self) -> Bool {
+  @telescope.lock is some(lock) and @world.is_in_sight(lock.target)
+}
+
+fn shoot(echo: Echo, face: angles.Face, edit noise: random.Rng) -> (Reading, F64) {
+  sideways = noise.between(-angle_noise, angle_noise)
+  downward = noise.between(-angle_noise, angle_noise)
+  farther = distance_noise * (2.0 * noise.float() - 1.0)
+  (echo.reading(face).plus(sideways, downward), echo.distance + farther)
 }

@@ -1,0 +1,22 @@
+import ./world { Reflector }
+
+// Locks onto a reflector, by an aim that only a test could know.
+fn Station.find(edit self, reflector: Reflector) {
+  echo = @world.echo(reflector) else panic("{reflector} is hidden")
+  @turn_to(echo.face_one)
+  @lock_nearest()
+}
+
+test "one face is off by the alignment errors, and both only by noise" (seed: u32) {
+  var station = Station(seed)
+  station.find(:mark(:e))
+
+  // E is due north.
+  truth = angles.from_radians(-station.world.tripod.heading)
+  expect angles.turn_between(truth, station.measure(:current).reading.horizontal).abs() > 45
+
+  both = station.measure(:both)
+  expect angles.turn_between(truth, both.reading.horizontal).abs() <= 4
+  expect (both.reading.vertical - 896_119).abs() <= 3
+  expect both.distance.is_near(31.0007, 0.0011)
+}
