@@ -1,5 +1,5 @@
 // Angles as the instrument's circles count them, in whole steps of 0.0001 degree (0.36").
-import vectors { vec3 }
+import vectors { Vec2, vec2, vec3 }
 import ./marks { Point }
 
 pub const degree = 10_000
@@ -22,6 +22,11 @@ pub fn from_radians(radians: F64) -> Angle {
 }
 
 pub fn to_radians(steps: Int) -> F64 { (F64(steps) / F64(degree)).to_radians() }
+
+// Turns a vector counterclockwise.
+pub fn rotate(vector: Vec2<F64>, radians: F64) -> Vec2<F64> {
+  vector.rotate(vec2(radians.cos(), radians.sin()))
+}
 
 // In face two, the telescope has been flipped over and turned to look at the same place.
 pub type Face = one | two

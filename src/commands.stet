@@ -1,6 +1,6 @@
 // Carries out requests. Nothing here waits.
-import ./replies { Answer, Reply }
-import ./requests { Request }
+import ./replies { Answer, Reply, Truth }
+import ./requests { Intervention, Request }
 import ./station { Refusal, Station }
 
 pub fn run(edit station: Station, request: Request) -> Reply {
@@ -29,5 +29,26 @@ fn carry_out(edit station: Station, request: Request) -> Answer fails Refusal {
       :aim(station.aim())
     }
     :measure(faces) => :measured(station.measure(faces))
+    :tilt => :tilt(station.world.tripod.tilt, station.world.tripod.is_level())
+    :level => {
+      station.level()
+      :done
+    }
+    :sim(intervention) => intervene(edit station, intervention)
   }
+}
+
+fn intervene(edit station: Station, intervention: Intervention) -> Answer fails Refusal {
+  match intervention {
+    :bump(tilt) => station.bump(tilt)
+    :place(spot) => station.place(spot)
+    :truth => return :truth(truth_of(station))
+  }
+
+  :done
+}
+
+fn truth_of(station: Station) -> Truth {
+  target = station.telescope.lock.map(lock => (lock.target, station.world.position_of(lock.target)))
+  Truth { tripod: station.world.tripod, target }
 }

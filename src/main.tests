@@ -82,6 +82,32 @@ test "the two faces disagree, and MEASURE BOTH gives their mean" with scenarios 
   })
 }
 
+test "a bumped instrument gives no distance until it's leveled" with scenarios {
+  with_server(() => {
+    expect field(ask("SEARCH -360"), "warn") == "none"
+    expect ask("SIM BUMP", "trainer").starts_with("OK")
+    expect ask("TILT").starts_with("OK tilt=600 level=no")
+    expect ask("MEASURE").starts_with("ERR out_of_level")
+    expect field(ask("ANGLES"), "warn") == "out_of_level"
+
+    expect ask("LEVEL").starts_with("OK")
+    expect ask("TILT").starts_with("OK tilt=0 level=yes")
+    expect number(ask("MEASURE"), "sd") > 1.5
+  })
+}
+
+test "the tripod can be put anywhere that has room, and then needs leveling" with scenarios {
+  with_server(() => {
+    expect ask("SIM PLACE 58 52").starts_with("ERR no_room")
+    expect ask("SIM PLACE 101 5").starts_with("ERR no_room")
+    expect field(ask("SIM TRUTH"), "station") == "50.000,40.000,103.000"
+
+    expect ask("SIM PLACE 10 20").starts_with("OK")
+    expect field(ask("SIM TRUTH"), "station") == "10.000,20.000,102.000"
+    expect field(ask("TILT"), "level") == "no"
+  })
+}
+
 test "a shutdown doesn't wait for an idle caller" with scenarios {
   with_server(() => {
     expect ask("MARKS").starts_with("OK")

@@ -2,8 +2,19 @@
 import ./angles { Angle, Reading, degree }
 import ./marks { Mark, Point }
 import ./station { Aim, Measurement, Refusal, Warning }
+import ./world { Reflector, Tilt, Tripod }
 
-pub type Answer = refused(Refusal) | marks | aim(Aim) | measured(Measurement)
+// What's really so, for a trainer to check the field software against.
+pub data Truth { tripod: Tripod, target: (Reflector, Point)? }
+
+pub type Answer =
+  | refused(Refusal)
+  | marks
+  | aim(Aim)
+  | measured(Measurement)
+  | done
+  | tilt(seconds: Tilt, is_level: Bool)
+  | truth(Truth)
 
 pub data Reply { answer: Answer }
 
@@ -15,7 +26,23 @@ fn Answer.words(self) -> Text {
     :marks => "OK {Mark.all.map(mark => "{mark.label()}={triple(mark.published())}").join(" ")}"
     :aim(aim) => "OK {circles(aim.reading)} target={aim.lock.name} {warning_field(aim.warnings)}"
     :measured(measurement) => "OK {measurement_fields(measurement)}"
+    :done => "OK"
+    :tilt(tilt, is_level) => "OK tilt={tilt} level={if is_level { "yes" } else { "no" }}"
+    :truth(truth) => "OK {truth_fields(truth)}"
   }
+}
+
+fn truth_fields(truth: Truth) -> Text {
+  var fields = pose_fields(truth.tripod.position, truth.tripod.heading)
+  if truth.target is some((reflector, position)) {
+    fields.add(" reflector={reflector.label()} point={triple(position)}")
+  }
+
+  fields
+}
+
+fn pose_fields(position: Point, heading: F64) -> Text {
+  "station={triple(position)} heading={degrees(angles.from_radians(heading))}"
 }
 
 fn measurement_fields(measurement: Measurement) -> Text {
@@ -39,6 +66,9 @@ fn warning_field(warnings: [Warning]) -> Text {
   "warn={warnings.map(warning => warning.name).join(",")}"
 }
 
-fn meters(length: F64) -> Text { length.to_fixed(3) }
+// Adding zero turns -0.000 into 0.000.
+fn meters(length: F64) -> Text { (length.round_to(3) + 0.0).to_fixed(3) }
+
+expect meters(-0.0004) == "0.000"
 
 fn triple(point: Point) -> Text { "{meters(point.x)},{meters(point.y)},{meters(point.z)}" }

@@ -1,9 +1,27 @@
 // Reads a caller's line as a request.
+import vectors { vec2 }
 import ./angles { Angle, Reading, degree, full_turn }
+import ./lot { Spot }
 import ./station { Faces }
 import ./telescope { Sweep }
+import ./world { Tilt }
 
-pub type Request = marks | angles | turn(Reading) | flip | lock | search(Sweep) | measure(Faces)
+const usual_bump: Tilt = 600
+
+pub type Request =
+  | marks
+  | angles
+  | turn(Reading)
+  | flip
+  | lock
+  | search(Sweep)
+  | measure(Faces)
+  | tilt
+  | level
+  | sim(Intervention)
+
+// What a trainer can do to the simulation, which no real instrument could be asked.
+pub type Intervention = bump(Tilt) | place(Spot) | truth
 
 pub type BadLine = unknown_command | bad_argument
 
@@ -21,6 +39,9 @@ pub fn parse(line: Str) -> Request fails BadLine {
     "lock" => alone(:lock, arguments)
     "search" => parse_search(arguments)
     "measure" => parse_measure(arguments)
+    "tilt" => alone(:tilt, arguments)
+    "level" => alone(:level, arguments)
+    "sim" => parse_intervention(arguments).map(intervention => Request.sim(intervention))
     else => fail BadLine.unknown_command
   }
 
@@ -50,6 +71,21 @@ fn parse_measure(arguments: [Str]) -> Request? {
     ["both"] => :measure(:both)
     else => none
   }
+}
+
+fn parse_intervention(arguments: [Str]) -> Intervention? {
+  match arguments {
+    ["bump"] => :bump(usual_bump)
+    ["bump", tilt] => :bump(try Tilt.of(try tilt.to_int()))
+    ["place", east, north] => :place(try parse_spot(east, north))
+    ["truth"] => :truth
+    else => none
+  }
+}
+
+fn parse_spot(east: Str, north: Str) -> Spot? {
+  spot = vec2(try east.to_float(), try north.to_float())
+  if spot.is_finite() { spot } else { none }
 }
 
 fn parse_angle(word: Str) -> Angle? {

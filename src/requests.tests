@@ -10,3 +10,8 @@ test "angles are in degrees, up to a full turn" {
 test "a command needs the right number of arguments" {
   expect parse(each("TURN 1", "TURN 1 2 3", "FLIP 1", "SEARCH 1 2")) fails :bad_argument
 }
+
+test "an intervention's numbers are checked" {
+  expect parse("SIM BUMP 3600") == :sim(:bump(3600))
+  expect parse(each("SIM", "SIM BUMP -1", "SIM BUMP 3601", "SIM PLACE nan 1")) fails :bad_argument
+}

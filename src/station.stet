@@ -1,18 +1,19 @@
 // The instrument as a whole, and the rules for what it will and won't report.
 import random
 import ./angles { Reading }
+import ./lot { Spot }
 import ./telescope { Sweep, Telescope }
-import ./world { Echo, World }
+import ./world { Echo, Tilt, World }
 
 // The most that noise adds to one reading, either way.
 const angle_noise = 3  // about 1"
 const distance_noise = 0.001
 
 // Why a command wasn't carried out.
-pub type Refusal = no_target | lost_sight
+pub type Refusal = no_target | lost_sight | out_of_level | no_room
 
 // A reason to doubt what's reported.
-pub type Warning = crowded
+pub type Warning = crowded | out_of_level
 
 pub type LockState = unlocked | locked
 
@@ -30,6 +31,24 @@ pub fn Station.new(seed: Int) -> Station {
   Station { world: World(seed), telescope: Telescope(), noise: random.stream(seed, 1) }
 }
 
+// ## The tripod
+
+pub fn Station.level(edit self) {
+  @world.level_tripod()
+  @telescope.recenter(@world.echoes())
+}
+
+pub fn Station.bump(edit self, tilt: Tilt) {
+  @world.bump_tripod(tilt)
+  @telescope.recenter(@world.echoes())
+}
+
+pub fn Station.place(edit self, spot: Spot) {
+  if not lot.has_room_at(spot) { fail Refusal.no_room }
+  @world.place_tripod(spot)
+  @telescope = Telescope()
+}
+
 // ## Aiming
 
 pub fn Station.aim(self) -> Aim {
@@ -43,6 +62,7 @@ fn Station.warnings(self) -> List<Warning> {
     if lock.is_crowded { warnings.push(:crowded) }
   }
 
+  if not @world.tripod.is_level() { warnings.push(:out_of_level) }
   warnings
 }
 
@@ -66,6 +86,7 @@ pub fn Station.search(edit self, sweep: Sweep) {
 pub fn Station.measure(edit self, faces: Faces) -> Measurement {
   claim if succeeds { @has_clear_shot() }
 
+  if not @world.tripod.is_level() { fail Refusal.out_of_level }
   lock = @telescope.lock else fail Refusal.no_target
   echo = @world.echo(lock.target) else fail Refusal.lost_sight
   (reading, distance) = match faces {
@@ -80,13 +101,14 @@ pub fn Station.measure(edit self, faces: Faces) -> Measurement {
   Measurement { reading, distance, faces, warnings: @warnings() }
 }
 
+// The instrument is level to within 3', and nothing stands between it and its target.
 pub spec fn Station.has_clear_shot(self) -> Bool {
-  @telescope.lock is some(lock) and @world.is_in_sight(lock.target)
+  @world.tripod.tilt <= 180 and @telescope.lock is some(lock) and @world.is_in_sight(lock.target)
 }
 
 fn shoot(echo: Echo, face: angles.Face, edit noise: random.Rng) -> (Reading, F64) {
   sideways = noise.between(-angle_noise, angle_noise)
   downward = noise.between(-angle_noise, angle_noise)
-  farther = distance_noise * (2.0 * noise.float() - 1.0)
+  farther = world.jitter(edit noise, distance_noise)
   (echo.reading(face).plus(sideways, downward), echo.distance + farther)
 }

@@ -20,3 +20,22 @@ test "one face is off by the alignment errors, and both only by noise" (seed: u3
   expect (both.reading.vertical - 896_119).abs() <= 3
   expect both.distance.is_near(31.0007, 0.0011)
 }
+
+test "a lean within the compensator's range doesn't show, and one beyond it does" {
+  var station = Station(1)
+  station.find(:mark(:e))
+  station.bump(180)
+  compensated = station.aim()
+  expect station.measure(:both) succeeds
+
+  station.level()
+  expect station.aim() == compensated
+
+  station.bump(181)
+  leaning = station.aim()
+  expect leaning.warnings == [:out_of_level]
+  expect station.measure(each(Faces.all)) fails :out_of_level
+
+  station.level()
+  expect station.aim().reading != leaning.reading
+}

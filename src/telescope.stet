@@ -27,6 +27,11 @@ pub fn Telescope.turn_to(edit self, pointing: Reading) {
 // Changes face, and stays on the same reflector.
 pub fn Telescope.flip(edit self, echoes: [Echo]) {
   @pointing = @pointing.flipped()
+  @recenter(echoes)
+}
+
+// Points at the locked reflector again, after the instrument itself has moved.
+pub fn Telescope.recenter(edit self, echoes: [Echo]) {
   if @target_among(echoes) is some(index) { @pointing = echoes[index].reading(@pointing.face()) }
 }
 

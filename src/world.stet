@@ -1,9 +1,9 @@
 // The truth that the instrument has to work out: where it and the reflectors really are.
 import math { tau }
 import random
-import vectors { Vec3, vec2, vec3 }
+import vectors { vec2, vec3 }
 import ./alignment { Direction, Misalignment }
-import ./angles { Face, Reading }
+import ./angles { Face, Reading, rotate }
 import ./lot { Spot }
 import ./marks { Mark, Point }
 
@@ -11,11 +11,29 @@ const first_spot: Spot = vec2(50.0, 40.0)
 const instrument_height = 1.6
 const min_range = 1.5  // The optics can't make out a reflector that's nearer than this on the plan.
 
+// How far the instrument leans, in seconds of arc.
+pub type Tilt = Int where 0 <= it <= 3600
+
+const max_level_tilt = 180  // Up to this much, the compensator corrects the angles.
+const tilt_when_placed = 1800
+const max_bump_shift = 0.03
+const max_bump_twist = 0.25  // degrees
+
 // The sign and the vest aren't prisms, but the instrument can't tell.
 pub type Reflector = mark(Mark) | post | shed | sign | vest
 
 const reflectors: List<Reflector> =
   Mark.all.map(mark => Reflector.mark(mark)) + [Reflector.post, :shed, :sign, :vest]
+
+pub fn Reflector.label(self) -> Text {
+  match self {
+    :mark(mark) => mark.label()
+    :post => "post"
+    :shed => "shed"
+    :sign => "sign"
+    :vest => "vest"
+  }
+}
 
 // Light that comes back from a reflector, and what the circles show when they're centered on it.
 pub data Echo { source: Reflector, face_one: Reading, face_two: Reading, distance: F64 }
@@ -30,16 +48,50 @@ pub fn Echo.reading(self, face: Face) -> Reading {
 pub data Tripod {
   position: Point,  // where the telescope's axes cross
   heading: F64,     // of the horizontal circle's zero, in radians clockwise from north
+  tilt: Tilt,
 }
 
-pub type World { pub readonly tripod: Tripod, errors: Misalignment }
+pub fn Tripod.is_level(self) -> Bool { @tilt <= max_level_tilt }
+
+pub type World {
+  pub readonly tripod: Tripod,
+  tripod_spot: Spot,  // Where it was put. Bumps jog it around here, and never into an obstacle.
+  errors: Misalignment,
+  rng: random.Rng,
+}
 
 pub fn World.new(seed: Int) -> World {
   var rng = random.new(seed)
   errors = Misalignment(edit rng)
-  tripod = Tripod { position: lot.above(first_spot, instrument_height), heading: tau * rng.float() }
-  World { tripod, errors }
+  tripod = set_down(first_spot, 0, edit rng)
+  World { tripod, tripod_spot: first_spot, errors, rng }
 }
+
+// ## The tripod
+
+fn set_down(spot: Spot, tilt: Tilt, edit rng: random.Rng) -> Tripod {
+  Tripod { position: lot.above(spot, instrument_height), heading: tau * rng.float(), tilt }
+}
+
+pub fn World.place_tripod(edit self, spot: Spot) {
+  @tripod = set_down(spot, tilt_when_placed, edit @rng)
+  @tripod_spot = spot
+}
+
+// Shifts and twists the tripod a little, and leaves it leaning by at least `tilt`.
+pub fn World.bump_tripod(edit self, tilt: Tilt) {
+  shift = vec2(jitter(edit @rng, max_bump_shift), jitter(edit @rng, max_bump_shift))
+  @tripod.position = lot.above(@tripod_spot + shift, instrument_height)
+  @tripod.heading += jitter(edit @rng, max_bump_twist).to_radians()
+  @tripod.tilt = max(@tripod.tilt, tilt)
+}
+
+pub fn World.level_tripod(edit self) { @tripod.tilt = 0 }
+
+// A random amount of up to `most`, either way.
+pub fn jitter(edit rng: random.Rng, most: F64) -> F64 { most * (2.0 * rng.float() - 1.0) }
+
+// ## Reflectors
 
 pub fn World.position_of(self, reflector: Reflector) -> Point {
   match reflector {
@@ -76,5 +128,10 @@ pub fn World.echo(self, source: Reflector) -> Echo? {
 pub fn World.echoes(self) -> List<Echo> { reflectors.filter_map(source => @echo(source)) }
 
 fn Tripod.direction_of(self, offset: Point) -> Direction {
-  Reading.toward(Vec3.of(offset.xy().rotate(vec2(@heading.cos(), @heading.sin())), offset.z))
+  turned = rotate(offset.xy(), @heading)
+
+  // The instrument leans toward its circle's zero.
+  lean = if @is_level() { 0.0 } else { (F64(@tilt) / 3600.0).to_radians() }
+  leaned = rotate(vec2(turned.y, offset.z), lean)
+  Reading.toward(vec3(turned.x, leaned.x, leaned.y))
 }
