@@ -1,0 +1,59 @@
+import vectors { vec3 }
+
+const center: Point = vec3(50.0, 40.0, 103.0)
+
+// What a perfect instrument at `from` measures, if its circle's zero is `heading` degrees from
+// north.
+fn sight_of(mark: Mark, target: Point, from: Point, heading: Int) -> Sight {
+  reading = Reading.toward(target - from).plus(-heading * degree, 0)
+  Sight { mark, reading, distance: (target - from).length() }
+}
+
+fn sights_of(marks: [Mark], from: Point = center, heading: Int = 0) -> List<Sight> {
+  marks.map(mark => sight_of(mark, mark.published(), from, heading))
+}
+
+type East = Int where 0 <= it <= 100
+type North = Int where 0 <= it <= 80
+
+test "a fit finds the position and heading anywhere" (east: East, north: North, heading: u16) {
+  from = vec3(F64(east), F64(north), 102.0)
+  found = fit(sights_of([:a, :b, :c, :d], from, heading))
+  expect (found.pose.position - from).length() < 0.0002
+  expect angles.turn_between(
+    angles.from_radians(found.pose.heading),
+    angles.wrap(Int(heading) * degree),
+  ).abs() <= 1
+}
+
+test "badly placed marks are refused" {
+  expect fit([]) fails :too_few_marks
+  expect fit(sights_of([:a, :c])) fails :too_few_marks
+  expect fit(sights_of([:a, :e, :b])) fails :marks_in_line
+  expect fit(sights_of([:d, :f, :c])) fails :marks_in_line
+  expect fit(sights_of([:a, :a, :c])) fails :marks_in_line
+  expect fit(sights_of([:a, :e, :b, :c])) succeeds
+
+  // The same marks do from one place and not from another, wherever the circle's zero is.
+  heading = each(0, 50, 180)
+  expect fit(sights_of([:e, :b, :h], vec3(5.0, 5.0, 102.0), heading)) fails :narrow_view
+  expect fit(sights_of([:e, :b, :h], center, heading)) succeeds
+}
+
+test "a mark that's 3 cm out in any direction is named" {
+  shift = each(vec3(0.03, 0.0, 0.0), vec3(0.0, -0.03, 0.0), vec3(0.0, 0.0, 0.03))
+  moved = sight_of(:c, Mark.c.published() + shift, center, 0)
+  expect fit(sights_of([:a, :b, :d, :e]) + [moved]) fails :misfit(:c, _)
+}
+
+test "three marks are refused if any is given the wrong name" {
+  for a in Mark.all {
+    for b in Mark.all.filter(mark => Int(mark) > Int(a)) {
+      for c in Mark.all.filter(mark => Int(mark) > Int(b)) {
+        for seen in Mark.all.filter(mark => mark != c) {
+          expect fit(sights_of([a, b]) + [sight_of(c, seen.published(), center, 0)]) fails _
+        }
+      }
+    }
+  }
+}
