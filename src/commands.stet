@@ -5,7 +5,7 @@ import ./station { Refusal, Station }
 
 pub fn run(edit station: Station, request: Request) -> Reply {
   answer = carry_out(edit station, request) catch refusal { Answer.refused(refusal) }
-  Reply { answer }
+  Reply { answer, setup: station.setup }
 }
 
 fn carry_out(edit station: Station, request: Request) -> Answer fails Refusal {
@@ -33,6 +33,19 @@ fn carry_out(edit station: Station, request: Request) -> Answer fails Refusal {
     :level => {
       station.level()
       :done
+    }
+    :sight(mark) => :measured(station.sight(mark))
+    :forget(mark) => {
+      station.forget(mark)
+      :done
+    }
+    :forget_all => {
+      station.forget_all()
+      :done
+    }
+    :fit => {
+      fit = station.fit() catch problem { return :bad_fit(problem) }
+      :fitted(fit, station.sights.map(sight => sight.mark))
     }
     :sim(intervention) => intervene(edit station, intervention)
   }

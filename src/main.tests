@@ -108,6 +108,79 @@ test "the tripod can be put anywhere that has room, and then needs leveling" wit
   })
 }
 
+// Searches until it's on the named reflector, by what only the simulator knows.
+fn find(reflector: Str) {
+  for _ in 0..20 {
+    _ = ask("SEARCH")
+    if field(ask("SIM TRUTH"), "reflector") == reflector { return }
+  }
+
+  panic("{reflector} wasn't found")
+}
+
+fn set_up(marks: [Str]) -> Text {
+  for mark in marks {
+    find(mark)
+    expect ask("SIGHT {mark}").starts_with("OK")
+  }
+
+  ask("FIT")
+}
+
+// Whether two replies agree about a field's three coordinates, to 3 mm.
+fn agree(name: Str, reply: Str, truth: Str) -> Bool {
+  (ours, theirs) = (field(reply, name), field(truth, name))
+  [0, 1, 2].all(axis => coordinate(ours, axis).is_near(coordinate(theirs, axis), 0.0031))
+}
+
+fn coordinate(triple: Str, axis: Int) -> F64 {
+  triple.split(',').get(axis)?.to_float() else panic("{triple} isn't three numbers")
+}
+
+test "a fit gives coordinates, and a bump takes them away until it's redone" with scenarios {
+  with_server(() => {
+    find("shed")
+    before = ask("MEASURE")
+    expect field(before, "setup") == "unset" and not before.contains("point=")
+
+    fitted = set_up(["A", "C", "D"])
+    expect field(fitted, "marks") == "A,C,D" and field(fitted, "setup") == "valid"
+    expect agree("station", fitted, ask("SIM TRUTH"))
+    find("shed")
+    expect agree("point", ask("MEASURE BOTH"), ask("SIM TRUTH"))
+
+    // This bump is too slight to show on the level.
+    expect ask("SIM BUMP 0", "trainer") == "OK setup=invalid"
+    for line in ["MEASURE", "MEASURE BOTH", "ANGLES", "LEVEL", "SIGHT A", "FORGET", "MEASURE"] {
+      reply = ask(line)
+      expect reply.starts_with("OK") and reply.ends_with(" setup=invalid")
+      expect not reply.contains("point=")
+    }
+
+    expect field(set_up(["B", "C", "F"]), "setup") == "valid"
+    find("shed")
+    expect agree("point", ask("MEASURE BOTH"), ask("SIM TRUTH"))
+  })
+}
+
+test "sights from before a bump don't count toward a fit" with scenarios {
+  with_server(() => {
+    expect set_up(["A", "C"]) == "ERR too_few_marks setup=unset"
+    _ = ask("SIM BUMP 0", "trainer")
+    expect set_up(["D"]) == "ERR too_few_marks setup=invalid"
+  })
+}
+
+test "a refused fit says why, and can be mended" with scenarios {
+  with_server(() => {
+    expect ask("SIGHT Z") == "ERR bad_argument"
+    expect set_up(["A", "E", "B"]) == "ERR marks_in_line setup=unset"
+    expect set_up(["C", "H"]).starts_with("ERR misfit worst=H residual=0.0")
+    expect ask("FORGET H") == "OK setup=unset"
+    expect field(ask("FIT"), "marks") == "A,E,B,C"
+  })
+}
+
 test "a shutdown doesn't wait for an idle caller" with scenarios {
   with_server(() => {
     expect ask("MARKS").starts_with("OK")

@@ -1,7 +1,8 @@
 // What a command answers, and how that's worded on the wire.
 import ./angles { Angle, Reading, degree }
 import ./marks { Mark, Point }
-import ./station { Aim, Measurement, Refusal, Warning }
+import ./resection { BadFit, Fit }
+import ./station { Aim, Measurement, Refusal, Setup, Warning }
 import ./world { Reflector, Tilt, Tripod }
 
 // What's really so, for a trainer to check the field software against.
@@ -14,11 +15,23 @@ pub type Answer =
   | measured(Measurement)
   | done
   | tilt(seconds: Tilt, is_level: Bool)
+  | fitted(fit: Fit, marks: List<Mark>)
+  | bad_fit(BadFit)
   | truth(Truth)
 
-pub data Reply { answer: Answer }
+pub data Reply { answer: Answer, setup: Setup }
 
-pub fn Reply.line(self) -> Text { @answer.words() }
+pub fn Reply.line(self) -> Text {
+  claim if @setup is :invalid { result.ends_with(" setup=invalid") }
+
+  ending = match @setup {
+    :unset => " setup=unset"
+    :valid(_) => " setup=valid"
+    :invalid => " setup=invalid"
+  }
+
+  @answer.words() + ending
+}
 
 fn Answer.words(self) -> Text {
   match self {
@@ -28,8 +41,23 @@ fn Answer.words(self) -> Text {
     :measured(measurement) => "OK {measurement_fields(measurement)}"
     :done => "OK"
     :tilt(tilt, is_level) => "OK tilt={tilt} level={if is_level { "yes" } else { "no" }}"
+    :fitted(fit, marks) => "OK {fit_fields(fit, marks)}"
+    :bad_fit(:too_few_marks) => "ERR too_few_marks"
+    :bad_fit(:marks_in_line) => "ERR marks_in_line"
+    :bad_fit(:narrow_view) => "ERR narrow_view"
+    :bad_fit(:misfit(mark, residual)) => "ERR misfit {worst_fields(mark, residual)}"
     :truth(truth) => "OK {truth_fields(truth)}"
   }
+}
+
+fn fit_fields(fit: Fit, marks: [Mark]) -> Text {
+  pose = pose_fields(fit.pose.position, fit.pose.heading)
+  labels = marks.map(mark => mark.label()).join(",")
+  "{pose} marks={labels} {worst_fields(fit.worst_mark, fit.worst_residual)}"
+}
+
+fn worst_fields(mark: Mark, residual: F64) -> Text {
+  "worst={mark.label()} residual={meters(residual)}"
 }
 
 fn truth_fields(truth: Truth) -> Text {
@@ -51,7 +79,8 @@ fn measurement_fields(measurement: Measurement) -> Text {
     :both => "both"
   }
 
-  fields = "{circles(measurement.reading)} sd={meters(measurement.distance)} face={face}"
+  var fields = "{circles(measurement.reading)} sd={meters(measurement.distance)} face={face}"
+  if measurement.point is some(point) { fields.add(" point={triple(point)}") }
   "{fields} {warning_field(measurement.warnings)}"
 }
 

@@ -2,6 +2,7 @@
 import vectors { vec2 }
 import ./angles { Angle, Reading, degree, full_turn }
 import ./lot { Spot }
+import ./marks { Mark }
 import ./station { Faces }
 import ./telescope { Sweep }
 import ./world { Tilt }
@@ -18,6 +19,10 @@ pub type Request =
   | measure(Faces)
   | tilt
   | level
+  | sight(Mark)
+  | forget(Mark)
+  | forget_all
+  | fit
   | sim(Intervention)
 
 // What a trainer can do to the simulation, which no real instrument could be asked.
@@ -41,6 +46,10 @@ pub fn parse(line: Str) -> Request fails BadLine {
     "measure" => parse_measure(arguments)
     "tilt" => alone(:tilt, arguments)
     "level" => alone(:level, arguments)
+    "sight" => parse_mark(arguments).map(mark => Request.sight(mark))
+    "forget" if arguments.is_empty() => :forget_all
+    "forget" => parse_mark(arguments).map(mark => Request.forget(mark))
+    "fit" => alone(:fit, arguments)
     "sim" => parse_intervention(arguments).map(intervention => Request.sim(intervention))
     else => fail BadLine.unknown_command
   }
@@ -71,6 +80,11 @@ fn parse_measure(arguments: [Str]) -> Request? {
     ["both"] => :measure(:both)
     else => none
   }
+}
+
+fn parse_mark(arguments: [Str]) -> Mark? {
+  [name] = arguments else return none
+  Mark.from_name(name)
 }
 
 fn parse_intervention(arguments: [Str]) -> Intervention? {

@@ -2,6 +2,8 @@
 import random
 import ./angles { Reading }
 import ./lot { Spot }
+import ./marks { Mark, Point }
+import ./resection { BadFit, Fit, Pose, Sight }
 import ./telescope { Sweep, Telescope }
 import ./world { Echo, Tilt, World }
 
@@ -9,11 +11,13 @@ import ./world { Echo, Tilt, World }
 const angle_noise = 3  // about 1"
 const distance_noise = 0.001
 
+const mark_tolerance = 0.02  // A sight that's further than this from its mark gets a warning.
+
 // Why a command wasn't carried out.
 pub type Refusal = no_target | lost_sight | out_of_level | no_room
 
 // A reason to doubt what's reported.
-pub type Warning = crowded | out_of_level
+pub type Warning = crowded | mark_mismatch | out_of_level
 
 pub type LockState = unlocked | locked
 
@@ -23,9 +27,34 @@ pub data Aim { reading: Reading, lock: LockState, warnings: List<Warning> }
 // Whether to measure in the face that the telescope is in, or in both.
 pub type Faces = current | both
 
-pub data Measurement { reading: Reading, distance: F64, faces: Faces, warnings: List<Warning> }
+pub data Measurement {
+  reading: Reading,
+  distance: F64,
+  faces: Faces,
+  point: Point?,  // the reflector's coordinates, if the setup is valid
+  warnings: List<Warning>,
+}
 
-pub type Station { pub readonly world: World, pub readonly telescope: Telescope, noise: random.Rng }
+// What the instrument believes about where it stands. It's invalid once the tripod has moved.
+pub type Setup = unset | valid(Pose) | invalid
+
+pub type Station {
+  pub readonly world: World,
+  pub readonly telescope: Telescope,
+  pub readonly setup: Setup = :unset,
+  pub readonly sights: List<Sight> = [],  // one for each mark at most
+  noise: random.Rng,
+}
+  // No setup or sight outlasts a movement of the tripod.
+  claim every method {
+    (identical(@world.tripod.position, old @world.tripod.position)
+        and identical(@world.tripod.heading, old @world.tripod.heading))
+      or (@setup is :invalid and @sights.is_empty())
+  }
+  // Only a fit makes up for that.
+  claim every method except [fit] {
+    if old @setup is :invalid { @setup is :invalid }
+  }
 
 pub fn Station.new(seed: Int) -> Station {
   Station { world: World(seed), telescope: Telescope(), noise: random.stream(seed, 1) }
@@ -39,14 +68,23 @@ pub fn Station.level(edit self) {
 }
 
 pub fn Station.bump(edit self, tilt: Tilt) {
+  claim @setup is :invalid and @sights.is_empty()
+
   @world.bump_tripod(tilt)
+  @invalidate_setup()
   @telescope.recenter(@world.echoes())
 }
 
 pub fn Station.place(edit self, spot: Spot) {
   if not lot.has_room_at(spot) { fail Refusal.no_room }
   @world.place_tripod(spot)
+  @invalidate_setup()
   @telescope = Telescope()
+}
+
+fn Station.invalidate_setup(edit self) {
+  @setup = :invalid
+  @sights.clear()
 }
 
 // ## Aiming
@@ -85,6 +123,7 @@ pub fn Station.search(edit self, sweep: Sweep) {
 // Every distance that a caller gets comes from here.
 pub fn Station.measure(edit self, faces: Faces) -> Measurement {
   claim if succeeds { @has_clear_shot() }
+  claim if succeeds { (result.point is not none) == (@setup is :valid(_)) }
 
   if not @world.tripod.is_level() { fail Refusal.out_of_level }
   lock = @telescope.lock else fail Refusal.no_target
@@ -98,7 +137,8 @@ pub fn Station.measure(edit self, faces: Faces) -> Measurement {
     }
   }
 
-  Measurement { reading, distance, faces, warnings: @warnings() }
+  point = if @setup is :valid(pose) { pose.locate(reading.offset(distance)) } else { none }
+  Measurement { reading, distance, faces, point, warnings: @warnings() }
 }
 
 // The instrument is level to within 3', and nothing stands between it and its target.
@@ -111,4 +151,41 @@ fn shoot(echo: Echo, face: angles.Face, edit noise: random.Rng) -> (Reading, F64
   downward = noise.between(-angle_noise, angle_noise)
   farther = world.jitter(edit noise, distance_noise)
   (echo.reading(face).plus(sideways, downward), echo.distance + farther)
+}
+
+// ## Setting up
+
+// Measures the locked reflector in both faces, and keeps that as the sight of `mark`.
+pub fn Station.sight(edit self, mark: Mark) -> Measurement {
+  var measurement = @measure(:both)
+  sight = Sight { mark, reading: measurement.reading, distance: measurement.distance }
+  @forget(mark)
+
+  is_misplaced =
+    measurement.point is some(point) and (point - mark.published()).length() > mark_tolerance
+  if is_misplaced or @sights.any(other => are_at_odds(sight, other)) {
+    measurement.warnings.push(:mark_mismatch)
+  }
+
+  @sights.push(sight)
+  measurement
+}
+
+// Even without a setup, two sights have to be as far apart as their marks are.
+fn are_at_odds(a: Sight, b: Sight) -> Bool {
+  known = (a.mark.published() - b.mark.published()).length()
+  not (a.offset() - b.offset()).length().is_near(known, mark_tolerance)
+}
+
+pub fn Station.forget(edit self, mark: Mark) { @sights.retain(sight => sight.mark != mark) }
+
+pub fn Station.forget_all(edit self) { @sights.clear() }
+
+pub fn Station.fit(edit self) -> Fit fails BadFit {
+  claim if succeeds { resection.are_well_placed(@sights) and @setup is :valid(_) }
+  claim if fails { identical(@setup, old @setup) }
+
+  found = resection.fit(@sights)
+  @setup = :valid(found.pose)
+  found
 }

@@ -39,3 +39,42 @@ test "a lean within the compensator's range doesn't show, and one beyond it does
   station.level()
   expect station.aim().reading != leaning.reading
 }
+
+fn Station.sight_all(edit self, marks: [Mark]) -> List<Warning> {
+  marks.flat_map(mark => {
+    @find(:mark(mark))
+    @sight(mark).warnings
+  })
+}
+
+test "a sight of the sign in place of mark B is warned of, and spoils the fit" {
+  var station = Station(1)
+  expect station.sight_all([:a, :c]) == []
+  station.find(:sign)
+  expect station.sight(:b).warnings == [:crowded, :mark_mismatch]
+  expect station.fit() fails :misfit(_, _)
+
+  // A new sight of a mark replaces the old one.
+  expect station.sight_all([:b]) == [:crowded]
+  expect station.fit() succeeds
+}
+
+test "with a valid setup, even a lone sight is checked, and a refused fit changes nothing" {
+  var station = Station(1)
+  _ = station.sight_all([:a, :c, :d])
+  pose = station.fit().pose
+  station.forget_all()
+  expect station.sight_all([:h]) == [:mark_mismatch]
+  expect station.fit() fails :too_few_marks
+  expect station.setup == :valid(pose)
+}
+
+test "no fit that includes the damaged mark is accepted" {
+  var station = Station(each(0..3))
+  sound = [Mark.a, :b, :c, :d, :e, :f]
+  for chosen in 0..1 << sound.size {
+    station.forget_all()
+    _ = station.sight_all(sound.filter(mark => ((chosen >> Int(mark)) & 1) == 1) + [Mark.h])
+    expect station.fit() fails _
+  }
+}
