@@ -55,6 +55,7 @@ fn intervene(edit station: Station, intervention: Intervention) -> Answer fails 
   match intervention {
     :bump(tilt) => station.bump(tilt)
     :place(spot) => station.place(spot)
+    :walk(route) => station.send_assistant(route)
     :truth => return :truth(truth_of(station))
   }
 
@@ -63,5 +64,5 @@ fn intervene(edit station: Station, intervention: Intervention) -> Answer fails 
 
 fn truth_of(station: Station) -> Truth {
   target = station.telescope.lock.map(lock => (lock.target, station.world.position_of(lock.target)))
-  Truth { tripod: station.world.tripod, target }
+  Truth { tripod: station.world.tripod, assistant: station.world.position_of(:assistant), target }
 }

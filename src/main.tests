@@ -1,5 +1,5 @@
 // These tests run the real main on a simulated network and clock.
-import server/scenarios { checkpoint, send_sigterm, write_bytes }
+import server/scenarios { checkpoint, send_sigterm, wait, write_bytes }
 
 fn with_server(scenario: fn()) {
   scenarios.run(main, settings: ["--listen", "127.0.0.1:8090"], scenario)
@@ -53,11 +53,11 @@ test "the telescope turns and flips, and every caller sees the same one" with sc
 
 test "searches go round the reflectors, and warn of the two that are close" with scenarios {
   with_server(() => {
-    found = List.filled_by(11, _ => ask("SEARCH"))
-    expect Set.of(found).size == 11 and found.all(reply => field(reply, "target") == "locked")
+    found = List.filled_by(12, _ => ask("SEARCH"))
+    expect Set.of(found).size == 12 and found.all(reply => field(reply, "target") == "locked")
     expect found.count(reply => field(reply, "warn") == "crowded") == 2
     expect ask("SEARCH") == found[0]
-    expect ask("SEARCH -360") == found[10]
+    expect ask("SEARCH -360") == found[11]
 
     // A rough aim is enough to lock onto one again.
     _ = ask("TURN {number(found[0], "hz") + 0.3} {number(found[0], "v") - 0.3}")
@@ -178,6 +178,21 @@ test "a refused fit says why, and can be mended" with scenarios {
     expect set_up(["C", "H"]).starts_with("ERR misfit worst=H residual=0.0")
     expect ask("FORGET H") == "OK setup=unset"
     expect field(ask("FIT"), "marks") == "A,E,B,C"
+  })
+}
+
+test "the telescope follows the assistant in real time" with scenarios {
+  with_server(() => {
+    _ = set_up(["A", "C", "D"])
+    find("assistant")
+    expect ask("SIM WALK 60 10", "trainer") == "ERR no_room setup=valid"
+    expect ask("SIM WALK 60 30", "trainer") == "OK setup=valid"
+    wait(5s)
+    expect coordinate(field(ask("MEASURE"), "point"), 1).is_near(44.0 - 5.0 * 1.4, 0.3)
+    expect ask("MEASURE BOTH") == "ERR target_moving setup=valid"
+
+    _ = ask("SIM HALT", "trainer")
+    expect agree("point", ask("MEASURE BOTH"), ask("SIM TRUTH"))
   })
 }
 

@@ -6,7 +6,7 @@ import ./station { Aim, Measurement, Refusal, Setup, Warning }
 import ./world { Reflector, Tilt, Tripod }
 
 // What's really so, for a trainer to check the field software against.
-pub data Truth { tripod: Tripod, target: (Reflector, Point)? }
+pub data Truth { tripod: Tripod, assistant: Point, target: (Reflector, Point)? }
 
 pub type Answer =
   | refused(Refusal)
@@ -62,6 +62,7 @@ fn worst_fields(mark: Mark, residual: F64) -> Text {
 
 fn truth_fields(truth: Truth) -> Text {
   var fields = pose_fields(truth.tripod.position, truth.tripod.heading)
+  fields.add(" assistant={triple(truth.assistant)}")
   if truth.target is some((reflector, position)) {
     fields.add(" reflector={reflector.label()} point={triple(position)}")
   }

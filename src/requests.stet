@@ -26,7 +26,7 @@ pub type Request =
   | sim(Intervention)
 
 // What a trainer can do to the simulation, which no real instrument could be asked.
-pub type Intervention = bump(Tilt) | place(Spot) | truth
+pub type Intervention = bump(Tilt) | place(Spot) | walk(List<Spot>) | truth
 
 pub type BadLine = unknown_command | bad_argument
 
@@ -92,9 +92,21 @@ fn parse_intervention(arguments: [Str]) -> Intervention? {
     ["bump"] => :bump(usual_bump)
     ["bump", tilt] => :bump(try Tilt.of(try tilt.to_int()))
     ["place", east, north] => :place(try parse_spot(east, north))
+    ["walk", _, ..] => :walk(try parse_route(arguments[1..]))
+    ["halt"] => :walk([])
     ["truth"] => :truth
     else => none
   }
+}
+
+fn parse_route(words: [Str]) -> List<Spot>? {
+  var route = List<Spot>()
+  for pair in words.chunks(2) {
+    [east, north] = pair else return none
+    route.push(try parse_spot(east, north))
+  }
+
+  route
 }
 
 fn parse_spot(east: Str, north: Str) -> Spot? {

@@ -15,3 +15,8 @@ test "an intervention's numbers are checked" {
   expect parse("SIM BUMP 3600") == :sim(:bump(3600))
   expect parse(each("SIM", "SIM BUMP -1", "SIM BUMP 3601", "SIM PLACE nan 1")) fails :bad_argument
 }
+
+test "a route is one or more pairs of numbers" {
+  expect parse("SIM WALK 1 2 3.5 4") == :sim(:walk([vec2(1.0, 2.0), vec2(3.5, 4.0)]))
+  expect parse(each("SIM WALK", "SIM WALK 1", "SIM WALK 1 2 3", "SIM WALK 1 x")) fails :bad_argument
+}

@@ -14,12 +14,12 @@ const distance_noise = 0.001
 const mark_tolerance = 0.02  // A sight that's further than this from its mark gets a warning.
 
 // Why a command wasn't carried out.
-pub type Refusal = no_target | lost_sight | out_of_level | no_room
+pub type Refusal = no_target | lost_sight | target_moving | out_of_level | no_room
 
 // A reason to doubt what's reported.
-pub type Warning = crowded | mark_mismatch | out_of_level
+pub type Warning = crowded | relocked | mark_mismatch | out_of_level
 
-pub type LockState = unlocked | locked
+pub type LockState = unlocked | locked | coasting
 
 // Where the telescope is pointing.
 pub data Aim { reading: Reading, lock: LockState, warnings: List<Warning> }
@@ -60,6 +60,17 @@ pub fn Station.new(seed: Int) -> Station {
   Station { world: World(seed), telescope: Telescope(), noise: random.stream(seed, 1) }
 }
 
+// ## The assistant
+
+pub fn Station.send_assistant(edit self, route: [Spot]) {
+  if not @world.assistant.walk(route) { fail Refusal.no_room }
+}
+
+pub fn Station.tick(edit self) {
+  @world.assistant.step()
+  if @telescope.lock is not none { @telescope.follow(@world.echoes()) }
+}
+
 // ## The tripod
 
 pub fn Station.level(edit self) {
@@ -90,7 +101,11 @@ fn Station.invalidate_setup(edit self) {
 // ## Aiming
 
 pub fn Station.aim(self) -> Aim {
-  lock = if @telescope.lock is none { LockState.unlocked } else { :locked }
+  lock = match @telescope.lock {
+    none => LockState.unlocked
+    some(held) => if held.is_coasting() { :coasting } else { :locked }
+  }
+
   Aim { reading: @telescope.pointing, lock, warnings: @warnings() }
 }
 
@@ -98,6 +113,7 @@ fn Station.warnings(self) -> List<Warning> {
   var warnings = List<Warning>()
   if @telescope.lock is some(lock) {
     if lock.is_crowded { warnings.push(:crowded) }
+    if lock.was_relocked { warnings.push(:relocked) }
   }
 
   if not @world.tripod.is_level() { warnings.push(:out_of_level) }
@@ -124,10 +140,17 @@ pub fn Station.search(edit self, sweep: Sweep) {
 pub fn Station.measure(edit self, faces: Faces) -> Measurement {
   claim if succeeds { @has_clear_shot() }
   claim if succeeds { (result.point is not none) == (@setup is :valid(_)) }
+  claim if succeeds and @telescope.lock is some(held) {
+    result.warnings.has(:crowded) == held.is_crowded
+      and result.warnings.has(:relocked) == held.was_relocked
+  }
 
   if not @world.tripod.is_level() { fail Refusal.out_of_level }
   lock = @telescope.lock else fail Refusal.no_target
+  if lock.is_coasting() { fail Refusal.lost_sight }
   echo = @world.echo(lock.target) else fail Refusal.lost_sight
+  if faces is :both and @world.is_moving(lock.target) { fail Refusal.target_moving }
+
   (reading, distance) = match faces {
     :current => shoot(echo, @telescope.pointing.face(), edit @noise)
     :both => {

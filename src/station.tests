@@ -1,3 +1,4 @@
+import vectors { vec2 }
 import ./world { Reflector }
 
 // Locks onto a reflector, by an aim that only a test could know.
@@ -77,4 +78,47 @@ test "no fit that includes the damaged mark is accepted" {
     _ = station.sight_all(sound.filter(mark => ((chosen >> Int(mark)) & 1) == 1) + [Mark.h])
     expect station.fit() fails _
   }
+}
+
+// Follows the assistant along a route, and returns each change in what a measurement says.
+fn Station.watch(edit self, route: [Spot]) -> List<Text> {
+  @send_assistant(route)
+  var said = List<Text>()
+  while @world.assistant.is_walking() {
+    @tick()
+    said.push("{@measure(:current).warnings}" catch refusal { refusal.name })
+  }
+
+  said.dedup()
+  said
+}
+
+test "the telescope coasts past a tree in either face, and says that it has relocked" {
+  var station = Station(each(0..3))
+  station.find(:assistant)
+  if each(true, false) { station.flip() }
+  expect station.watch([vec2(66.0, 52.0), vec2(64.0, 56.0)]) == ["[]"]
+  expect station.watch([vec2(58.0, 58.0)]) == ["[]", "lost_sight", "[relocked]"]
+  expect station.telescope.lock?.target == :assistant
+
+  // The warning lasts until the caller locks on again.
+  station.lock_nearest()
+  expect station.measure(:both).warnings == []
+}
+
+test "behind the tall fence, the vest steals the lock" {
+  var station = Station(1)
+  station.find(:assistant)
+  _ = station.watch([vec2(72.0, 18.0)])
+  station.lock_nearest()
+  expect station.watch([vec2(60.0, 18.0)]) == ["[]", "lost_sight", "[relocked]"]
+  expect station.telescope.lock?.target == :vest
+}
+
+test "a target that stays hidden is given up" {
+  var station = Station(1)
+  station.find(:assistant)
+  _ = station.watch([vec2(36.0, 30.0), vec2(32.0, 18.0)])
+  station.lock_nearest()
+  expect station.watch([vec2(50.0, 18.0)]) == ["[]", "lost_sight", "no_target"]
 }

@@ -1,7 +1,9 @@
 // Handles one connection: it reads each line, runs it, and sends the reply.
 import net
 import shared_state { SharedState }
+import tasks
 import server/listener
+import ./assistant { tick }
 import ./commands
 import ./requests
 import ./station { Station }
@@ -15,6 +17,15 @@ pub const options: listener.Options = listener.Options {
   idle_timeout: 10m,  // A surveyor may think for a while between two shots.
   files_per_connection: 0,
   shutdown_timeout: 4s,
+}
+
+// Moves the simulation on in real time, until the server stops.
+pub fn run_clock() {
+  var due = Clock.monotonic() + tick
+  while tasks.sleep(max(due - Clock.monotonic(), 0s)) is :woke {
+    shared_state.change(Instrument, (station, _) => station.tick())
+    due += tick
+  }
 }
 
 pub fn handle_connection(edit connection: listener.Connection) {

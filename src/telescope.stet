@@ -1,8 +1,9 @@
-// The motorized telescope: where it points, and how it finds a reflector to lock onto.
+// The motorized telescope: where it points, and how it finds a reflector and follows it.
 import ./angles { Reading, degree, full_turn }
 import ./world { Echo, Reflector }
 
 const view_radius = degree  // The camera sees this far from its center, on each circle.
+const max_coast_ticks = 30
 
 // How far to sweep, which is clockwise if it's positive.
 pub type Sweep = Int where -full_turn <= it <= full_turn
@@ -10,7 +11,13 @@ pub type Sweep = Int where -full_turn <= it <= full_turn
 pub data Lock {
   target: Reflector,
   is_crowded: Bool,  // Another reflector was so close that it might have been the one meant.
+  was_relocked: Bool = false,  // Sight was lost, so this may not be the reflector that it began on.
+  speed: Int = 0,  // How far the target went round the horizontal circle in its last tick.
+  hidden_ticks: Int = 0,
 }
+
+// While its target is hidden, the telescope goes on turning, to meet it on the other side.
+pub fn Lock.is_coasting(self) -> Bool { @hidden_ticks > 0 }
 
 pub type Telescope {
   pub readonly pointing: Reading = Reading { horizontal: 0, vertical: 90 * degree },
@@ -71,6 +78,34 @@ pub fn Telescope.search(edit self, sweep: Sweep, echoes: [Echo]) {
   }
 }
 
+// Keeps up with the target for one tick.
+pub fn Telescope.follow(edit self, echoes: [Echo]) {
+  // It never changes to another reflector without saying so, and a doubt never wears off.
+  claim if @lock is some(now) {
+    old @lock is some(was)
+      and (now.was_relocked
+        or (now.target == was.target and now.is_crowded == was.is_crowded and not was.was_relocked))
+  }
+
+  lock = @lock else return
+  if @target_among(echoes) is some(index) {
+    reading = echoes[index].reading(@pointing.face())
+    @lock = Lock { ..lock, speed: angles.turn_between(@pointing.horizontal, reading.horizontal) }
+    @pointing = reading
+    return
+  }
+
+  @pointing = @pointing.plus(lock.speed, 0)
+  if nearest_in_view(@pointing, echoes) is some(echo) {
+    @pointing = echo.reading(@pointing.face())
+    @lock = Lock { ..lock, target: echo.source, was_relocked: true, hidden_ticks: 0 }
+  } else if lock.hidden_ticks < max_coast_ticks {
+    @lock = Lock { ..lock, hidden_ticks: lock.hidden_ticks + 1 }
+  } else {
+    @lock = none
+  }
+}
+
 fn Telescope.lock_onto(edit self, echo: Echo, echoes: [Echo]) {
   claim @lock is some(lock) and lock.target == echo.source
   claim if @lock is some(lock) and is_in_view(old @pointing, echo) {
@@ -90,8 +125,10 @@ fn Telescope.lock_onto(edit self, echo: Echo, echoes: [Echo]) {
   @lock = Lock { target: echo.source, is_crowded }
 }
 
+// Where the target is in `echoes`, if the telescope still has it in sight.
 fn Telescope.target_among(self, echoes: [Echo]) -> Int? {
   lock = try @lock
+  if lock.is_coasting() { return none }
   echoes.find_where(echo => echo.source == lock.target)
 }
 

@@ -4,6 +4,7 @@ import random
 import vectors { vec2, vec3 }
 import ./alignment { Direction, Misalignment }
 import ./angles { Face, Reading, rotate }
+import ./assistant { Assistant }
 import ./lot { Spot }
 import ./marks { Mark, Point }
 
@@ -20,10 +21,10 @@ const max_bump_shift = 0.03
 const max_bump_twist = 0.25  // degrees
 
 // The sign and the vest aren't prisms, but the instrument can't tell.
-pub type Reflector = mark(Mark) | post | shed | sign | vest
+pub type Reflector = mark(Mark) | post | shed | sign | vest | assistant
 
 const reflectors: List<Reflector> =
-  Mark.all.map(mark => Reflector.mark(mark)) + [Reflector.post, :shed, :sign, :vest]
+  Mark.all.map(mark => Reflector.mark(mark)) + [Reflector.post, :shed, :sign, :vest, :assistant]
 
 pub fn Reflector.label(self) -> Text {
   match self {
@@ -32,6 +33,7 @@ pub fn Reflector.label(self) -> Text {
     :shed => "shed"
     :sign => "sign"
     :vest => "vest"
+    :assistant => "assistant"
   }
 }
 
@@ -55,6 +57,7 @@ pub fn Tripod.is_level(self) -> Bool { @tilt <= max_level_tilt }
 
 pub type World {
   pub readonly tripod: Tripod,
+  pub assistant: Assistant,
   tripod_spot: Spot,  // Where it was put. Bumps jog it around here, and never into an obstacle.
   errors: Misalignment,
   rng: random.Rng,
@@ -64,7 +67,7 @@ pub fn World.new(seed: Int) -> World {
   var rng = random.new(seed)
   errors = Misalignment(edit rng)
   tripod = set_down(first_spot, 0, edit rng)
-  World { tripod, tripod_spot: first_spot, errors, rng }
+  World { tripod, assistant: Assistant(), tripod_spot: first_spot, errors, rng }
 }
 
 // ## The tripod
@@ -101,7 +104,12 @@ pub fn World.position_of(self, reflector: Reflector) -> Point {
     :shed => lot.above(vec2(72.0, 30.0), 2.2)
     :sign => lot.above(vec2(93.0, 73.5), 1.8)  // just past mark B
     :vest => lot.above(vec2(64.0, 22.2), 1.8)  // hung on the tall fence
+    :assistant => @assistant.reflector()
   }
+}
+
+pub fn World.is_moving(self, reflector: Reflector) -> Bool {
+  reflector is :assistant and @assistant.is_walking()
 }
 
 // Whether nothing stands between the instrument and a reflector.

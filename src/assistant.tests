@@ -1,0 +1,15 @@
+test "the assistant walks each leg at 1.4 m/s, and stops at the end" {
+  var assistant = Assistant()
+  expect assistant.walk([vec2(67.0, 44.0), vec2(67.0, 40.0)])
+  for _ in 0..10 { assistant.step() }
+  expect assistant.spot.x.is_near(61.4, 1e-9) and assistant.is_walking()
+
+  for _ in 0..71 { assistant.step() }
+  expect assistant.spot == vec2(67.0, 40.0) and not assistant.is_walking()
+}
+
+test "a route through a fence is refused whole" {
+  var assistant = Assistant()
+  expect not assistant.walk([vec2(60.0, 30.0), vec2(60.0, 10.0)])
+  expect not assistant.is_walking()
+}
