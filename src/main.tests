@@ -1,5 +1,5 @@
 // These tests run the real main on a simulated network and clock.
-import server/scenarios { checkpoint, send_sigterm, wait, write_bytes }
+import server/scenarios { checkpoint, send_sigterm, wait, write_bytes, write_bytes_until }
 
 fn with_server(scenario: fn()) {
   scenarios.run(main, settings: ["--listen", "127.0.0.1:8090"], scenario)
@@ -196,9 +196,48 @@ test "the telescope follows the assistant in real time" with scenarios {
   })
 }
 
-test "a shutdown doesn't wait for an idle caller" with scenarios {
+// Sends text, and returns the lines that arrive in the next while.
+fn listen(caller: Str, text: Str, time: Duration) -> List<Text> {
+  heard = write_bytes_until(caller, text, time, _ => false).bytes().utf8_lossy()
+  heard.lines().map(line => "{line}")
+}
+
+test "a tracking caller hears of the walk, the tree and the relock" with scenarios {
+  with_server(() => {
+    find("assistant")
+    _ = ask("SIM WALK 66 52 64 56 58 58", "trainer")
+    heard = listen("surveyor", "TRACK ON\n", 16s)
+    expect heard[0] == "OK setup=unset" and 79 <= heard.size - 1 <= 80
+
+    var story = heard[1..].map(line => if line.starts_with("EVENT OK hz=") {
+      field(line, "warn")
+    } else {
+      line
+    })
+
+    story.dedup()
+    expect story == ["none", "EVENT ERR lost_sight setup=unset", "relocked"]
+
+    expect listen("surveyor", "TRACK OFF\n", 2s).last() == "OK setup=unset"
+  })
+}
+
+test "every event after a bump says so" with scenarios {
+  with_server(() => {
+    _ = set_up(["A", "C", "D"])
+    expect listen("surveyor", "TRACK ON\n", 1s)[1..].all(line => line.contains(" point="))
+
+    heard = listen("surveyor", "SIM BUMP 0\n", 1s)
+    after = heard[(heard.find("OK setup=invalid") else panic("no reply")) + 1..]
+    expect after.size >= 4
+    expect after.all(line => line.ends_with(" face=one warn=none setup=invalid"))
+  })
+}
+
+test "a shutdown doesn't wait for an idle caller, or a tracking one" with scenarios {
   with_server(() => {
     expect ask("MARKS").starts_with("OK")
+    expect ask("TRACK ON", "tracker").starts_with("OK")
     since = checkpoint()
     send_sigterm()
     expect since.exit_codes() == [0]

@@ -17,6 +17,7 @@ pub type Request =
   | lock
   | search(Sweep)
   | measure(Faces)
+  | track(is_on: Bool)
   | tilt
   | level
   | sight(Mark)
@@ -44,6 +45,7 @@ pub fn parse(line: Str) -> Request fails BadLine {
     "lock" => alone(:lock, arguments)
     "search" => parse_search(arguments)
     "measure" => parse_measure(arguments)
+    "track" => parse_track(arguments)
     "tilt" => alone(:tilt, arguments)
     "level" => alone(:level, arguments)
     "sight" => parse_mark(arguments).map(mark => Request.sight(mark))
@@ -78,6 +80,14 @@ fn parse_measure(arguments: [Str]) -> Request? {
   match arguments {
     [] => :measure(:current)
     ["both"] => :measure(:both)
+    else => none
+  }
+}
+
+fn parse_track(arguments: [Str]) -> Request? {
+  match arguments {
+    ["on"] => :track(true)
+    ["off"] => :track(false)
     else => none
   }
 }

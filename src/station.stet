@@ -43,6 +43,7 @@ pub type Station {
   pub readonly telescope: Telescope,
   pub readonly setup: Setup = :unset,
   pub readonly sights: List<Sight> = [],  // one for each mark at most
+  pub readonly ticks: Int = 0,
   noise: random.Rng,
 }
   // No setup or sight outlasts a movement of the tripod.
@@ -67,6 +68,7 @@ pub fn Station.send_assistant(edit self, route: [Spot]) {
 }
 
 pub fn Station.tick(edit self) {
+  @ticks += 1
   @world.assistant.step()
   if @telescope.lock is not none { @telescope.follow(@world.echoes()) }
 }

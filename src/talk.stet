@@ -5,16 +5,19 @@ import tasks
 import server/listener
 import ./assistant { tick }
 import ./commands
-import ./requests
+import ./requests { Request }
 import ./station { Station }
 
 const max_line_size = 1024
+const ticks_per_event = 2
+const ticked = tasks.Notify.new()
 
 // There's one instrument, whoever calls.
 pub shared port Instrument = SharedState<Station>
 
 pub const options: listener.Options = listener.Options {
   idle_timeout: 10m,  // A surveyor may think for a while between two shots.
+  read_timeout: 60s,
   files_per_connection: 0,
   shutdown_timeout: 4s,
 }
@@ -23,15 +26,25 @@ pub const options: listener.Options = listener.Options {
 pub fn run_clock() {
   var due = Clock.monotonic() + tick
   while tasks.sleep(max(due - Clock.monotonic(), 0s)) is :woke {
-    shared_state.change(Instrument, (station, _) => station.tick())
+    shared_state.change(Instrument, (station, tx) => {
+      station.tick()
+      tx.wake_all(ticked)
+    })
+
     due += tick
   }
 }
 
 pub fn handle_connection(edit connection: listener.Connection) {
+  var event_due: Int? = none  // While the caller is tracking, the tick of its next measurement.
   loop {
-    connection.mark_idle()
-    line = connection.read_line(max_line_size).utf8_lossy()
+    if event_due is some(due) and current_tick() >= due {
+      // A caller that reads slowly misses measurements, and none pile up here.
+      connection.send("EVENT {run(:measure(:current))}\n")
+      event_due = current_tick() + ticks_per_event
+    }
+
+    line = next_line(edit connection, event_due) else continue
     if line.is_blank() { continue }
 
     request = requests.parse(line) catch problem {
@@ -42,9 +55,25 @@ pub fn handle_connection(edit connection: listener.Connection) {
       continue
     }
 
-    reply = shared_state.change(Instrument, (station, _) => commands.run(edit station, request))
-    connection.send("{reply.line()}\n")
+    connection.send("{run(request)}\n")
+    if request is :track(is_on) {
+      event_due = if is_on { current_tick() + ticks_per_event } else { none }
+      connection.idle_timeout = if is_on { forever } else { options.idle_timeout }
+    }
   }
+}
+
+// Returns none if an event falls due first.
+fn next_line(edit connection: listener.Connection, event_due: Int?) -> Text? {
+  connection.mark_idle()
+  due = event_due else return connection.read_line(max_line_size).utf8_lossy()
+  connection.read_line_or(max_line_size, ticked, () => current_tick() >= due)?.utf8_lossy()
+}
+
+fn current_tick() -> Int { shared_state.read(Instrument, station => station.ticks) }
+
+fn run(request: Request) -> Text {
+  shared_state.change(Instrument, (station, _) => commands.run(edit station, request)).line()
 }
 
 pub fn send_goodbye(socket: net.Conn, reason: listener.EndReason) {
