@@ -29,7 +29,7 @@ fn carry_out(edit station: Station, request: Request) -> Answer fails Refusal {
       :aim(station.aim())
     }
     :measure(faces) => :measured(station.measure(faces))
-    :track(_) => :done  // The connection does the rest.
+    :track(_) | :release => :done  // These concern the caller, and not the instrument.
     :tilt => :tilt(station.world.tripod.tilt, station.world.tripod.is_level())
     :level => {
       station.level()

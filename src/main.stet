@@ -6,7 +6,7 @@ import net
 import shared_state
 import tasks
 import server/listener
-import ./station { Station }
+import ./simulator { Simulator }
 import ./talk { Instrument }
 
 data Options is cli.Cli {
@@ -17,7 +17,7 @@ data Options is cli.Cli {
 // The exit code is 2 for a bad option, and 1 for any other failure.
 fn main() {
   Options { listen: address, seed } = cli.read<Options>("station")
-  with Instrument = shared_state.new(Station(seed)) {
+  with Instrument = shared_state.new(Simulator(seed)) {
     has_listened = listener.serve(
       address.host,
       address.port,

@@ -1,5 +1,6 @@
 // These tests run the real main on a simulated network and clock.
-import server/scenarios { checkpoint, send_sigterm, wait, write_bytes, write_bytes_until }
+import tasks
+import server/scenarios { checkpoint, close, send_sigterm, wait, write_bytes, write_bytes_until }
 
 fn with_server(scenario: fn()) {
   scenarios.run(main, settings: ["--listen", "127.0.0.1:8090"], scenario)
@@ -231,6 +232,54 @@ test "every event after a bump says so" with scenarios {
     after = heard[(heard.find("OK setup=invalid") else panic("no reply")) + 1..]
     expect after.size >= 4
     expect after.all(line => line.ends_with(" face=one warn=none setup=invalid"))
+  })
+}
+
+test "one caller operates at a time, until it lets go or hangs up" with scenarios {
+  with_server(() => {
+    _ = ask("SEARCH", "ann")
+    for line in ["TURN 0 90", "SEARCH", "MEASURE BOTH", "SIGHT A", "FORGET", "FIT"] {
+      expect ask(line, "bo") == "ERR busy setup=unset"
+    }
+
+    expect ask("MEASURE", "bo").starts_with("OK hz=")
+    _ = ask("RELEASE", "bo")
+    expect ask("FLIP", "bo") == "ERR busy setup=unset"
+
+    _ = ask("RELEASE", "ann")
+    expect ask("FLIP", "bo").starts_with("OK")
+    expect ask("FLIP", "ann") == "ERR busy setup=unset"
+
+    close("bo")
+    wait(1s)
+    expect ask("FLIP", "ann").starts_with("OK")
+  })
+}
+
+test "an operator that falls silent loses its turn, and the setup is kept" with scenarios {
+  with_server(() => {
+    _ = set_up(["A", "C", "D"])
+    _ = ask("TURN 0 90")
+    wait(10m)
+    expect ask("FLIP", "bo").ends_with(" target=unlocked warn=none setup=valid")
+  })
+}
+
+test "of callers that turn the telescope at once, just one does" with scenarios {
+  with_server(() => {
+    replies = simulate(only: [], () => tasks.map_index(3, i => ask("TURN {i} 90", "caller-{i}")))
+    expect replies.count(reply => reply == "ERR busy setup=unset") == 2
+    expect replies.has(ask("ANGLES"))
+  })
+}
+
+test "a bump that races a fit leaves the setup invalid, whichever comes first" with scenarios {
+  with_server(() => {
+    _ = set_up(["A", "C", "D"])
+    steps = [("FIT", "surveyor"), ("SIM BUMP 0", "trainer")]
+    replies = simulate(only: [], () => tasks.map(steps, ((line, caller)) => ask(line, caller)))
+    expect replies[0].ends_with(" setup=valid") or replies[0] == "ERR too_few_marks setup=invalid"
+    expect field(ask("MEASURE"), "setup") == "invalid"
   })
 }
 

@@ -10,6 +10,7 @@ pub data Truth { tripod: Tripod, assistant: Point, target: (Reflector, Point)? }
 
 pub type Answer =
   | refused(Refusal)
+  | busy
   | marks
   | aim(Aim)
   | measured(Measurement)
@@ -36,6 +37,7 @@ pub fn Reply.line(self) -> Text {
 fn Answer.words(self) -> Text {
   match self {
     :refused(refusal) => "ERR {refusal.name}"
+    :busy => "ERR busy"
     :marks => "OK {Mark.all.map(mark => "{mark.label()}={triple(mark.published())}").join(" ")}"
     :aim(aim) => "OK {circles(aim.reading)} target={aim.lock.name} {warning_field(aim.warnings)}"
     :measured(measurement) => "OK {measurement_fields(measurement)}"

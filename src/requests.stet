@@ -24,6 +24,7 @@ pub type Request =
   | forget(Mark)
   | forget_all
   | fit
+  | release
   | sim(Intervention)
 
 // What a trainer can do to the simulation, which no real instrument could be asked.
@@ -52,6 +53,7 @@ pub fn parse(line: Str) -> Request fails BadLine {
     "forget" if arguments.is_empty() => :forget_all
     "forget" => parse_mark(arguments).map(mark => Request.forget(mark))
     "fit" => alone(:fit, arguments)
+    "release" => alone(:release, arguments)
     "sim" => parse_intervention(arguments).map(intervention => Request.sim(intervention))
     else => fail BadLine.unknown_command
   }

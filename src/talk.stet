@@ -4,16 +4,22 @@ import shared_state { SharedState }
 import tasks
 import server/listener
 import ./assistant { tick }
-import ./commands
 import ./requests { Request }
-import ./station { Station }
+import ./simulator { CallerId, Simulator }
 
 const max_line_size = 1024
 const ticks_per_event = 2
 const ticked = tasks.Notify.new()
 
 // There's one instrument, whoever calls.
-pub shared port Instrument = SharedState<Station>
+pub shared port Instrument = SharedState<Simulator>
+
+// However a connection ends, it gives up its turn at the instrument.
+unique type Caller { id: CallerId } cleanup release(id)
+
+fn release(id: CallerId) {
+  shared_state.change(Instrument, (simulator, _) => simulator.release(id))
+}
 
 pub const options: listener.Options = listener.Options {
   idle_timeout: 10m,  // A surveyor may think for a while between two shots.
@@ -26,8 +32,8 @@ pub const options: listener.Options = listener.Options {
 pub fn run_clock() {
   var due = Clock.monotonic() + tick
   while tasks.sleep(max(due - Clock.monotonic(), 0s)) is :woke {
-    shared_state.change(Instrument, (station, tx) => {
-      station.tick()
+    shared_state.change(Instrument, (simulator, tx) => {
+      simulator.tick()
       tx.wake_all(ticked)
     })
 
@@ -36,11 +42,12 @@ pub fn run_clock() {
 }
 
 pub fn handle_connection(edit connection: listener.Connection) {
+  caller = Caller { id: shared_state.change(Instrument, (simulator, _) => simulator.admit()) }
   var event_due: Int? = none  // While the caller is tracking, the tick of its next measurement.
   loop {
     if event_due is some(due) and current_tick() >= due {
       // A caller that reads slowly misses measurements, and none pile up here.
-      connection.send("EVENT {run(:measure(:current))}\n")
+      connection.send("EVENT {run(caller.id, :measure(:current))}\n")
       event_due = current_tick() + ticks_per_event
     }
 
@@ -55,7 +62,7 @@ pub fn handle_connection(edit connection: listener.Connection) {
       continue
     }
 
-    connection.send("{run(request)}\n")
+    connection.send("{run(caller.id, request)}\n")
     if request is :track(is_on) {
       event_due = if is_on { current_tick() + ticks_per_event } else { none }
       connection.idle_timeout = if is_on { forever } else { options.idle_timeout }
@@ -70,10 +77,12 @@ fn next_line(edit connection: listener.Connection, event_due: Int?) -> Text? {
   connection.read_line_or(max_line_size, ticked, () => current_tick() >= due)?.utf8_lossy()
 }
 
-fn current_tick() -> Int { shared_state.read(Instrument, station => station.ticks) }
+fn current_tick() -> Int {
+  shared_state.read(Instrument, simulator => simulator.station.ticks)
+}
 
-fn run(request: Request) -> Text {
-  shared_state.change(Instrument, (station, _) => commands.run(edit station, request)).line()
+fn run(caller: CallerId, request: Request) -> Text {
+  shared_state.change(Instrument, (simulator, _) => simulator.run(caller, request)).line()
 }
 
 pub fn send_goodbye(socket: net.Conn, reason: listener.EndReason) {

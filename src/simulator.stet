@@ -1,0 +1,66 @@
+// The one instrument that all callers share, and whose turn it is to operate it. Without turns, one
+// caller could swing the telescope between another's search and measurement.
+import ./commands
+import ./replies { Reply }
+import ./requests { Request }
+import ./station { Station }
+
+pub type CallerId = distinct Int
+
+pub type Simulator {
+  pub readonly station: Station,
+  operator: CallerId? = none,
+  callers_so_far: Int = 0,
+}
+
+pub fn Simulator.new(seed: Int) -> Simulator { Simulator { station: Station(seed) } }
+
+pub fn Simulator.tick(edit self) { @station.tick() }
+
+pub fn Simulator.admit(edit self) -> CallerId {
+  @callers_so_far += 1
+  CallerId(@callers_so_far)
+}
+
+pub fn Simulator.release(edit self, caller: CallerId) {
+  if @operator == caller { @operator = none }
+}
+
+pub fn Simulator.run(edit self, caller: CallerId, request: Request) -> Reply {
+  // Short of a trainer's intervention, nobody can disturb the operator's work.
+  claim if old @operator is some(operator) and operator != caller and request is not :sim(_) {
+    @operator == operator
+      and identical(@station.telescope, old @station.telescope)
+      and identical(@station.setup, old @station.setup)
+      and identical(@station.sights, old @station.sights)
+  }
+
+  // Until a fit succeeds, an invalid setup stays so, and every reply says it.
+  claim if old @station.setup is :invalid and result.answer is not :fitted(_, _) {
+    @station.setup is :invalid and result.setup is :invalid
+  }
+
+  claim if result.answer is :measured(measurement) {
+    @station.has_clear_shot() and (measurement.point is not none) == (result.setup is :valid(_))
+  }
+
+  if request is :release { @release(caller) }
+  if operates(request) {
+    if @operator is some(operator) and operator != caller {
+      return Reply { answer: :busy, setup: @station.setup }
+    }
+
+    @operator = caller
+  }
+
+  commands.run(edit @station, request)
+}
+
+// Whether a request moves the instrument or changes its setup.
+fn operates(request: Request) -> Bool {
+  match request {
+    :turn(_) | :flip | :lock | :search(_) | :measure(:both) | :level => true
+    :sight(_) | :forget(_) | :forget_all | :fit => true
+    :marks | :angles | :measure(:current) | :track(_) | :tilt | :release | :sim(_) => false
+  }
+}
