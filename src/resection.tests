@@ -1,4 +1,5 @@
 import vectors { vec3 }
+import ./world { Reflector, World }
 
 const center: Point = vec3(50.0, 40.0, 103.0)
 
@@ -46,14 +47,27 @@ test "a mark that's 3 cm out in any direction is named" {
   expect fit(sights_of([:a, :b, :d, :e]) + [moved]) fails :misfit(:c, _)
 }
 
-test "three marks are refused if any is given the wrong name" {
-  for a in Mark.all {
-    for b in Mark.all.filter(mark => Int(mark) > Int(a)) {
-      for c in Mark.all.filter(mark => Int(mark) > Int(b)) {
-        for seen in Mark.all.filter(mark => mark != c) {
-          expect fit(sights_of([a, b]) + [sight_of(c, seen.published(), center, 0)]) fails _
+test "three marks are refused if any sight is of some other reflector on the lot" {
+  world = World(1)
+  targets = Mark.all.map(mark => mark.published())
+    + [Reflector.post, :shed, :sign, :vest].map(reflector => world.position_of(reflector))
+  a = each(Mark.all)
+  for b in Mark.all.filter(mark => Int(mark) > Int(a)) {
+    for c in Mark.all.filter(mark => Int(mark) > Int(b)) {
+      right = sights_of([a, b, c])
+      (as_a, as_b, as_c) = (taken_for(a, targets), taken_for(b, targets), taken_for(c, targets))
+      for first in as_a {
+        for second in as_b {
+          for third in as_c {
+            sights: List<Sight> = [first, second, third]
+            if sights != right { expect fit(sights) fails _ }
+          }
         }
       }
     }
   }
+}
+
+fn taken_for(mark: Mark, targets: [Point]) -> List<Sight> {
+  targets.map(target => sight_of(mark, target, center, 0))
 }

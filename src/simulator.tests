@@ -1,0 +1,101 @@
+// Whole days in the field, played at random and checked against the simulation's own truth.
+import random
+import vectors { vec2 }
+import ./lot { Spot }
+import ./station { Faces, Measurement }
+import ./world { Reflector }
+import ./angles
+
+fn Simulator.ask(edit self, request: Request) -> Reply { @run(CallerId(1), request) }
+
+fn Simulator.target(self) -> Reflector? { @station.telescope.lock?.target }
+
+fn any_spot(edit rng: random.Rng) -> Spot { vec2(100.0 * rng.float(), 80.0 * rng.float()) }
+
+// Searches once round, sights some of the marks that it meets, and tries a fit.
+fn Simulator.set_up(edit self, edit rng: random.Rng) -> Bool {
+  _ = @ask(:level)
+  _ = @ask(:forget_all)
+  for _ in 0..13 {
+    _ = @ask(:search(angles.full_turn))
+    if @target() is some(:mark(mark)) and rng.chance(0.6) { _ = @ask(:sight(mark)) }
+  }
+
+  @ask(:fit).answer is :fitted(_, _)
+}
+
+fn Simulator.check_against_truth(self, measurement: Measurement) {
+  world = @station.world
+  truth = world.position_of(@target() else panic("a measurement has a target"))
+  expect measurement.distance.is_near((truth - world.tripod.position).length(), 0.00101)
+  if measurement.point is some(point) and measurement.faces is :both {
+    expect (point - truth).length() < 0.010
+  }
+}
+
+test "any fit that's accepted puts every reflector within a centimeter" (seed: u32) {
+  var rng = random.new(seed), simulator = Simulator(seed)
+  loop {
+    _ = simulator.ask(:sim(:place(any_spot(edit rng))))
+    if simulator.set_up(edit rng) { break }
+  }
+
+  for _ in 0..13 {
+    _ = simulator.ask(:search(angles.full_turn))
+    :measured(measurement) = simulator.ask(:measure(:both)).answer else panic("it's in sight")
+    expect measurement.point is not none
+    simulator.check_against_truth(measurement)
+  }
+}
+
+type Step = set_up | bump(is_hard: Bool) | place | level | search | find_assistant | walk | flip
+type Steps = List<Step> where it.size <= 20
+
+test "a day's measurements are true, or say why they may not be" (seed: u32, steps: Steps) {
+  var rng = random.new(seed), simulator = Simulator(seed)
+  var is_set_up = false, has_moved = false, is_level = true, chosen: Reflector? = none
+  for step in steps {
+    match step {
+      :set_up => {
+        if simulator.set_up(edit rng) { (is_set_up, has_moved) = (true, false) }
+        (is_level, chosen) = (true, simulator.target())
+      }
+      :bump(is_hard) => {
+        _ = simulator.ask(:sim(:bump(if is_hard { 3600 } else { 100 })))
+        (has_moved, is_level) = (true, is_level and not is_hard)
+      }
+      :place => if simulator.ask(:sim(:place(any_spot(edit rng)))).answer is :done {
+        (has_moved, is_level) = (true, false)
+      }
+      :level => {
+        _ = simulator.ask(:level)
+        is_level = true
+      }
+      :search => {
+        _ = simulator.ask(:search(rng.between(-angles.full_turn, angles.full_turn)))
+        chosen = simulator.target()
+      }
+      :find_assistant => {
+        for _ in 0..13 {
+          _ = simulator.ask(:search(angles.full_turn))
+          if simulator.target() == :assistant { break }
+        }
+
+        chosen = simulator.target()
+      }
+      :walk => _ = simulator.ask(:sim(:walk([any_spot(edit rng)])))
+      :flip => _ = simulator.ask(:flip)
+    }
+
+    for _ in 0..40 {
+      simulator.tick()
+      reply = simulator.ask(:measure(if rng.chance(0.5) { Faces.both } else { :current }))
+      expect (reply.setup is :invalid) == has_moved
+      expect (reply.answer is :refused(:out_of_level)) == not is_level
+      :measured(measurement) = reply.answer else continue
+      expect (measurement.point is not none) == (is_set_up and not has_moved)
+      expect simulator.target() == chosen or measurement.warnings.has(:relocked)
+      simulator.check_against_truth(measurement)
+    }
+  }
+}
