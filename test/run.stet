@@ -3,18 +3,66 @@
 import exec
 import net
 import settings
+import tasks
+import server/listener { Connection }
 
 fn main() {
   program = Env.get("PROGRAM") else panic("PROGRAM isn't set")
   port = settings.port("PORT") else panic("PORT isn't set")
-  command = exec.any_program(program, ["--listen", "127.0.0.1:{port}"])
+  command = exec.any_program(program, ["--listen", "127.0.0.1:{port}", "--seed", "7"])
   :started(server) = exec.start(command, exec.Start { output: :pipe, error: :inherit })
     else panic("the server didn't start")
   if Exec.stream(server, :output)?.next() is none { panic("the server didn't start") }
 
-  caller = net.connect("127.0.0.1", port)
-  caller.add("MARKS\n".bytes)
-  if not (caller.next() else []).starts_with("OK A=") { panic("no marks") }
+  socket = net.connect("127.0.0.1", port)
+  var surveyor = listener.wrap_outgoing(socket.id(), 30s)
+  set_up(edit surveyor)
+  find(edit surveyor, "assistant")
+
+  // This is the longest route that fits on a line.
+  ask(edit surveyor, "SIM WALK{" 9 9 9 5".repeat(127)}", "OK")
+  _ = tasks.map_index(200, _ => watch(port))
+
+  ask(edit surveyor, "SIM BUMP", "OK setup=invalid")
+  surveyor.send("MEASURE\n".repeat(2000))
+  for _ in 0..2000 { hear(edit surveyor, "ERR out_of_level setup=invalid") }
 
   if exec.stop(server, :term, 10s) is not :exited(0) { panic("the server didn't stop cleanly") }
+}
+
+fn set_up(edit surveyor: Connection) {
+  for mark in ["A", "C", "D"] {
+    find(edit surveyor, mark)
+    ask(edit surveyor, "SIGHT {mark}", "OK hz=")
+  }
+
+  ask(edit surveyor, "FIT", "OK station=")
+}
+
+fn find(edit surveyor: Connection, reflector: Str) {
+  for _ in 0..13 {
+    ask(edit surveyor, "SEARCH", "OK hz=")
+    surveyor.send("SIM TRUTH\n")
+    if surveyor.read_line(1024).contains(" reflector={reflector} ") { return }
+  }
+
+  panic("{reflector} wasn't found")
+}
+
+// Tracks for a second, in which the assistant is walking in plain sight.
+fn watch(port: net.Port) {
+  socket = net.connect("127.0.0.1", port)
+  var watcher = listener.wrap_outgoing(socket.id(), 30s)
+  ask(edit watcher, "TRACK ON", "OK")
+  for _ in 0..5 { hear(edit watcher, "EVENT OK hz=") }
+}
+
+fn ask(edit connection: Connection, line: Str, start: Str) {
+  connection.send("{line}\n")
+  hear(edit connection, start)
+}
+
+fn hear(edit connection: Connection, start: Str) {
+  reply = connection.read_line(1024).utf8_lossy()
+  if not reply.starts_with(start) { panic("expected {start}, and got {reply}") }
 }
