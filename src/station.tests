@@ -122,3 +122,19 @@ test "a target that stays hidden is given up" {
   station.lock_nearest()
   expect station.watch([vec2(50.0, 18.0)]) == ["[]", "lost_sight", "no_target"]
 }
+
+test "the assistant can walk right through the instrument" {
+  var station = Station(1)
+  station.find(:assistant)
+  expect station.watch([vec2(50.0, 40.0)]) == ["[]", "lost_sight"]
+  expect station.world.echo(:assistant) is none
+}
+
+test "the tallest reflector isn't too steep from close by, however the instrument leans" {
+  var station = Station(1)
+  for degrees in 0..360 {
+    station.place(vec2(72.0, 30.0) + angles.rotate(vec2(1.55, 0.0), F64(degrees).to_radians()))
+    station.bump(3600)
+    expect station.world.echo(:shed) is not none
+  }
+}
