@@ -1,10 +1,11 @@
 # Notes
 
 ## Open questions about the spec
-- **What are "badly placed" marks?** Taken both ways. A fit is refused if the marks are bunched, nearly in a line or all to one side, and also if a mark isn't where its published coordinates say.
+- **What are "badly placed" marks?** Taken both ways. A fit is refused if the marks are bunched, nearly in a line or all in a narrow view, and also if a mark isn't where its published coordinates say.
 - **Does a measurement after a bump fail, or only say so?** It says so. Angles and distances are still true, so they're returned. Coordinates aren't, so they're left out.
 - **Does each caller get an instrument?** No. There's one, as in the field, so that a setup outlives a dropped connection and a second caller can bump the tripod.
 - **Should the motors take time?** They don't. Only the assistant's walk and the tracker run in real time.
+- **How much can a warning know?** What a real instrument could. One that's aimed at a lone wrong reflector gives no warning until that's sighted as a mark, and disagrees with the setup or another sight.
 
 ## Rules that must always hold
 1. I never get a distance through a tree or a fence.
@@ -14,3 +15,19 @@
 5. Measuring with the telescope flipped both ways cancels the alignment errors.
 6. If the instrument may have locked onto the wrong reflector, I'm warned.
 7. After a good setup, the coordinates that I get are where the reflector really is.
+
+## Other rules
+- Each alignment error is 20" to 60". Noise adds up to about 1" to a measured angle and 1 mm to a distance. `ANGLES` has the errors and no noise.
+- A lock always follows its target, with or without `TRACK ON`. If the target is hidden, the telescope goes on turning for 3 s, takes any reflector that comes into view, and otherwise lets go.
+- A reflector within 1.5 m of the instrument can't be seen. People and reflectors hide nothing.
+- `crowded` and `relocked` last until the next `LOCK`, `SEARCH` or `TURN`.
+- A refused `LOCK` or `SEARCH` lets go of the target, and the search stops at the end of its sweep.
+- A new sight of a mark replaces the old one. A sight with a warning is kept, and the fit judges it.
+- Sights are kept after a fit. `FORGET` and a refused fit leave the setup as it was.
+- `misfit` names the mark with the largest residual, which with only three may not be the one at fault.
+- A bump shifts the tripod by a few centimeters, twists it by up to 0.25°, and never lessens its lean. The lock survives it, but not `SIM PLACE`.
+- A bump or a move before any fit also gives `setup=invalid`.
+- The tripod and the assistant stay on the lot, and 25 cm from trees and fences. A refused walk leaves the last one going.
+- A request that takes the instrument does so even if it's then refused.
+- A caller that's silent for 10 minutes is hung up on, unless it's tracking. One that reads its events too slowly misses some.
+- A blank line gets no reply.
