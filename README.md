@@ -105,4 +105,4 @@ Proved, for every call that returns:
 
 The 10 mm limit is checked on every fit.
 
-The rest is only tested. That includes that a good shot does get a measurement, the fit's arithmetic, that two-face coordinates are within 1 cm of the truth, searching, coasting, `mark_mismatch`, reading requests, the wording of the other fields, and events and connections.
+The rest is only tested. That includes that a good shot does get a measurement, the fit's arithmetic, that `MEASURE BOTH` gives the mean, that two-face coordinates are within 1 cm of the truth, searching, coasting, `mark_mismatch`, reading requests, the wording of the other fields, and events and connections.

@@ -3,6 +3,7 @@
 import ./commands
 import ./replies { Reply }
 import ./requests { Request }
+import ./resection
 import ./station { Station }
 
 pub type CallerId = distinct Int
@@ -35,6 +36,15 @@ pub fn Simulator.run(edit self, caller: CallerId, request: Request) -> Reply {
       and identical(@station.sights, old @station.sights)
   }
 
+  claim identical(result.setup, @station.setup)
+  claim if request is :sim(:bump(_)) { result.setup is :invalid }
+
+  // A position only ever comes from a fit to well-placed marks.
+  claim if result.answer is :fitted(_, _) { resection.are_well_placed(@station.sights) }
+  claim if @station.setup is :valid(_) and not identical(@station.setup, old @station.setup) {
+    result.answer is :fitted(_, _)
+  }
+
   // Until a fit succeeds, an invalid setup stays so, and every reply says it.
   claim if old @station.setup is :invalid and result.answer is not :fitted(_, _) {
     @station.setup is :invalid and result.setup is :invalid
@@ -42,6 +52,11 @@ pub fn Simulator.run(edit self, caller: CallerId, request: Request) -> Reply {
 
   claim if result.answer is :measured(measurement) {
     @station.has_clear_shot() and (measurement.point is not none) == (result.setup is :valid(_))
+  }
+
+  claim if result.answer is :measured(measurement) and @station.telescope.lock is some(lock) {
+    measurement.warnings.has(:crowded) == lock.is_crowded
+      and measurement.warnings.has(:relocked) == lock.was_relocked
   }
 
   if request is :release { @release(caller) }
