@@ -88,7 +88,7 @@ Any caller may send these at any time.
 | `SIM TRUTH` | Says where the instrument and the assistant really are, and which reflector is locked | |
 
 ### The lot
-It runs 100 m east and 80 m north. The tripod starts at 50,40 and the assistant at 60,44. There are trees at 58,52, 35,45, 25,32, 76,52 and 40,62, a tall fence from 40,22 to 66,22, and one that can be seen over from 20,52 to 32,66. Prisms on a post and a shed are there to be surveyed. It has these traps:
+It runs 100 m east and 80 m north. The tripod starts at 50,40 and the assistant at 60,44. There are trees at 58,52, 35,45, 25,32, 76,52 and 40,62, whose radii are 0.4, 0.6, 0.5, 0.8 and 1.2 m. A fence 2.4 m tall runs from 40,22 to 66,22, and one of 1.1 m, which can be seen over, from 20,52 to 32,66. Both are 10 cm thick. Prisms on a post and a shed are there to be surveyed. It has these traps:
 - A, E and B are in a line, D and F are close together, and G is behind the tall fence.
 - H has been knocked 9 cm from its published place.
 - A road sign just past B reflects like a prism.

@@ -70,3 +70,9 @@ pub fn mean_of_faces(one: Reading, two: Reading) -> Reading {
     turn_between(one.vertical, other.vertical) / 2,
   )
 }
+
+// Two readings are no more than `steps` apart on either circle, by the shorter way round.
+pub spec fn are_within(steps: Int, a: Reading, b: Reading) -> Bool {
+  (sideways, downward) = ((a.horizontal - b.horizontal).abs(), (a.vertical - b.vertical).abs())
+  min(sideways, 3_600_000 - sideways) <= steps and min(downward, 3_600_000 - downward) <= steps
+}

@@ -1,4 +1,5 @@
 import random
+import ./site_plan
 
 fn eye(east: F64, north: F64) -> Point { above(vec2(east, north), 1.6) }
 
@@ -7,6 +8,36 @@ test "a tree hides what's behind it, and not what's in front or beside" {
   expect is_clear(eye(58.0, 40.0), eye(58.0, 51.5))
   expect not is_clear(eye(58.39, 40.0), eye(58.39, 60.0))
   expect is_clear(eye(58.41, 40.0), eye(58.41, 60.0))
+}
+
+test "each tree on the plan stands where it's listed, and is as thick" {
+  tree = each(site_plan.trees)
+  side = each(-1.0, 1.0)
+  for (beyond, is_seen) in [(-0.01, false), (0.01, true)] {
+    (east, north) = (tree.east, tree.north)
+    aside = side * (tree.radius + beyond)
+    expect is_clear(eye(east + aside, north - 3.0), eye(east + aside, north + 3.0)) == is_seen
+    expect is_clear(eye(east - 3.0, north + aside), eye(east + 3.0, north + aside)) == is_seen
+  }
+}
+
+test "each fence runs between its listed ends, and is as high" {
+  (start, end, height) =
+    each((vec2(40.0, 22.0), vec2(66.0, 22.0), 2.4), (vec2(20.0, 52.0), vec2(32.0, 66.0), 1.1))
+  along = (end - start).scale(1.0 / (end - start).length())
+  across = vec2(along.y, -along.x)
+  nudge = along.scale(0.01)
+  crossings = [
+    (start - nudge, height - 0.01, true),
+    (start + nudge, height - 0.01, false),
+    (end - nudge, height - 0.01, false),
+    (end + nudge, height - 0.01, true),
+    (end - nudge, height + 0.01, true),
+  ]
+
+  for (spot, up, is_seen) in crossings {
+    expect is_clear(above(spot - across, up), above(spot + across, up)) == is_seen
+  }
 }
 
 test "a tall fence hides what's behind it, even end on" {
@@ -25,8 +56,10 @@ test "a low fence can be seen over, but not walked through" {
 test "there's no room off the lot or against an obstacle" {
   expect has_room_at(vec2(0.0, 0.0)) and has_room_at(vec2(100.0, 80.0))
   expect not has_room_at(vec2(each(-0.1, 100.1, F64.nan(), F64.infinity()), 40.0))
-  expect not has_room_at(vec2(58.6, 52.0))
-  expect not has_room_at(vec2(50.0, 22.2))
+  expect not has_room_at(vec2(50.0, each(-0.1, 80.1)))
+  expect not has_room_at(vec2(each(58.6, 58.64), 52.0)) and has_room_at(vec2(58.66, 52.0))
+  expect not has_room_at(vec2(50.0, each(22.2, 22.29))) and has_room_at(vec2(50.0, 22.31))
+  expect not has_room_at(vec2(each(39.76, 66.24), 22.0))
 }
 
 // A slow model: whether one point is in an obstacle that has grown by `slack` on every side.

@@ -5,6 +5,7 @@ import ./replies { Reply }
 import ./requests { Request }
 import ./resection
 import ./station { Station }
+import ./telescope
 
 pub type CallerId = distinct Int
 
@@ -16,7 +17,11 @@ pub type Simulator {
 
 pub fn Simulator.new(seed: Int) -> Simulator { Simulator { station: Station(seed) } }
 
-pub fn Simulator.tick(edit self) { @station.tick() }
+pub fn Simulator.tick(edit self) {
+  claim telescope.keeps_doubts(old @station.telescope.lock, @station.telescope.lock)
+
+  @station.tick()
+}
 
 pub fn Simulator.admit(edit self) -> CallerId {
   @callers_so_far += 1
@@ -57,6 +62,16 @@ pub fn Simulator.run(edit self, caller: CallerId, request: Request) -> Reply {
   claim if result.answer is :measured(measurement) and @station.telescope.lock is some(lock) {
     measurement.warnings.has(:crowded) == lock.is_crowded
       and measurement.warnings.has(:relocked) == lock.was_relocked
+  }
+
+  claim if result.answer is :aim(aim) and @station.telescope.lock is some(lock) {
+    aim.warnings.has(:crowded) == lock.is_crowded
+      and aim.warnings.has(:relocked) == lock.was_relocked
+  }
+
+  // No other request clears a lock's warnings, or changes its target.
+  claim if request is not (:lock | :search(_)) {
+    telescope.keeps_doubts(old @station.telescope.lock, @station.telescope.lock)
   }
 
   if request is :release { @release(caller) }

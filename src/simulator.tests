@@ -5,6 +5,7 @@ import ./lot { Spot }
 import ./station { Faces, Measurement }
 import ./world { Reflector }
 import ./angles
+import ./site_plan
 
 fn Simulator.ask(edit self, request: Request) -> Reply { @run(CallerId(1), request) }
 
@@ -27,6 +28,7 @@ fn Simulator.set_up(edit self, edit rng: random.Rng) -> Bool {
 fn Simulator.check_against_truth(self, measurement: Measurement) {
   world = @station.world
   truth = world.position_of(@target() else panic("a measurement has a target"))
+  expect not site_plan.is_obstructed(world.tripod.position, truth)
   expect measurement.distance.is_near((truth - world.tripod.position).length(), 0.00101)
   if measurement.point is some(point) and measurement.faces is :both {
     expect (point - truth).length() < 0.010

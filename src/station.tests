@@ -1,4 +1,5 @@
 import vectors { vec2 }
+import ./site_plan
 import ./world { Reflector }
 
 // Locks onto a reflector, by an aim that only a test could know.
@@ -106,6 +107,32 @@ test "the telescope coasts past a tree in either face, and says that it has relo
   expect station.measure(:both).warnings == []
 }
 
+test "no distance comes from behind any tree" {
+  tree = each(site_plan.trees)
+  var station = Station(1)
+  station.place(vec2(tree.east, tree.north + 9.0))
+  station.level()
+  (west, east) = (vec2(tree.east - 2.5, tree.north - 2.0), vec2(tree.east + 2.5, tree.north - 2.0))
+  _ = station.watch([west])
+  station.find(:assistant)
+  expect station.watch([east]) == ["[]", "lost_sight", "[relocked]"]
+}
+
+test "a bump that hides the target stops the distances before the tracker has noticed" {
+  var station = Station(1)
+
+  // From here, the line to E just clears the tree at 58,52.
+  station.place(vec2(63.34, 41.0))
+  station.level()
+  station.find(:mark(:e))
+  for _ in 0..100 {
+    if station.world.is_in_sight(:mark(:e)) { station.bump(0) }
+  }
+
+  expect station.aim().lock is :locked
+  expect station.measure(each(Faces.all)) fails :lost_sight
+}
+
 test "behind the tall fence, the vest steals the lock" {
   var station = Station(1)
   station.find(:assistant)
@@ -113,6 +140,22 @@ test "behind the tall fence, the vest steals the lock" {
   station.lock_nearest()
   expect station.watch([vec2(60.0, 18.0)]) == ["[]", "lost_sight", "[relocked]"]
   expect station.telescope.lock?.target == :vest
+}
+
+test "a lock's warnings outlast all that doesn't choose a new target" {
+  var station = Station(1)
+
+  // The assistant stands in front of mark E, and then goes behind a tree.
+  _ = station.watch([vec2(50.0, 70.0)])
+  station.find(:assistant)
+  _ = station.watch([vec2(38.0, 70.0), vec2(32.0, 70.0)])
+  expect station.aim().warnings == [:crowded, :relocked]
+
+  for _ in 0..2 {
+    each(station.flip(), station.level(), station.bump(0), station.tick(), station.forget_all())
+    expect station.aim().warnings == [:crowded, :relocked]
+    expect station.measure(each(Faces.all)).warnings == [:crowded, :relocked]
+  }
 }
 
 test "a target that stays hidden is given up" {

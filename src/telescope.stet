@@ -1,5 +1,5 @@
 // The motorized telescope: where it points, and how it finds a reflector and follows it.
-import ./angles { Reading, degree, full_turn }
+import ./angles { Face, Reading, degree, full_turn }
 import ./world { Echo, Reflector }
 
 const view_radius = degree  // The camera sees this far from its center, on each circle.
@@ -19,10 +19,23 @@ pub data Lock {
 // While its target is hidden, the telescope goes on turning, to meet it on the other side.
 pub fn Lock.is_coasting(self) -> Bool { @hidden_ticks > 0 }
 
+// The lock has every warning that it had, and it's on the same reflector unless it says otherwise.
+pub spec fn keeps_doubts(before: Lock?, after: Lock?) -> Bool {
+  if after is some(now) {
+    before is some(was)
+      and now.is_crowded == was.is_crowded
+      and (now.was_relocked or (now.target == was.target and not was.was_relocked))
+  } else {
+    true
+  }
+}
+
 pub type Telescope {
   pub readonly pointing: Reading = Reading { horizontal: 0, vertical: 90 * degree },
   pub readonly lock: Lock? = none,
 }
+  // A doubt never wears off. Only choosing a target afresh clears it.
+  claim every pub method except [lock_nearest, search] { keeps_doubts(old @lock, @lock) }
 
 pub fn Telescope.new() -> Telescope { Telescope {} }
 
@@ -33,6 +46,8 @@ pub fn Telescope.turn_to(edit self, pointing: Reading) {
 
 // Changes face, and stays on the same reflector.
 pub fn Telescope.flip(edit self, echoes: [Echo]) {
+  claim @lock == old @lock
+
   @pointing = @pointing.flipped()
   @recenter(echoes)
 }
@@ -45,6 +60,7 @@ pub fn Telescope.recenter(edit self, echoes: [Echo]) {
 // Locks onto the reflector that's nearest to the center of the view. If there's none, it lets go.
 pub fn Telescope.lock_nearest(edit self, echoes: [Echo]) {
   claim (@lock is not none) == echoes.any(echo => is_in_view(old @pointing, echo))
+  claim @tells_of_crowding(echoes, (old @pointing).face())
 
   // If any other reflector was in view, the lock says so.
   claim if @lock is some(lock) {
@@ -60,6 +76,8 @@ pub fn Telescope.lock_nearest(edit self, echoes: [Echo]) {
 // Sweeps a fan of light sideways, and locks onto the first reflector that it meets at any height.
 // If there's none, it stops at the end of the sweep.
 pub fn Telescope.search(edit self, sweep: Sweep, echoes: [Echo]) {
+  claim @tells_of_crowding(echoes, (old @pointing).face())
+
   current = @target_among(echoes)
   turns = List.filled_by(echoes.size, index => {
     difference = echoes[index].reading(@pointing.face()).horizontal - @pointing.horizontal
@@ -80,11 +98,9 @@ pub fn Telescope.search(edit self, sweep: Sweep, echoes: [Echo]) {
 
 // Keeps up with the target for one tick.
 pub fn Telescope.follow(edit self, echoes: [Echo]) {
-  // It never changes to another reflector without saying so, and a doubt never wears off.
-  claim if @lock is some(now) {
-    old @lock is some(was)
-      and (now.was_relocked
-        or (now.target == was.target and now.is_crowded == was.is_crowded and not was.was_relocked))
+  // Whatever it picks up after coasting is in doubt, even if that's the same reflector.
+  claim if old @lock is some(was) and was.is_coasting() and @lock is some(now) {
+    now.is_coasting() or now.was_relocked
   }
 
   lock = @lock else return
@@ -108,6 +124,7 @@ pub fn Telescope.follow(edit self, echoes: [Echo]) {
 
 fn Telescope.lock_onto(edit self, echo: Echo, echoes: [Echo]) {
   claim @lock is some(lock) and lock.target == echo.source
+  claim @tells_of_crowding(echoes, (old @pointing).face())
   claim if @lock is some(lock) and is_in_view(old @pointing, echo) {
     every other in echoes {
       if is_in_view(old @pointing, other) and other.source != echo.source { lock.is_crowded }
@@ -123,6 +140,14 @@ fn Telescope.lock_onto(edit self, echo: Echo, echoes: [Echo]) {
       and separation(@pointing, other.reading(face)) <= 2 * view_radius
   )
   @lock = Lock { target: echo.source, is_crowded }
+}
+
+// A lock is marked as crowded just when another reflector is within 2 degrees on both circles.
+pub spec fn Telescope.tells_of_crowding(self, echoes: [Echo], face: Face) -> Bool {
+  lock = @lock else return true
+  lock.is_crowded == any other in echoes {
+    other.source != lock.target and angles.are_within(20_000, @pointing, other.reading(face))
+  }
 }
 
 // Where the target is in `echoes`, if the telescope still has it in sight.

@@ -3,9 +3,11 @@ fn bearing(tenths: Int) -> Reading {
   Reading { horizontal: angles.wrap(tenths * 1000), vertical: 90 * degree }
 }
 
-fn echo_at(source: Reflector, tenths: Int) -> Echo {
-  Echo { source, face_one: bearing(tenths), face_two: bearing(tenths).flipped(), distance: 20.0 }
+fn echo_from(source: Reflector, direction: Reading) -> Echo {
+  Echo { source, face_one: direction, face_two: direction.flipped(), distance: 20.0 }
 }
+
+fn echo_at(source: Reflector, tenths: Int) -> Echo { echo_from(source, bearing(tenths)) }
 
 test "a lock takes the reflector nearest the center, and notes a second one" {
   var telescope = Telescope()
@@ -57,4 +59,23 @@ test "a flip keeps the lock, and a turn lets go" {
 
   telescope.turn_to(bearing(5))
   expect telescope.lock is none
+}
+
+test "the view reaches 1 degree, and crowding 2, on each circle and in each face" {
+  (sideways, downward) = each((1, 0), (-1, 0), (0, 1), (0, -1))
+  var telescope = Telescope()
+  if each(true, false) { telescope.flip([]) }
+  center = copy telescope.pointing
+  for beyond in [0, 1] {
+    edge = 10_000 + beyond
+    telescope.turn_to(center)
+    telescope.lock_nearest([echo_from(:post, bearing(0).plus(sideways * edge, downward * edge))])
+    expect (telescope.lock is none) == (beyond == 1)
+
+    apart = 20_000 + beyond
+    other = echo_from(:sign, bearing(0).plus(sideways * apart, downward * apart))
+    telescope.turn_to(center)
+    telescope.search(full_turn, [echo_at(:post, 0), other])
+    expect telescope.lock?.is_crowded == (beyond == 0)
+  }
 }
