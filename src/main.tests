@@ -26,7 +26,10 @@ fn number(reply: Str, name: Str) -> F64 {
 
 test "MARKS lists the published coordinates" with scenarios {
   with_server(() => {
-    expect ask("MARKS").starts_with("OK A=10.000,70.000,102.400 B=90.000,72.000,104.020 C=")
+    expect ask("MARKS")
+      == "OK A=10.000,70.000,102.400 B=90.000,72.000,104.020 C=85.000,10.000,103.300"
+        + " D=12.000,8.000,101.820 E=50.000,71.000,103.210 F=15.000,14.000,101.940"
+        + " G=60.000,5.000,102.750 H=92.000,40.000,103.740 setup=unset"
     expect ask("\r\n  marks \r") == ask("MARKS")
   })
 }
@@ -182,6 +185,14 @@ test "a refused fit says why, and can be mended" with scenarios {
   })
 }
 
+test "a caller hears of a mismatch on a crowded lock" with scenarios {
+  with_server(() => {
+    _ = set_up(["A", "C", "D"])
+    find("sign")
+    expect field(ask("SIGHT B"), "warn") == "crowded,mark_mismatch"
+  })
+}
+
 test "the telescope follows the assistant in real time" with scenarios {
   with_server(() => {
     _ = set_up(["A", "C", "D"])
@@ -220,6 +231,23 @@ test "a tracking caller hears of the walk, the tree and the relock" with scenari
     expect story == ["none", "EVENT ERR lost_sight setup=unset", "relocked"]
 
     expect listen("surveyor", "TRACK OFF\n", 2s).last() == "OK setup=unset"
+  })
+}
+
+test "a crowded lock that's lost and found has both warnings, in either face" with scenarios {
+  with_server(() => {
+    // The assistant stands in front of mark E, and then goes behind a tree.
+    _ = ask("SIM WALK 50 70", "trainer")
+    wait(25s)
+    find("assistant")
+    _ = ask("SIM WALK 32 70", "trainer")
+    wait(15s)
+    for line in ["ANGLES", "MEASURE", "FLIP", "MEASURE", "MEASURE BOTH"] {
+      expect field(ask(line), "warn") == "crowded,relocked"
+    }
+
+    expect field(listen("watcher", "TRACK ON\n", 1s)[1], "warn") == "crowded,relocked"
+    expect field(ask("LOCK"), "warn") == "none"
   })
 }
 

@@ -25,6 +25,20 @@ pub data Reply { answer: Answer, setup: Setup }
 pub fn Reply.line(self) -> Text {
   claim if @setup is :invalid { result.ends_with(" setup=invalid") }
 
+  // A refusal gives its reason and the setup, so no distance can come with it.
+  claim if @answer is :refused(refusal) {
+    ["unset", "valid", "invalid"].any(setup => result == "ERR {refusal.name} setup={setup}")
+  }
+
+  // Every warning is sent.
+  claim if @answer is :aim(aim) {
+    every warning in aim.warnings { result.contains(warning.name) }
+  }
+
+  claim if @answer is :measured(measurement) {
+    every warning in measurement.warnings { result.contains(warning.name) }
+  }
+
   ending = match @setup {
     :unset => " setup=unset"
     :valid(_) => " setup=valid"
@@ -94,6 +108,8 @@ fn circles(reading: Reading) -> Text {
 fn degrees(angle: Angle) -> Text { "{angle / degree}.{(angle % degree).zero_pad(4)}" }
 
 fn warning_field(warnings: [Warning]) -> Text {
+  claim every warning in warnings { result.contains(warning.name) }
+
   if warnings.is_empty() { return "warn=none" }
   "warn={warnings.map(warning => warning.name).join(",")}"
 }

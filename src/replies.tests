@@ -1,0 +1,33 @@
+import vectors { vec3 }
+import ./resection { Pose }
+
+const pose: Pose = Pose { position: vec3(50.0, 40.0, 103.0), heading: -0.5 }
+const reading: Reading = Reading { horizontal: 3_599_999, vertical: 2_700_050 }
+
+fn line_of(take answer: Answer, setup: Setup = :unset) -> Text { Reply { answer, setup }.line() }
+
+test "a measurement is worded in full, with coordinates only if it has them" {
+  shot = Measurement { reading, distance: 12.3456, faces: :current, point: none, warnings: [] }
+  expect line_of(:measured(shot), :invalid)
+    == "OK hz=359.9999 v=270.0050 sd=12.346 face=two warn=none setup=invalid"
+
+  located = Measurement { ..shot, point: vec3(-1.0004, 2.0006, 103.5) }
+  expect line_of(:measured(located), :valid(pose))
+    == "OK hz=359.9999 v=270.0050 sd=12.346 face=two point=-1.000,2.001,103.500"
+      + " warn=none setup=valid"
+}
+
+test "warnings have commas between them, and none hides another" {
+  aim = Aim { reading, lock: :coasting, warnings: [:crowded, :relocked, :out_of_level] }
+  expect line_of(:aim(aim))
+    == "OK hz=359.9999 v=270.0050 target=coasting warn=crowded,relocked,out_of_level setup=unset"
+}
+
+test "a fit is worded in full, and so is each reason to refuse one" {
+  expect line_of(:fitted(Fit { pose, worst_mark: :c, worst_residual: 0.0014 }, [:b, :c, :a]))
+    .starts_with(
+      "OK station=50.000,40.000,103.000 heading=331.3521 marks=B,C,A worst=C residual=0.001 "
+    )
+  expect line_of(:bad_fit(:narrow_view)) == "ERR narrow_view setup=unset"
+  expect line_of(:bad_fit(:misfit(:h, 0.0621))) == "ERR misfit worst=H residual=0.062 setup=unset"
+}
