@@ -38,6 +38,8 @@ pub type BadFit =
 pub fn fit(sights: [Sight]) -> Fit fails BadFit {
   claim if succeeds { are_well_placed(sights) }
   claim if are_well_placed(sights) and sights.size >= 3 { succeeds or fails :misfit(_, _) }
+  claim if succeeds { lands_on_marks(result.pose, sights) }
+  claim if fails :misfit(_, _) { not lands_on_marks(least_squares(sights), sights) }
 
   // Marks on one straight line never give a position.
   claim if succeeds {
@@ -55,7 +57,12 @@ pub fn fit(sights: [Sight]) -> Fit fails BadFit {
   pose = least_squares(sights)
   worst = sights.max_by(sight => pose.residual(sight)) else panic("there are sights")
   worst_residual = pose.residual(worst)
-  if not (worst_residual <= max_residual) { fail BadFit.misfit(worst.mark, worst_residual) }
+
+  // This asks of each sight, since `max_by` would pass over a residual that's NaN.
+  if not sights.all(sight => pose.residual(sight) <= max_residual) {
+    fail BadFit.misfit(worst.mark, worst_residual)
+  }
+
   Fit { pose, worst_mark: worst.mark, worst_residual }
 }
 
@@ -108,6 +115,11 @@ fn has_wide_view(sights: [Sight]) -> Bool {
       b => angles.turn_between(a.reading.horizontal, b.reading.horizontal).abs() >= min_spread
     )
   )
+}
+
+// Every sight lands within 10 mm of its mark.
+pub spec fn lands_on_marks(pose: Pose, sights: [Sight]) -> Bool {
+  every sight in sights { pose.residual(sight) <= 0.010 }
 }
 
 // Three of the marks each stand 10 m or more off the line through the other two, and two of the

@@ -47,6 +47,36 @@ test "a mark that's 3 cm out in any direction is named" {
   expect fit(sights_of([:a, :b, :d, :e]) + [moved]) fails :misfit(:c, _)
 }
 
+test "a sight may land 10 mm from its mark, and no further" {
+  // The fit spreads a mark's error in height evenly, so a quarter of it goes to each sight.
+  up = each(1.0, -1.0)
+  others = sights_of([:a, :b, :d])
+  near = sight_of(:c, Mark.c.published() + vec3(0.0, 0.0, up * 0.0131), center, 0)
+  found = fit(others + [near])
+  expect found.worst_mark == :c and found.worst_residual.is_near(0.0098, 0.0001)
+
+  far = sight_of(:c, Mark.c.published() + vec3(0.0, 0.0, up * 0.0136), center, 0)
+  expect fit(others + [far]) fails :misfit(:c, _)
+}
+
+test "the view may be 45 degrees wide, and no narrower" {
+  // Only the angles matter here, so a view that's wide enough goes on to be a misfit.
+  for (spread, is_narrow) in [(449_999, true), (450_000, false)] {
+    start = Reading { horizontal: each(0, 340 * degree), vertical: 90 * degree }
+    sights = [(Mark.a, 0), (Mark.c, 100), (Mark.d, spread)].map(((mark, turn)) => Sight {
+      mark,
+      reading: start.plus(turn, 0),
+      distance: 50.0,
+    })
+
+    if is_narrow {
+      expect fit(sights) fails :narrow_view
+    } else {
+      expect fit(sights) fails :misfit(_, _)
+    }
+  }
+}
+
 test "three marks are refused if any sight is of some other reflector on the lot" {
   world = World(1)
   targets = Mark.all.map(mark => mark.published())

@@ -46,6 +46,12 @@ pub fn Simulator.run(edit self, caller: CallerId, request: Request) -> Reply {
 
   // A position only ever comes from a fit to well-placed marks.
   claim if result.answer is :fitted(_, _) { resection.are_well_placed(@station.sights) }
+  claim if result.answer is :fitted(fit, _) {
+    @station.setup is :valid(pose)
+      and identical(pose, fit.pose)
+      and resection.lands_on_marks(pose, @station.sights)
+  }
+
   claim if @station.setup is :valid(_) and not identical(@station.setup, old @station.setup) {
     result.answer is :fitted(_, _)
   }

@@ -208,6 +208,12 @@ pub fn Station.forget_all(edit self) { @sights.clear() }
 
 pub fn Station.fit(edit self) -> Fit fails BadFit {
   claim if succeeds { resection.are_well_placed(@sights) and @setup is :valid(_) }
+  claim if succeeds {
+    @setup is :valid(pose)
+      and identical(pose, result.pose)
+      and resection.lands_on_marks(pose, @sights)
+  }
+
   claim if fails { identical(@setup, old @setup) }
 
   found = resection.fit(@sights)

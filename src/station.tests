@@ -81,6 +81,23 @@ test "no fit that includes the damaged mark is accepted" {
   }
 }
 
+test "nor is one that has mark G too, from where that can be seen" {
+  var station = Station(each(0..3))
+  station.place(vec2(80.0, 20.0))
+  station.level()
+  sound = [Mark.a, :b, :c, :d, :e, :f].filter(mark => station.world.echo(:mark(mark)) is not none)
+  expect sound.size >= 5
+  for chosen in 0..1 << sound.size {
+    station.forget_all()
+    _ = station.sight_all([Mark.g, :h])
+    for at, mark in sound {
+      if ((chosen >> at) & 1) == 1 { _ = station.sight_all([mark]) }
+    }
+
+    expect station.fit() fails _
+  }
+}
+
 // Follows the assistant along a route, and returns each change in what a measurement says.
 fn Station.watch(edit self, route: [Spot]) -> List<Text> {
   @send_assistant(route)
