@@ -75,6 +75,10 @@ pub fn Simulator.run(edit self, caller: CallerId, request: Request) -> Reply {
       and aim.warnings.has(:relocked) == lock.was_relocked
   }
 
+  claim if request is :sight(mark) and result.answer is :measured(measurement) {
+    measurement.warnings.has(:mark_mismatch) == (old @station).disputes(mark, measurement)
+  }
+
   // No other request clears a lock's warnings, or changes its target.
   claim if request is not (:lock | :search(_)) {
     telescope.keeps_doubts(old @station.telescope.lock, @station.telescope.lock)

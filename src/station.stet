@@ -42,10 +42,12 @@ pub type Station {
   pub readonly world: World,
   pub readonly telescope: Telescope,
   pub readonly setup: Setup = :unset,
-  pub readonly sights: List<Sight> = [],  // one for each mark at most
+  pub readonly sights: List<Sight> = [],
   pub readonly ticks: Int = 0,
   noise: random.Rng,
 }
+  // One mark can't count twice toward a fit.
+  claim every mark: Mark { @sights.count(sight => sight.mark == mark) <= 1 }
   // No setup or sight outlasts a movement of the tripod.
   claim every method {
     (identical(@world.tripod.position, old @world.tripod.position)
@@ -142,6 +144,13 @@ pub fn Station.search(edit self, sweep: Sweep) {
 pub fn Station.measure(edit self, faces: Faces) -> Measurement {
   claim if succeeds { @has_clear_shot() }
   claim if succeeds { (result.point is not none) == (@setup is :valid(_)) }
+
+  // The coordinates are where the angles and the distance that come with them lead.
+  claim if succeeds and @setup is :valid(pose) {
+    identical(result.point, some(pose.locate(result.reading.offset(result.distance))))
+  }
+
+  claim if succeeds { not result.warnings.has(:mark_mismatch) }
   claim if succeeds and @telescope.lock is some(held) {
     result.warnings.has(:crowded) == held.is_crowded
       and result.warnings.has(:relocked) == held.was_relocked
@@ -182,12 +191,21 @@ fn shoot(echo: Echo, face: angles.Face, edit noise: random.Rng) -> (Reading, F64
 
 // Measures the locked reflector in both faces, and keeps that as the sight of `mark`.
 pub fn Station.sight(edit self, mark: Mark) -> Measurement {
+  claim if succeeds {
+    result.warnings.has(:mark_mismatch) == (old self).disputes(mark, result)
+  }
+
+  claim if fails { identical(@sights, old @sights) }
+
   var measurement = @measure(:both)
   sight = Sight { mark, reading: measurement.reading, distance: measurement.distance }
   @forget(mark)
 
   is_misplaced =
     measurement.point is some(point) and (point - mark.published()).length() > mark_tolerance
+  prove is_misplaced == (@setup is :valid(pose) and pose.residual(sight) > 0.02)
+  prove @sights.any(other => are_at_odds(sight, other))
+    == (old @sights).any(other => other.mark != mark and disagree(sight, other))
   if is_misplaced or @sights.any(other => are_at_odds(sight, other)) {
     measurement.warnings.push(:mark_mismatch)
   }
@@ -196,8 +214,23 @@ pub fn Station.sight(edit self, mark: Mark) -> Measurement {
   measurement
 }
 
+// Taken as a sight of `mark`, a measurement is over 2 cm from where the setup puts that mark, or
+// from how far it should be from the sight of another.
+pub spec fn Station.disputes(self, mark: Mark, measurement: Measurement) -> Bool {
+  sight = Sight { mark, reading: measurement.reading, distance: measurement.distance }
+  (@setup is :valid(pose) and pose.residual(sight) > 0.02)
+    or @sights.any(other => other.mark != mark and disagree(sight, other))
+}
+
+spec fn disagree(a: Sight, b: Sight) -> Bool {
+  seen = (a.offset() - b.offset()).length()
+  not seen.is_near((a.mark.published() - b.mark.published()).length(), 0.02)
+}
+
 // Even without a setup, two sights have to be as far apart as their marks are.
 fn are_at_odds(a: Sight, b: Sight) -> Bool {
+  claim result == disagree(a, b)
+
   known = (a.mark.published() - b.mark.published()).length()
   not (a.offset() - b.offset()).length().is_near(known, mark_tolerance)
 }

@@ -1,6 +1,6 @@
-import vectors { vec2 }
+import vectors { vec2, vec3 }
 import ./site_plan
-import ./world { Reflector }
+import ./world { Reflector, Tripod }
 
 // Locks onto a reflector, by an aim that only a test could know.
 fn Station.find(edit self, reflector: Reflector) {
@@ -69,6 +69,31 @@ test "with a valid setup, even a lone sight is checked, and a refused fit change
   expect station.sight_all([:h]) == [:mark_mismatch]
   expect station.fit() fails :too_few_marks
   expect station.setup == :valid(pose)
+}
+
+test "a sight is warned of once it's 2 cm from where the setup puts its mark" {
+  var station = Station(each(0..3))
+  direction = each(vec3(1.0, 0.0, 0.0), vec3(0.0, -1.0, 0.0), vec3(0.0, 0.0, 1.0))
+  Tripod { position, heading, .. } = copy station.world.tripod
+
+  // Noise moves a sight by less than 1.5 mm.
+  station.setup = :valid(Pose { position: position + direction.scale(0.0185), heading })
+  expect station.sight_all([:e]) == []
+  station.setup = :valid(Pose { position: position + direction.scale(0.0215), heading })
+  expect station.sight_all([:e]) == [:mark_mismatch]
+}
+
+test "with no setup, a sight is warned of once it's 2 cm at odds with any other" {
+  var station = Station(each(0..3))
+  farther = each(1.0, -1.0)
+
+  // The instrument is nearly on the line from A to C, so the error in A's distance all shows.
+  for (error, is_warned) in [(0.0175, false), (0.0225, true)] {
+    station.forget_all()
+    expect station.sight_all([:d, :a, :f]) == []
+    station.sights[1].distance += farther * error
+    expect station.sight_all([:c]).has(:mark_mismatch) == is_warned
+  }
 }
 
 test "no fit that includes the damaged mark is accepted" {
