@@ -14,7 +14,7 @@
 4. Once the tripod is bumped, every measurement says that the setup is invalid, and gives no coordinates, until I redo it from new sights.
 5. Measuring with the telescope flipped both ways cancels the alignment errors.
 6. If the instrument may have locked onto the wrong reflector, I'm warned.
-7. After a good setup, the coordinates that I get are where the reflector really is.
+7. After a good setup, the coordinates that I get in both faces are within 5 mm of where the reflector really is. A shot in one face, as every tracking event is, also carries the alignment errors, with no warning but its `face`. Those add at most 0.42 mm for each meter of distance, so it's within 6 cm anywhere on the lot.
 
 ## Other rules
 - Each alignment error is 20" to 60". Noise adds up to about 1" to a measured angle and 1 mm to a distance. `ANGLES` has the errors and no noise.

@@ -68,6 +68,8 @@ A request is a line of up to 1,024 bytes, in either case. Its reply is a line: `
 
 **Setup.** Every reply to a well-formed request ends with `setup=unset`, `valid` or `invalid`, and a measurement has coordinates (`point`) only while it's valid. A fit needs three marks that each stand 10 m off the line through the other two, two sights that are 45° apart, and no sight more than 10 mm from its mark. Bumping or moving the tripod makes the setup invalid, and drops the sights.
 
+**Accuracy.** `MEASURE BOTH` gives coordinates to 5 mm. `MEASURE` and every `EVENT` use one face, so the alignment errors can add up to 0.42 mm for each meter of distance, or about 5 cm across the lot.
+
 **Warnings** come in `warn`, with commas between them, or it's `none`.
 - `crowded`: another reflector was within 2° when the lock was made.
 - `relocked`: the target was hidden, and what the telescope picked up may be another.

@@ -131,10 +131,10 @@ fn set_up(marks: [Str]) -> Text {
   ask("FIT")
 }
 
-// Whether two replies agree about a field's three coordinates, to 3 mm.
-fn agree(name: Str, reply: Str, truth: Str) -> Bool {
+// Whether two replies agree about a field's three coordinates, by default to 3 mm.
+fn agree(name: Str, reply: Str, truth: Str, tolerance: F64 = 0.0031) -> Bool {
   (ours, theirs) = (field(reply, name), field(truth, name))
-  [0, 1, 2].all(axis => coordinate(ours, axis).is_near(coordinate(theirs, axis), 0.0031))
+  [0, 1, 2].all(axis => coordinate(ours, axis).is_near(coordinate(theirs, axis), tolerance))
 }
 
 fn coordinate(triple: Str, axis: Int) -> F64 {
@@ -164,6 +164,22 @@ test "a fit gives coordinates, and a bump takes them away until it's redone" wit
     expect field(set_up(["B", "C", "F"]), "setup") == "valid"
     find("shed")
     expect agree("point", ask("MEASURE BOTH"), ask("SIM TRUTH"))
+  })
+}
+
+test "a shot or an event in either face is off by no more than the misalignment" with scenarios {
+  with_server(() => {
+    _ = set_up(["A", "C", "D"])
+    find("shed")
+    truth = ask("SIM TRUTH")
+    for face in ["one", "two"] {
+      for shot in [ask("MEASURE"), listen("watcher-{face}", "TRACK ON\n", 1s)[1]] {
+        expect field(shot, "face") == face
+        expect agree("point", shot, truth, 0.005 + 0.00042 * number(shot, "sd"))
+      }
+
+      _ = ask("FLIP")
+    }
   })
 }
 

@@ -25,17 +25,27 @@ fn Simulator.set_up(edit self, edit rng: random.Rng) -> Bool {
   @ask(:fit).answer is :fitted(_, _)
 }
 
+// Searches once round at most, since the assistant may be hidden.
+fn Simulator.find_assistant(edit self) {
+  for _ in 0..13 {
+    _ = @ask(:search(angles.full_turn))
+    if @target() == :assistant { return }
+  }
+}
+
 fn Simulator.check_against_truth(self, measurement: Measurement) {
   world = @station.world
   truth = world.position_of(@target() else panic("a measurement has a target"))
   expect not site_plan.is_obstructed(world.tripod.position, truth)
   expect measurement.distance.is_near((truth - world.tripod.position).length(), 0.00101)
-  if measurement.point is some(point) and measurement.faces is :both {
-    expect (point - truth).length() < 0.010
+  if measurement.point is some(point) {
+    // In one face, 60" on each circle comes to 0.42 mm for each meter.
+    misalignment = if measurement.faces is :both { 0.0 } else { 0.00042 * measurement.distance }
+    expect (point - truth).length() < 0.005 + misalignment
   }
 }
 
-test "any fit that's accepted puts every reflector within a centimeter" (seed: u32) {
+test "any fit that's accepted puts every reflector where it is, in either face" (seed: u32) {
   var rng = random.new(seed), simulator = Simulator(seed)
   loop {
     _ = simulator.ask(:sim(:place(any_spot(edit rng))))
@@ -44,9 +54,33 @@ test "any fit that's accepted puts every reflector within a centimeter" (seed: u
 
   for _ in 0..13 {
     _ = simulator.ask(:search(angles.full_turn))
-    :measured(measurement) = simulator.ask(:measure(:both)).answer else panic("it's in sight")
-    expect measurement.point is not none
+    for _ in 0..2 {
+      _ = simulator.ask(:flip)
+      for faces in Faces.all {
+        :measured(measurement) = simulator.ask(:measure(faces)).answer else panic("it's in sight")
+        expect measurement.point is not none
+        simulator.check_against_truth(measurement)
+      }
+    }
+  }
+}
+
+test "the worst alignment errors keep to the limit over the lot's longest line" {
+  // These seeds give the largest error on both circles.
+  var simulator = Simulator(each(4517, 6671, 31054)), rng = random.new(1)
+  _ = simulator.ask(:sim(:place(vec2(0.0, 80.0))))
+  _ = simulator.ask(:sim(:walk([vec2(100.0, 30.0), vec2(100.0, 0.0)])))
+  for _ in 0..600 { simulator.tick() }
+  while not simulator.set_up(edit rng) {}
+  simulator.find_assistant()
+  if each(true, false) { _ = simulator.ask(:flip) }
+
+  for faces in Faces.all {
+    :measured(measurement) = simulator.ask(:measure(faces)).answer else panic("it's in sight")
     simulator.check_against_truth(measurement)
+    point = measurement.point else panic("it's set up")
+    error = (point - simulator.station.world.position_of(:assistant)).length()
+    if faces is :current { expect 0.05 < error < 0.06 }
   }
 }
 
@@ -78,11 +112,7 @@ test "a day's measurements are true, or say why they may not be" (seed: u32, ste
         chosen = simulator.target()
       }
       :find_assistant => {
-        for _ in 0..13 {
-          _ = simulator.ask(:search(angles.full_turn))
-          if simulator.target() == :assistant { break }
-        }
-
+        simulator.find_assistant()
         chosen = simulator.target()
       }
       :walk => _ = simulator.ask(:sim(:walk([any_spot(edit rng)])))
