@@ -44,6 +44,6 @@ fn Misalignment.sideways_error(self, truth: Direction) -> Int {
 // Whatever the errors are, the mean of the two faces is exactly the true direction.
 pub proof fn two_faces_cancel(errors: Misalignment, truth: Direction) {
   claim if errors.reading(truth, :one) returns one and errors.reading(truth, :two) returns two {
-    angles.mean_of_faces(one, two) == truth
+    angles.mean_of_faces(one, two) == truth and angles.straddle(truth, one, two)
   }
 }

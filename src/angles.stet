@@ -76,3 +76,24 @@ pub spec fn are_within(steps: Int, a: Reading, b: Reading) -> Bool {
   (sideways, downward) = ((a.horizontal - b.horizontal).abs(), (a.vertical - b.vertical).abs())
   min(sideways, 3_600_000 - sideways) <= steps and min(downward, 3_600_000 - downward) <= steps
 }
+
+// Seen from face one, the two faces are a little to either side of `truth`, by the same amount.
+pub spec fn straddle(truth: Reading, one: Reading, two: Reading) -> Bool {
+  other = two.flipped()
+  are_within(degree, truth, one)
+    and turn_between(truth.horizontal, one.horizontal)
+      == turn_between(other.horizontal, truth.horizontal)
+    and turn_between(truth.vertical, one.vertical) == turn_between(other.vertical, truth.vertical)
+}
+
+// However far apart such faces are, their mean is off by no more than each was misread.
+pub proof fn mean_has_only_noise(
+  truth: Reading,
+  one: Reading,
+  two: Reading,
+  read_one: Reading,
+  read_two: Reading,
+) {
+  require straddle(truth, one, two), are_within(3, one, read_one), are_within(3, two, read_two)
+  claim are_within(3, truth, mean_of_faces(read_one, read_two))
+}

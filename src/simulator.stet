@@ -1,5 +1,6 @@
 // The one instrument that all callers share, and whose turn it is to operate it. Without turns, one
 // caller could swing the telescope between another's search and measurement.
+import ./angles
 import ./commands
 import ./replies { Reply }
 import ./requests { Request }
@@ -73,6 +74,11 @@ pub fn Simulator.run(edit self, caller: CallerId, request: Request) -> Reply {
   claim if result.answer is :aim(aim) and @station.telescope.lock is some(lock) {
     aim.warnings.has(:crowded) == lock.is_crowded
       and aim.warnings.has(:relocked) == lock.was_relocked
+  }
+
+  claim if request is (:measure(:both) | :sight(_)) and result.answer is :measured(measurement) {
+    @station.telescope.lock is some(lock)
+      and angles.are_within(3, @station.world.true_direction(lock.target), measurement.reading)
   }
 
   claim if request is :sight(mark) and result.answer is :measured(measurement) {

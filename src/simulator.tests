@@ -4,7 +4,6 @@ import vectors { vec2 }
 import ./lot { Spot }
 import ./station { Faces, Measurement }
 import ./world { Reflector }
-import ./angles
 import ./site_plan
 
 fn Simulator.ask(edit self, request: Request) -> Reply { @run(CallerId(1), request) }

@@ -145,6 +145,11 @@ pub fn Station.measure(edit self, faces: Faces) -> Measurement {
   claim if succeeds { @has_clear_shot() }
   claim if succeeds { (result.point is not none) == (@setup is :valid(_)) }
 
+  // Both faces give the true direction to 3 steps, or about 1", whatever the alignment errors are.
+  claim if succeeds and faces is :both and @telescope.lock is some(held) {
+    angles.are_within(3, @world.true_direction(held.target), result.reading)
+  }
+
   // The coordinates are where the angles and the distance that come with them lead.
   claim if succeeds and @setup is :valid(pose) {
     identical(result.point, some(pose.locate(result.reading.offset(result.distance))))
@@ -167,6 +172,13 @@ pub fn Station.measure(edit self, faces: Faces) -> Measurement {
     :both => {
       (one, first_distance) = shoot(echo, :one, edit @noise)
       (two, second_distance) = shoot(echo, :two, edit @noise)
+      proof angles.mean_has_only_noise(
+        @world.true_direction(lock.target),
+        echo.face_one,
+        echo.face_two,
+        one,
+        two,
+      )
       (angles.mean_of_faces(one, two), (first_distance + second_distance) / 2.0)
     }
   }
@@ -181,6 +193,8 @@ pub spec fn Station.has_clear_shot(self) -> Bool {
 }
 
 fn shoot(echo: Echo, face: angles.Face, edit noise: random.Rng) -> (Reading, F64) {
+  claim angles.are_within(3, echo.reading(face), result.0)
+
   sideways = noise.between(-angle_noise, angle_noise)
   downward = noise.between(-angle_noise, angle_noise)
   farther = world.jitter(edit noise, distance_noise)

@@ -117,13 +117,22 @@ pub fn World.is_in_sight(self, reflector: Reflector) -> Bool {
   lot.is_clear(@tripod.position, @position_of(reflector))
 }
 
+// What an instrument with no alignment errors would read in face one.
+pub fn World.true_direction(self, reflector: Reflector) -> Direction {
+  @tripod.direction_of(@position_of(reflector) - @tripod.position)
+}
+
 pub fn World.echo(self, source: Reflector) -> Echo? {
   claim if result is some(echo) { echo.source == source and @is_in_sight(source) }
+  claim if result is some(echo) {
+    angles.straddle(@true_direction(source), echo.face_one, echo.face_two)
+  }
 
   offset = @position_of(source) - @tripod.position
   if offset.xy().length() < min_range or not @is_in_sight(source) { return none }
 
-  direction = @tripod.direction_of(offset)
+  direction = @true_direction(source)
+  proof alignment.two_faces_cancel(@errors, direction)
   Echo {
     source,
     face_one: @errors.reading(direction, :one),
