@@ -15,14 +15,17 @@ pub type Simulator {
   operator: CallerId? = none,
   callers_so_far: Int = 0,
 }
+  // Between requests, nothing clears a warning, moves the tripod or changes the setup.
+  claim every method except [run] {
+    telescope.keeps_doubts(old @station.telescope.lock, @station.telescope.lock)
+      and identical(@station.world.tripod, old @station.world.tripod)
+      and identical(@station.setup, old @station.setup)
+      and identical(@station.sights, old @station.sights)
+  }
 
 pub fn Simulator.new(seed: Int) -> Simulator { Simulator { station: Station(seed) } }
 
-pub fn Simulator.tick(edit self) {
-  claim telescope.keeps_doubts(old @station.telescope.lock, @station.telescope.lock)
-
-  @station.tick()
-}
+pub fn Simulator.tick(edit self) { @station.tick() }
 
 pub fn Simulator.admit(edit self) -> CallerId {
   @callers_so_far += 1
@@ -43,7 +46,19 @@ pub fn Simulator.run(edit self, caller: CallerId, request: Request) -> Reply {
   }
 
   claim identical(result.setup, @station.setup)
-  claim if request is :sim(:bump(_)) { result.setup is :invalid }
+  claim if request is :sim(:bump(tilt)) {
+    result.setup is :invalid and @station.sights.is_empty() and @station.world.tripod.tilt >= tilt
+  }
+
+  claim if old @station.world.tripod.tilt > 180 and request is not :level {
+    @station.world.tripod.tilt > 180
+  }
+
+  // A good shot is never refused, unless it's another caller's turn.
+  claim if request is :measure(faces) and (old @station).is_ready_for(faces) {
+    result.answer is :measured(_)
+      or (faces is :both and old @operator is some(operator) and operator != caller)
+  }
 
   // A position only ever comes from a fit to well-placed marks.
   claim if result.answer is :fitted(_, _) { resection.are_well_placed(@station.sights) }

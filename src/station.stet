@@ -58,6 +58,10 @@ pub type Station {
   claim every method except [fit] {
     if old @setup is :invalid { @setup is :invalid }
   }
+  // It never comes level by itself.
+  claim every method except [level] {
+    if old @world.tripod.tilt > 180 { @world.tripod.tilt > 180 }
+  }
 
 pub fn Station.new(seed: Int) -> Station {
   Station { world: World(seed), telescope: Telescope(), noise: random.stream(seed, 1) }
@@ -84,6 +88,7 @@ pub fn Station.level(edit self) {
 
 pub fn Station.bump(edit self, tilt: Tilt) {
   claim @setup is :invalid and @sights.is_empty()
+  claim @world.tripod.tilt == max(tilt, old @world.tripod.tilt)
 
   @world.bump_tripod(tilt)
   @invalidate_setup()
@@ -91,6 +96,10 @@ pub fn Station.bump(edit self, tilt: Tilt) {
 }
 
 pub fn Station.place(edit self, spot: Spot) {
+  claim if succeeds {
+    @setup is :invalid and @sights.is_empty() and @world.tripod.tilt > 180
+  }
+
   if not lot.has_room_at(spot) { fail Refusal.no_room }
   @world.place_tripod(spot)
   @invalidate_setup()
@@ -143,6 +152,8 @@ pub fn Station.search(edit self, sweep: Sweep) {
 // Every distance that a caller gets comes from here.
 pub fn Station.measure(edit self, faces: Faces) -> Measurement {
   claim if succeeds { @has_clear_shot() }
+  claim succeeds == @is_ready_for(faces)
+  claim if @world.tripod.tilt > 180 { fails :out_of_level }
   claim if succeeds { (result.point is not none) == (@setup is :valid(_)) }
 
   // Both faces give the true direction to 3 steps, or about 1", whatever the alignment errors are.
@@ -190,6 +201,18 @@ pub fn Station.measure(edit self, faces: Faces) -> Measurement {
 // The instrument is level to within 3', and nothing stands between it and its target.
 pub spec fn Station.has_clear_shot(self) -> Bool {
   @world.tripod.tilt <= 180 and @telescope.lock is some(lock) and @world.is_in_sight(lock.target)
+}
+
+// It has a clear shot at a target that it hasn't lost, that's in range, and that keeps still if it
+// has to be measured twice.
+pub spec fn Station.is_ready_for(self, faces: Faces) -> Bool {
+  lock = @telescope.lock else return false
+  range = (@world.position_of(lock.target) - @world.tripod.position).xy().length()
+  is_walking = lock.target is :assistant and @world.assistant.is_walking()
+  @has_clear_shot()
+    and not lock.is_coasting()
+    and not (range < 1.5)
+    and not (faces is :both and is_walking)
 }
 
 fn shoot(echo: Echo, face: angles.Face, edit noise: random.Rng) -> (Reading, F64) {
