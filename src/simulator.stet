@@ -91,6 +91,10 @@ pub fn Simulator.run(edit self, caller: CallerId, request: Request) -> Reply {
       and aim.warnings.has(:relocked) == lock.was_relocked
   }
 
+  claim if result.answer is :aim(aim) {
+    aim.warnings.has(:out_of_level) == (@station.world.tripod.tilt > 180)
+  }
+
   claim if request is (:measure(:both) | :sight(_)) and result.answer is :measured(measurement) {
     @station.telescope.lock is some(lock)
       and angles.are_within(3, @station.world.true_direction(lock.target), measurement.reading)

@@ -234,6 +234,12 @@ pub fn Station.sight(edit self, mark: Mark) -> Measurement {
 
   claim if fails { identical(@sights, old @sights) }
 
+  // A sight is kept even if it's warned of, so that the fit can judge it.
+  claim if succeeds {
+    @sights.last() is some(kept)
+      and identical(kept, Sight { mark, reading: result.reading, distance: result.distance })
+  }
+
   var measurement = @measure(:both)
   sight = Sight { mark, reading: measurement.reading, distance: measurement.distance }
   @forget(mark)

@@ -23,6 +23,23 @@ test "one face is off by the alignment errors, and both only by noise" (seed: u3
   expect both.distance.is_near(31.0007, 0.0011)
 }
 
+test "noise fills its limits, and a mean of two faces has none of its own" {
+  var station = Station(1)
+  station.find(:mark(:e))
+  echo = station.world.echo(:mark(:e)) else panic("E is in sight")
+  shots = List.filled_by(500, _ => station.measure(:current))
+  steps = Set.of([-3, -2, -1, 0, 1, 2, 3])
+  expect Set.of(shots.map(shot => shot.reading.horizontal - echo.face_one.horizontal)) == steps
+  expect Set.of(shots.map(shot => shot.reading.vertical - echo.face_one.vertical)) == steps
+
+  errors = shots.map(shot => shot.distance - echo.distance)
+  expect errors.all(error => error.abs() <= 0.001)
+  expect errors.any(error => error < -0.0009) and errors.any(error => error > 0.0009)
+
+  means = List.filled_by(500, _ => station.measure(:both).distance)
+  expect 200 <= means.count(distance => distance > echo.distance) <= 300
+}
+
 test "a lean within the compensator's range doesn't show, and one beyond it does" {
   var station = Station(1)
   station.find(:mark(:e))
@@ -40,6 +57,16 @@ test "a lean within the compensator's range doesn't show, and one beyond it does
 
   station.level()
   expect station.aim().reading != leaning.reading
+}
+
+test "a lock survives a bump, with both warnings, and doesn't survive a move" {
+  var station = Station(1)
+  station.find(:mark(:b))
+  station.bump(600)
+  expect station.aim().lock is :locked and station.aim().warnings == [:crowded, :out_of_level]
+
+  station.place(vec2(50.0, 41.0))
+  expect station.aim().lock is :unlocked and station.aim().warnings == [:out_of_level]
 }
 
 fn Station.sight_all(edit self, marks: [Mark]) -> List<Warning> {
@@ -67,6 +94,7 @@ test "with a valid setup, even a lone sight is checked, and a refused fit change
   pose = station.fit().pose
   station.forget_all()
   expect station.sight_all([:h]) == [:mark_mismatch]
+  expect station.sights.map(sight => sight.mark) == [:h]
   expect station.fit() fails :too_few_marks
   expect station.setup == :valid(pose)
 }
@@ -212,6 +240,7 @@ test "the assistant can walk right through the instrument" {
   var station = Station(1)
   station.find(:assistant)
   expect station.watch([vec2(50.0, 40.0)]) == ["[]", "lost_sight"]
+  expect station.aim().lock is :coasting
   expect station.world.echo(:assistant) is none
 }
 

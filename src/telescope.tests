@@ -79,3 +79,32 @@ test "the view reaches 1 degree, and crowding 2, on each circle and in each face
     expect telescope.lock?.is_crowded == (beyond == 0)
   }
 }
+
+test "it coasts for 30 ticks, and takes what it then meets in the face that it's in" {
+  var telescope = Telescope()
+  telescope.lock_nearest([echo_at(:assistant, 0)])
+  if each(true, false) { telescope.flip([]) }
+  face = telescope.pointing.face()
+  telescope.follow([echo_at(:assistant, 5)])
+  for _ in 0..30 { telescope.follow([]) }
+  expect telescope.lock?.is_coasting() == true
+  expect telescope.pointing == echo_at(:assistant, 155).reading(face)
+
+  if each(true, false) {
+    telescope.follow([])
+    expect telescope.lock is none
+  } else {
+    vest = echo_at(:vest, 165)
+    telescope.follow([vest])
+    expect telescope.lock is some(lock) and lock.target == :vest and lock.was_relocked
+    expect telescope.pointing == vest.reading(face)
+  }
+}
+
+test "a flip centers on the target, which the other face sees a little to one side" {
+  echo = Echo { ..echo_at(:post, 0), face_two: bearing(0).flipped().plus(-200, 200) }
+  var telescope = Telescope()
+  telescope.lock_nearest([echo])
+  telescope.flip([echo])
+  expect telescope.pointing == echo.face_two
+}
