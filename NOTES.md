@@ -25,7 +25,7 @@
 - A new sight of a mark replaces the old one. A sight with a warning is kept, and the fit judges it.
 - Sights are kept after a fit. `FORGET` and a refused fit leave the setup as it was.
 - `misfit` names the mark with the largest residual, which with only three may not be the one at fault.
-- A bump shifts the tripod by a few centimeters, twists it by up to 0.25°, and never lessens its lean. The lock survives it, but not `SIM PLACE`.
+- A bump shifts the tripod by a few centimeters if there's room, twists it by up to 0.25°, and never lessens its lean. The lock survives it, but not `SIM PLACE`.
 - A bump or a move before any fit also gives `setup=invalid`.
 - The tripod and the assistant stay on the lot, and 25 cm from trees and fences. A refused walk leaves the last one going.
 - A request that takes the instrument does so even if it's then refused.

@@ -22,3 +22,11 @@ test "every seed gives errors that show in one face" (seed: u32) {
   expect 56 <= (reading.horizontal - level.horizontal).abs() <= 166
   expect 56 <= (reading.vertical - level.vertical).abs() <= 166
 }
+
+test "each error takes either sign, and every size from 20 to 60 seconds" {
+  var rng = random.new(1)
+  drawn = List.filled_by(3000, _ => Misalignment(edit rng))
+  kind = each(0..3)
+  errors = Set.of(drawn.map(one => [one.collimation, one.axis_tilt, one.index][kind]))
+  expect errors.size == 2 * 111 and errors.all(error => 56 <= error.abs() <= 166)
+}

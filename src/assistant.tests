@@ -13,3 +13,16 @@ test "a route through a fence is refused whole" {
   expect not assistant.walk([vec2(60.0, 30.0), vec2(60.0, 10.0)])
   expect not assistant.is_walking()
 }
+
+test "each leg is judged from the end of the one before" {
+  var assistant = Assistant()
+  expect not assistant.walk([vec2(60.0, 52.0), vec2(50.0, 52.0)])
+  expect assistant.walk([vec2(72.0, 18.0), vec2(60.0, 18.0)])
+}
+
+test "a refused route leaves the last one going" {
+  var assistant = Assistant()
+  expect assistant.walk([vec2(60.0, 30.0)])
+  expect not assistant.walk([vec2(60.0, 10.0)])
+  expect assistant.route == [vec2(60.0, 30.0)]
+}

@@ -58,7 +58,7 @@ pub fn Tripod.is_level(self) -> Bool { @tilt <= max_level_tilt }
 pub type World {
   pub readonly tripod: Tripod,
   pub assistant: Assistant,
-  tripod_spot: Spot,  // Where it was put. Bumps jog it around here, and never into an obstacle.
+  tripod_spot: Spot,  // Where it was put. Bumps jog it around here, as far as there's room.
   errors: Misalignment,
   rng: random.Rng,
 }
@@ -84,7 +84,8 @@ pub fn World.place_tripod(edit self, spot: Spot) {
 // Shifts and twists the tripod a little, and leaves it leaning by at least `tilt`.
 pub fn World.bump_tripod(edit self, tilt: Tilt) {
   shift = vec2(jitter(edit @rng, max_bump_shift), jitter(edit @rng, max_bump_shift))
-  @tripod.position = lot.above(@tripod_spot + shift, instrument_height)
+  spot = @tripod_spot + shift
+  if lot.has_room_at(spot) { @tripod.position = lot.above(spot, instrument_height) }
   @tripod.heading += jitter(edit @rng, max_bump_twist).to_radians()
   @tripod.tilt = max(@tripod.tilt, tilt)
 }

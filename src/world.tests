@@ -43,3 +43,34 @@ test "H is 9 cm from its published place, and every other mark is on its own" {
   shift = (World(1).position_of(:mark(mark)) - mark.published()).length()
   expect shift.round_to(2) == if mark is :h { 0.09 } else { 0.0 }
 }
+
+test "bumps shift the tripod by centimeters, and twist it by up to a quarter of a degree" {
+  var world = World(1), shifts = List<F64>(), twists = List<F64>()
+  world.place_tripod(vec2(10.0, 20.0))
+  for _ in 0..200 {
+    heading = copy world.tripod.heading
+    world.bump_tripod(0)
+    shifts.push((world.tripod.position.xy() - vec2(10.0, 20.0)).length())
+    twists.push((world.tripod.heading - heading).to_degrees().abs())
+  }
+
+  expect shifts.max() is some(shift) and 0.03 < shift < 0.043
+  expect twists.max() is some(twist) and 0.24 < twist <= 0.25
+}
+
+test "a bump never takes the tripod off the lot, or within 25 cm of an obstacle" {
+  var world = World(1)
+  world.place_tripod(each(vec2(0.0, 0.0), vec2(100.0, 80.0), vec2(58.66, 52.0), vec2(50.0, 22.31)))
+  for _ in 0..50 {
+    world.bump_tripod(0)
+    expect lot.has_room_at(world.tripod.position.xy())
+  }
+}
+
+test "a lean of one degree toward a reflector raises it by one degree" {
+  var world = World(1)
+  world.tripod.heading = 0.0
+  level = world.true_direction(:mark(:e))
+  world.tripod.tilt = 3600
+  expect world.true_direction(:mark(:e)) == level.plus(0, -angles.degree)
+}
