@@ -40,6 +40,7 @@ test "a bad argument keeps the connection, and a line that's no command ends it"
     expect reply.bytes() == "ERR bad_argument\nERR unknown_command\n"
     expect reply.is_closed()
 
+    expect ask("MARKS{" ".repeat(1019)}").starts_with("OK A=")
     long = write_bytes("b", "MARKS{" ".repeat(1020)}\n", 1s)
     expect long.bytes() == "ERR line_too_long\n"
     expect long.is_closed()
@@ -220,6 +221,7 @@ test "the telescope follows the assistant in real time" with scenarios {
     expect ask("MEASURE BOTH") == "ERR target_moving setup=valid"
 
     _ = ask("SIM HALT", "trainer")
+    expect field(ask("SIM TRUTH"), "assistant") == field(ask("SIM TRUTH"), "point")
     expect agree("point", ask("MEASURE BOTH"), ask("SIM TRUTH"))
   })
 }
@@ -279,6 +281,18 @@ test "every event after a bump says so" with scenarios {
   })
 }
 
+test "no event has a distance while the instrument is out of level" with scenarios {
+  with_server(() => {
+    find("shed")
+    _ = ask("SIM BUMP 181", "trainer")
+    heard = listen("watcher", "TRACK ON\n", 1s)[1..]
+    expect heard.size >= 4 and heard.all(line => line == "EVENT ERR out_of_level setup=invalid")
+
+    _ = ask("LEVEL")
+    expect listen("watcher", "", 1s).last()?.contains(" sd=") == true
+  })
+}
+
 test "one caller operates at a time, until it lets go or hangs up" with scenarios {
   with_server(() => {
     _ = ask("SEARCH", "ann")
@@ -306,6 +320,30 @@ test "an operator that falls silent loses its turn, and the setup is kept" with 
     _ = ask("TURN 0 90")
     wait(10m)
     expect ask("FLIP", "bo").ends_with(" target=unlocked warn=none setup=valid")
+  })
+}
+
+test "a silent operator keeps its turn for 10 minutes, or as long as it tracks" with scenarios {
+  set_time_limit(120s)
+  with_server(() => {
+    _ = ask("FLIP")
+    _ = ask("TRACK ON")
+    for _ in 0..11 { _ = listen("surveyor", "", 1m) }
+    expect ask("FLIP", "bo") == "ERR busy setup=unset"
+
+    _ = ask("TRACK OFF")
+    wait(9m + 50s)
+    expect ask("FLIP", "cy") == "ERR busy setup=unset"
+    wait(20s)
+    expect ask("FLIP", "cy").starts_with("OK")
+  })
+}
+
+test "the seed chooses where the circle's zero lies" with scenarios {
+  seed = each(1, 2)
+  scenarios.run(main, settings: ["--listen", "127.0.0.1:8090", "--seed", "{seed}"], () => {
+    // README.md's first setup fits this heading, with a seed of 1.
+    expect number(ask("SIM TRUTH"), "heading").is_near(25.5764, 0.0003) == (seed == 1)
   })
 }
 

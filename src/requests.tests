@@ -11,6 +11,13 @@ test "a command needs the right number of arguments" {
   expect parse(each("TURN 1", "TURN 1 2 3", "FLIP 1", "SEARCH 1 2")) fails :bad_argument
 }
 
+test "a mistyped word is refused, and not taken for another" {
+  expect parse(each("MEASURE BOHT", "MEASURE BOTH 2", "TRACK", "TRACK OF")) fails :bad_argument
+  expect parse(each("SIGHT", "SIGHT A B", "FORGET Z", "FORGET A B", "FIT A")) fails :bad_argument
+}
+
+test "a search goes a full turn by default" { expect parse("SEARCH") == parse("SEARCH 360") }
+
 test "an intervention's numbers are checked" {
   expect parse("SIM BUMP 3600") == :sim(:bump(3600))
   expect parse(each("SIM", "SIM BUMP -1", "SIM BUMP 3601", "SIM PLACE nan 1")) fails :bad_argument
