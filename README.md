@@ -97,14 +97,22 @@ It runs 100 m east and 80 m north. The tripod starts at 50,40 and the assistant 
 - So does a vest on the tall fence. Lock onto the assistant and send `SIM WALK 72 18 60 18`, and the vest steals the lock.
 
 ## What's proved, and what's only tested
-Proved, for every call that returns:
-- A measurement is only given while the instrument is level and the line to its target was found to be clear. Working out what the trees and fences hide is only tested, against a slow walk along the line.
-- A fit is only accepted if the marks meet the 10 m and 45° rules. Marks on one straight line are always refused.
-- Any movement of the tripod makes the setup invalid and drops the sights. It stays invalid until a fit succeeds, and until then the reply to each well-formed request ends with `setup=invalid`, and no measurement has coordinates.
-- Before noise is added, the mean of the two faces is exactly the true direction, for any alignment errors that the instrument can have.
-- A `LOCK` that had two reflectors to choose from is marked `crowded`. The tracker never changes reflectors without marking the lock `relocked`. A measurement carries the lock's marks as warnings.
+The numbers are those of the rules in NOTES.md. Each proof is for the calls that return.
+
+| Rule | Proved | Only tested |
+|-|-|-|
+| 1. Obstructions | A measurement is only given if the line to its target was found to be clear. A refusal's line has just its reason and the setup. | Where the trees and fences stand and what they hide, against a separate site plan and a slow walk along the line. |
+| 2. Level | A measurement is only given while the lean is 180" or less. A bump leaves at least the lean that was asked for, and only `LEVEL` brings the instrument back to level. Until then, angles come with `out_of_level`. | What a lean does to the angles. |
+| 3. Badly placed marks | A fit is accepted just when the marks meet the 10 m and 45° rules and the check below passes. Marks on one straight line are always refused, and no mark has two sights. | The arithmetic of the fit and of its residuals, and that it refuses mark H or a wrong reflector. |
+| 4. Bumps | Any movement of the tripod makes the setup invalid and drops the sights. It stays invalid until a fit succeeds, and until then the reply to each well-formed request ends with `setup=invalid`, and no measurement has coordinates. | That a measurement without coordinates is worded without `point`. |
+| 5. Two faces | `MEASURE BOTH` and `SIGHT` give the true direction to 0.0003° on each circle, for any alignment errors and noise that the instrument can have. | Working out that direction from where things stand, and how large the errors are in one face. |
+| 6. Wrong reflectors | A `LOCK` or `SEARCH` is marked `crowded` just when another of the reflectors that were found to be in sight is within 2°. The tracker never changes reflectors, or ends a coast on one, without marking the lock `relocked`. Only a new lock, or letting go, clears either mark. A sight gets `mark_mismatch` just when it's worked out to be over 2 cm from the setup or another sight. Angles and measurements carry the lock's marks, and their line names every warning. | Listing the reflectors in sight, which one is chosen, coasting, the arithmetic behind the 2 cm, and the commas between warnings. |
+| 7. Coordinates | A measurement's coordinates come from the accepted fit and from the very angles and distance that it reports, by the same formula in either face. | That formula, the distance, and so the limits under Accuracy. They're tried from all over the lot, and along its diagonal with the largest errors. |
+
+On every fit, each sight is checked to land within 10 mm of its mark. It's proved that this check is made, with that limit.
+
+Two more things are proved:
+- `MEASURE` does give a measurement if the instrument is level and locked onto a target that's found to be in sight and in range. So does `MEASURE BOTH`, if the target is still and no other caller is operating.
 - While one caller operates, another can't change the telescope, the sights or the setup, except by `SIM`.
 
-The 10 mm limit is checked on every fit.
-
-The rest is only tested. That includes that a good shot does get a measurement, the fit's arithmetic, that `MEASURE BOTH` gives the mean, that two-face coordinates are within 1 cm of the truth, searching, coasting, `mark_mismatch`, reading requests, the wording of the other fields, and events and connections.
+The proofs start at a request that has been read, and end at its reply's line. Reading requests, the wording of numbers and the other fields, the assistant's walk, and events and connections are only tested. Nothing tests `ERR server_full`.

@@ -81,6 +81,10 @@ pub fn Simulator.run(edit self, caller: CallerId, request: Request) -> Reply {
     @station.has_clear_shot() and (measurement.point is not none) == (result.setup is :valid(_))
   }
 
+  claim if result.answer is :measured(shot) and result.setup is :valid(pose) {
+    identical(shot.point, some(pose.locate(shot.reading.offset(shot.distance))))
+  }
+
   claim if result.answer is :measured(measurement) and @station.telescope.lock is some(lock) {
     measurement.warnings.has(:crowded) == lock.is_crowded
       and measurement.warnings.has(:relocked) == lock.was_relocked
