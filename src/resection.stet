@@ -110,6 +110,8 @@ fn side(from: Mark, to: Mark) -> (i128, i128) {
 fn length_squared(side: (i128, i128)) -> i128 { side.0 * side.0 + side.1 * side.1 }
 
 fn has_wide_view(sights: [Sight]) -> Bool {
+  claim result == are_spread_out(sights)
+
   sights.any(
     a => sights.any(
       b => angles.turn_between(a.reading.horizontal, b.reading.horizontal).abs() >= min_spread
@@ -133,12 +135,15 @@ pub spec fn are_well_placed(sights: [Sight]) -> Bool {
           and stands_off(c.mark, a.mark, b.mark)
       }
     }
-  })
-    and any a in sights {
-      any b in sights {
-        45 * degree <= (a.reading.horizontal - b.reading.horizontal).abs() <= 315 * degree
-      }
+  }) and are_spread_out(sights)
+}
+
+spec fn are_spread_out(sights: [Sight]) -> Bool {
+  any a in sights {
+    any b in sights {
+      45 * degree <= (a.reading.horizontal - b.reading.horizontal).abs() <= 315 * degree
     }
+  }
 }
 
 spec fn stands_off(mark: Mark, from: Mark, to: Mark) -> Bool {
