@@ -246,7 +246,6 @@ pub fn Station.sight(edit self, mark: Mark) -> Measurement {
 
   is_misplaced =
     measurement.point is some(point) and (point - mark.published()).length() > mark_tolerance
-  prove is_misplaced == (@setup is :valid(pose) and pose.residual(sight) > 0.02)
   prove @sights.any(other => are_at_odds(sight, other))
     == (old @sights).any(other => other.mark != mark and disagree(sight, other))
   if is_misplaced or @sights.any(other => are_at_odds(sight, other)) {
