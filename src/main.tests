@@ -210,6 +210,16 @@ test "a caller hears of a mismatch on a crowded lock" with scenarios {
   })
 }
 
+test "a caller hears of a mismatch that only shows in height" with scenarios {
+  with_server(() => {
+    // A is as far from E as B is, but it's downhill.
+    find("E")
+    expect field(ask("SIGHT E"), "warn") == "none"
+    find("A")
+    expect field(ask("SIGHT B"), "warn") == "mark_mismatch"
+  })
+}
+
 test "the telescope follows the assistant in real time" with scenarios {
   with_server(() => {
     _ = set_up(["A", "C", "D"])
