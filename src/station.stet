@@ -257,16 +257,17 @@ pub fn Station.sight(edit self, mark: Mark) -> Measurement {
 }
 
 // Taken as a sight of `mark`, a measurement is over 2 cm from where the setup puts that mark, or
-// from how far it should be from the sight of another.
+// from wherever the sight of another could put it.
 pub spec fn Station.disputes(self, mark: Mark, measurement: Measurement) -> Bool {
   sight = Sight { mark, reading: measurement.reading, distance: measurement.distance }
   (@setup is :valid(pose) and pose.residual(sight) > 0.02)
     or @sights.any(other => other.mark != mark and disagree(sight, other))
 }
 
+// With one sight on its mark, no level turn brings the other within 2 cm of its own.
 spec fn disagree(a: Sight, b: Sight) -> Bool {
-  seen = (a.offset() - b.offset()).length()
-  not seen.is_near((a.mark.published() - b.mark.published()).length(), 0.02)
+  (seen, known) = (a.offset() - b.offset(), a.mark.published() - b.mark.published())
+  not ((seen.xy().length() - known.xy().length()).hypot(seen.z - known.z) <= 0.02)
 }
 
 // Even without a setup, two sights have to be as far apart as their marks are.

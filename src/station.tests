@@ -1,4 +1,4 @@
-import vectors { vec2, vec3 }
+import vectors { Vec3, vec2, vec3 }
 import ./site_plan
 import ./world { Reflector, Tripod }
 
@@ -121,6 +121,38 @@ test "with no setup, a sight is warned of once it's 2 cm at odds with any other"
     expect station.sight_all([:d, :a, :f]) == []
     station.sights[1].distance += farther * error
     expect station.sight_all([:c]).has(:mark_mismatch) == is_warned
+  }
+}
+
+test "two sights may be 2 cm at odds in any mix of length and height" (seed: u32, slope: u16) {
+  var station = Station(seed), marks = [Mark.a, :b, :c, :d, :e, :f], rng = random.new(seed)
+  rng.shuffle(edit marks)
+  (first, second) = (marks[0], marks[1])
+  along = (first.published() - second.published()).xy()
+  (outward, upward) = (F64(slope).to_radians().cos(), F64(slope).to_radians().sin())
+  direction = Vec3.of(along.scale(outward / along.length()), upward)
+  Tripod { position, heading, .. } = copy station.world.tripod
+
+  // The first sight is of a mark that has moved. Noise moves the second by less than 1.5 mm.
+  for (shift, is_warned) in [(0.018, false), (0.022, true)] {
+    offset = first.published() + direction.scale(shift) - position
+    reading = Reading.toward(offset).plus(-angles.from_radians(heading), 0)
+    station.sights = [Sight { mark: first, reading, distance: offset.length() }]
+    expect station.sight_all([second]).has(:mark_mismatch) == is_warned
+  }
+}
+
+test "after one right sight, any other reflector that's taken for a mark is warned of" {
+  var station = Station(1)
+  first = each(Mark.a, :b, :c, :d, :e, :f)
+  for echo in station.world.echoes() {
+    for mark in Mark.all.filter(mark => mark != first) {
+      station.forget_all()
+      _ = station.sight_all([first])
+      station.find(echo.source)
+      is_right = echo.source == :mark(mark) and mark is not :h
+      expect station.sight(mark).warnings.has(:mark_mismatch) == not is_right
+    }
   }
 }
 
