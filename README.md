@@ -73,7 +73,7 @@ A request is a line of up to 1,024 bytes, in either case. Its reply is a line: `
 **Warnings** come in `warn`, with commas between them, or it's `none`.
 - `crowded`: another reflector was within 2° when the lock was made.
 - `relocked`: the target was hidden, and what the telescope picked up may be another.
-- `mark_mismatch`: a sight disagrees by over 2 cm with the setup or with another sight.
+- `mark_mismatch`: a sight disagrees by over 2 cm with the setup, or with another sight about the distance and height between their marks.
 - `out_of_level`: the angles are off by the instrument's lean.
 
 A malformed request gets `ERR bad_argument`. After `ERR unknown_command`, `ERR line_too_long` or `ERR server_full`, the server hangs up.

@@ -270,12 +270,14 @@ spec fn disagree(a: Sight, b: Sight) -> Bool {
   not ((seen.xy().length() - known.xy().length()).hypot(seen.z - known.z) <= 0.02)
 }
 
-// Even without a setup, two sights have to be as far apart as their marks are.
+// Even without a setup, two sights have to be as far apart as their marks are, both on the plan and
+// in height.
 fn are_at_odds(a: Sight, b: Sight) -> Bool {
   claim result == disagree(a, b)
 
-  known = (a.mark.published() - b.mark.published()).length()
-  not (a.offset() - b.offset()).length().is_near(known, mark_tolerance)
+  (seen, known) = (a.offset() - b.offset(), a.mark.published() - b.mark.published())
+  gap = (seen.xy().length() - known.xy().length()).hypot(seen.z - known.z)
+  not (gap <= mark_tolerance)
 }
 
 pub fn Station.forget(edit self, mark: Mark) { @sights.retain(sight => sight.mark != mark) }
