@@ -220,6 +220,21 @@ test "a caller hears of a mismatch that only shows in height" with scenarios {
   })
 }
 
+test "a search warns of a reflector on the same bearing, however much higher" with scenarios {
+  with_server(() => {
+    find("E")
+    aim = ask("ANGLES")
+
+    // The assistant stands 5 m away and 1 cm off the line to E, with the prism 5 degrees above it.
+    _ = ask("SIM WALK 49.99 45", "trainer")
+    wait(10s)
+    _ = ask("TURN {number(aim, "hz") - 1.0} {number(aim, "v")}")
+    found = ask("SEARCH 2")
+    expect field(ask("SIM TRUTH"), "reflector") == "assistant"
+    expect field(found, "warn") == "crowded"
+  })
+}
+
 test "the telescope follows the assistant in real time" with scenarios {
   with_server(() => {
     _ = set_up(["A", "C", "D"])
