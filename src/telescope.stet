@@ -78,6 +78,16 @@ pub fn Telescope.lock_nearest(edit self, echoes: [Echo]) {
 pub fn Telescope.search(edit self, sweep: Sweep, echoes: [Echo]) {
   claim @tells_of_crowding(echoes, (old @pointing).face())
 
+  // If the fan would have met any other reflector within a degree either way, the lock says so.
+  claim if @lock is some(lock) {
+    every echo in echoes {
+      bearing = echo.reading((old @pointing).face()).horizontal
+      if angles.turn_between(@pointing.horizontal, bearing).abs() <= degree {
+        echo.source == lock.target or lock.is_crowded
+      }
+    }
+  }
+
   current = @target_among(echoes)
   turns = List.filled_by(echoes.size, index => {
     difference = echoes[index].reading(@pointing.face()).horizontal - @pointing.horizontal
