@@ -71,7 +71,7 @@ A request is a line of up to 1,024 bytes, in either case. Its reply is a line: `
 **Accuracy.** `MEASURE BOTH` gives coordinates to 5 mm. `MEASURE` and every `EVENT` use one face, so the alignment errors can add up to 0.42 mm for each meter of distance, or about 5 cm across the lot.
 
 **Warnings** come in `warn`, with commas between them, or it's `none`.
-- `crowded`: another reflector was within 2° when the lock was made.
+- `crowded`: another reflector was within 2° when the lock was made. For `LOCK` that's on both circles. `SEARCH` goes by bearing alone, so there it's 2° to either side, at any height.
 - `relocked`: the target was hidden, and what the telescope picked up may be another.
 - `mark_mismatch`: a sight disagrees by over 2 cm with the setup, or with another sight about the distance and height between their marks.
 - `out_of_level`: the angles are off by the instrument's lean.
@@ -106,7 +106,7 @@ The numbers are those of the rules in NOTES.md. Each proof is for the calls that
 | 3. Badly placed marks | A fit is accepted just when the marks meet the 10 m and 45° rules and the check below passes. Marks on one straight line are always refused, and no mark has two sights. | The arithmetic of the fit and of its residuals, and that it refuses mark H or a wrong reflector. |
 | 4. Bumps | Any movement of the tripod makes the setup invalid and drops the sights. It stays invalid until a fit succeeds, and until then the reply to each well-formed request ends with `setup=invalid`, and no measurement has coordinates. | That a measurement without coordinates is worded without `point`. |
 | 5. Two faces | `MEASURE BOTH` and `SIGHT` give the true direction to 0.0003° on each circle, for any alignment errors and noise that the instrument can have. | Working out that direction from where things stand, and how large the errors are in one face. |
-| 6. Wrong reflectors | A `LOCK` or `SEARCH` is marked `crowded` just when another of the reflectors that were found to be in sight is within 2°. The tracker never changes reflectors, or ends a coast on one, without marking the lock `relocked`. Only a new lock, or letting go, clears either mark. A sight gets `mark_mismatch` just when it's worked out to be over 2 cm from the setup or another sight. Angles and measurements carry the lock's marks, and their line names every warning. | Listing the reflectors in sight, which one is chosen, coasting, the arithmetic behind the 2 cm, and the commas between warnings. |
+| 6. Wrong reflectors | A `LOCK` or `SEARCH` is marked `crowded` just when another of the reflectors that were found to be in sight is within 2°, as under Warnings. The tracker never changes reflectors, or ends a coast on one, without marking the lock `relocked`. Only a new lock, or letting go, clears either mark. A sight gets `mark_mismatch` just when it's worked out to be over 2 cm from the setup or another sight. Angles and measurements carry the lock's marks, and their line names every warning. | Listing the reflectors in sight, which one is chosen, coasting, the arithmetic behind the 2 cm, and the commas between warnings. |
 | 7. Coordinates | A measurement's coordinates come from the accepted fit and from the very angles and distance that it reports, by the same formula in either face. | That formula, the distance, and so the limits under Accuracy. They're tried from all over the lot, and along its diagonal with the largest errors. |
 
 On every fit, each sight is checked to land within 10 mm of its mark. It's proved that this check is made, with that limit.

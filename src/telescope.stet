@@ -8,6 +8,10 @@ const max_coast_ticks = 30
 // How far to sweep, which is clockwise if it's positive.
 pub type Sweep = Int where -full_turn <= it <= full_turn
 
+// What picks out a reflector. A lock uses the camera, and a search uses a fan of light, which can't
+// tell heights apart.
+pub type Finder = camera | fan
+
 pub data Lock {
   target: Reflector,
   is_crowded: Bool,  // Another reflector was so close that it might have been the one meant.
@@ -60,7 +64,7 @@ pub fn Telescope.recenter(edit self, echoes: [Echo]) {
 // Locks onto the reflector that's nearest to the center of the view. If there's none, it lets go.
 pub fn Telescope.lock_nearest(edit self, echoes: [Echo]) {
   claim (@lock is not none) == echoes.any(echo => is_in_view(old @pointing, echo))
-  claim @tells_of_crowding(echoes, (old @pointing).face())
+  claim @tells_of_crowding(echoes, (old @pointing).face(), :camera)
 
   // If any other reflector was in view, the lock says so.
   claim if @lock is some(lock) {
@@ -70,13 +74,13 @@ pub fn Telescope.lock_nearest(edit self, echoes: [Echo]) {
   }
 
   @lock = none
-  if nearest_in_view(@pointing, echoes) is some(echo) { @lock_onto(echo, echoes) }
+  if nearest_in_view(@pointing, echoes) is some(echo) { @lock_onto(echo, echoes, :camera) }
 }
 
 // Sweeps a fan of light sideways, and locks onto the first reflector that it meets at any height.
 // If there's none, it stops at the end of the sweep.
 pub fn Telescope.search(edit self, sweep: Sweep, echoes: [Echo]) {
-  claim @tells_of_crowding(echoes, (old @pointing).face())
+  claim @tells_of_crowding(echoes, (old @pointing).face(), :fan)
 
   // If the fan would have met any other reflector within a degree either way, the lock says so.
   claim if @lock is some(lock) {
@@ -100,7 +104,7 @@ pub fn Telescope.search(edit self, sweep: Sweep, echoes: [Echo]) {
   })
 
   if turns.find_min_by(turn => turn) is some(first) and turns[first] <= sweep.abs() {
-    @lock_onto(echoes[first], echoes)
+    @lock_onto(echoes[first], echoes, :fan)
   } else {
     @turn_to(@pointing.plus(sweep, 0))
   }
@@ -132,9 +136,9 @@ pub fn Telescope.follow(edit self, echoes: [Echo]) {
   }
 }
 
-fn Telescope.lock_onto(edit self, echo: Echo, echoes: [Echo]) {
+fn Telescope.lock_onto(edit self, echo: Echo, echoes: [Echo], finder: Finder) {
   claim @lock is some(lock) and lock.target == echo.source
-  claim @tells_of_crowding(echoes, (old @pointing).face())
+  claim @tells_of_crowding(echoes, (old @pointing).face(), finder)
   claim if @lock is some(lock) and is_in_view(old @pointing, echo) {
     every other in echoes {
       if is_in_view(old @pointing, other) and other.source != echo.source { lock.is_crowded }
@@ -147,16 +151,19 @@ fn Telescope.lock_onto(edit self, echo: Echo, echoes: [Echo]) {
   // Two reflectors can be in one view if they're up to its whole width apart.
   is_crowded = echoes.any(
     other => other.source != echo.source
-      and separation(@pointing, other.reading(face)) <= 2 * view_radius
+      and finder.separation(@pointing, other.reading(face)) <= 2 * view_radius
   )
   @lock = Lock { target: echo.source, is_crowded }
 }
 
-// A lock is marked as crowded just when another reflector is within 2 degrees on both circles.
-pub spec fn Telescope.tells_of_crowding(self, echoes: [Echo], face: Face) -> Bool {
+// A lock is marked as crowded just when another reflector is within 2 degrees: on both circles for
+// the camera, and at any height for the fan.
+pub spec fn Telescope.tells_of_crowding(self, echoes: [Echo], face: Face, finder: Finder) -> Bool {
   lock = @lock else return true
   lock.is_crowded == any other in echoes {
-    other.source != lock.target and angles.are_within(20_000, @pointing, other.reading(face))
+    seen = other.reading(face)
+    aim = if finder is :fan { Reading { ..@pointing, vertical: seen.vertical } } else { @pointing }
+    other.source != lock.target and angles.are_within(20_000, aim, seen)
   }
 }
 
@@ -172,16 +179,17 @@ fn nearest_in_view(pointing: Reading, echoes: [Echo]) -> Echo? {
   claim if result is some(echo) { is_in_view(pointing, echo) }
 
   in_view = echoes.filter(echo => is_in_view(pointing, echo))
-  in_view.min_by(echo => separation(pointing, echo.reading(pointing.face())))
+  in_view.min_by(echo => Finder.camera.separation(pointing, echo.reading(pointing.face())))
 }
 
 fn is_in_view(pointing: Reading, echo: Echo) -> Bool {
-  separation(pointing, echo.reading(pointing.face())) <= view_radius
+  Finder.camera.separation(pointing, echo.reading(pointing.face())) <= view_radius
 }
 
-fn separation(a: Reading, b: Reading) -> Int {
-  max(
-    angles.turn_between(a.horizontal, b.horizontal).abs(),
-    angles.turn_between(a.vertical, b.vertical).abs(),
-  )
+fn Finder.separation(self, a: Reading, b: Reading) -> Int {
+  sideways = angles.turn_between(a.horizontal, b.horizontal).abs()
+  match self {
+    :camera => max(sideways, angles.turn_between(a.vertical, b.vertical).abs())
+    :fan => sideways
+  }
 }

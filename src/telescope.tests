@@ -75,8 +75,13 @@ test "the view reaches 1 degree, and crowding 2, on each circle and in each face
     apart = 20_000 + beyond
     other = echo_from(:sign, bearing(0).plus(sideways * apart, downward * apart))
     telescope.turn_to(center)
-    telescope.search(full_turn, [echo_at(:post, 0), other])
+    telescope.lock_nearest([echo_at(:post, 0), other])
     expect telescope.lock?.is_crowded == (beyond == 0)
+
+    // Height makes no difference to a search.
+    telescope.turn_to(center)
+    telescope.search(full_turn, [echo_at(:post, 0), other])
+    expect telescope.lock?.is_crowded == (beyond == 0 or sideways == 0)
   }
 }
 
