@@ -8,6 +8,13 @@ test "the assistant walks each leg at 1.4 m/s, and stops at the end" {
   expect assistant.spot == vec2(67.0, 40.0) and not assistant.is_walking()
 }
 
+test "a route of closely spaced spots is walked as fast as a straight one" {
+  var assistant = Assistant()
+  expect assistant.walk(List.filled_by(99, leg => vec2(60.15 + 0.15 * F64(leg), 44.0)))
+  for _ in 0..50 { assistant.step() }
+  expect assistant.spot.x.is_near(67.0, 1e-9)
+}
+
 test "a route through a fence is refused whole" {
   var assistant = Assistant()
   expect not assistant.walk([vec2(60.0, 30.0), vec2(60.0, 10.0)])
