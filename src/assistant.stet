@@ -30,12 +30,17 @@ pub fn Assistant.walk(edit self, route: [Spot]) -> Bool {
   true
 }
 
+// Takes one stride along the route, which may pass several of its spots.
 pub fn Assistant.step(edit self) {
-  goal = @route.first() else return
-  remaining = (goal - @spot).length()
-  if remaining > stride {
-    @spot = @spot.mix(goal, stride / remaining)
-  } else {
+  var left = stride
+  while @route.first() is some(goal) {
+    gap = (goal - @spot).length()
+    if gap > left {
+      @spot = @spot.mix(goal, left / gap)
+      return
+    }
+
+    left -= gap
     @spot = goal
     @route.remove(0)
   }
