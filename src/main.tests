@@ -277,6 +277,24 @@ test "a tracking caller hears of the walk, the tree and the relock" with scenari
   })
 }
 
+// Sends text over and over for 4 s, and counts the events that come back.
+fn events_while_sending(text: Str) -> Int {
+  end = checkpoint().at + 4000
+  var events = 0
+  while checkpoint().at < end {
+    events += listen("surveyor", text, 50ms).count(line => line.starts_with("EVENT "))
+  }
+
+  events
+}
+
+test "events keep coming while TRACK ON is repeated" with scenarios {
+  with_server(() => {
+    _ = ask("TRACK ON")
+    expect 19 <= events_while_sending("TRACK ON\n") <= 21
+  })
+}
+
 test "a crowded lock that's lost and found has both warnings, in either face" with scenarios {
   with_server(() => {
     // The assistant stands in front of mark E, and then goes behind a tree.
