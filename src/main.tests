@@ -295,6 +295,23 @@ test "events keep coming while TRACK ON is repeated" with scenarios {
   })
 }
 
+type Line = Int where 0 <= it < 20
+type Lines = List<Line> where it.size <= 4
+
+test "whatever else a tracking caller sends, it gets five events a second" (picks: Lines)
+    with scenarios {
+  lines = [
+    "MARKS", "ANGLES", "TURN 1 90", "FLIP", "LOCK", "SEARCH", "MEASURE", "MEASURE BOTH", "TRACK ON",
+    "TILT", "LEVEL", "SIGHT A", "FORGET", "FIT", "RELEASE", "SIM BUMP", "SIM PLACE 5 5",
+    "SIM WALK 60 30", "TRACK", "",
+  ]
+
+  with_server(() => {
+    _ = ask("TRACK ON")
+    expect 19 <= events_while_sending(picks.map(pick => "{lines[pick]}\n").join("")) <= 21
+  })
+}
+
 test "a crowded lock that's lost and found has both warnings, in either face" with scenarios {
   with_server(() => {
     // The assistant stands in front of mark E, and then goes behind a tree.
