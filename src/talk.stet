@@ -64,7 +64,7 @@ pub fn handle_connection(edit connection: listener.Connection) {
 
     connection.send("{run(caller.id, request)}\n")
     if request is :track(is_on) {
-      event_due = if is_on { current_tick() + ticks_per_event } else { none }
+      event_due = if is_on { event_due else (current_tick() + ticks_per_event) } else { none }
       connection.idle_timeout = if is_on { forever } else { options.idle_timeout }
     }
   }
