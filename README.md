@@ -113,6 +113,6 @@ On every fit, each sight is checked to land within 10 mm of its mark. It's prove
 
 Two more things are proved:
 - `MEASURE` does give a measurement if the instrument is level and locked onto a target that's found to be in sight and in range. So does `MEASURE BOTH`, if the target is still and no other caller is operating.
-- While one caller operates, another can't change the telescope, the sights or the setup, except by `SIM`.
+- Apart from `SIM`, a request only changes the telescope, the sights or the setup if its caller is the operator, or becomes it. That caller keeps its turn until it's released, and `ERR busy` is only given during another's turn. Releasing it on a hang-up is only tested.
 
 The proofs start at a request that has been read, and end at its reply's line. Reading requests, the wording of numbers and the other fields, the assistant's walk, and events and connections are only tested. Nothing tests `ERR server_full`.

@@ -22,6 +22,8 @@ pub type Simulator {
       and identical(@station.setup, old @station.setup)
       and identical(@station.sights, old @station.sights)
   }
+  // Neither time nor a newcomer ends a caller's turn.
+  claim every method except [run, release] { @operator == old @operator }
 
 pub fn Simulator.new(seed: Int) -> Simulator { Simulator { station: Station(seed) } }
 
@@ -33,6 +35,8 @@ pub fn Simulator.admit(edit self) -> CallerId {
 }
 
 pub fn Simulator.release(edit self, caller: CallerId) {
+  claim @operator == if old @operator == caller { none } else { old @operator }
+
   if @operator == caller { @operator = none }
 }
 
@@ -44,6 +48,16 @@ pub fn Simulator.run(edit self, caller: CallerId, request: Request) -> Reply {
       and identical(@station.setup, old @station.setup)
       and identical(@station.sights, old @station.sights)
   }
+
+  // Whoever does disturb it has the turn from then on, and gives that up only by asking.
+  claim if request is not :sim(_) and @operator != caller {
+    identical(@station.telescope, old @station.telescope)
+      and identical(@station.setup, old @station.setup)
+      and identical(@station.sights, old @station.sights)
+  }
+
+  claim if old @operator == caller { (@operator == caller) == (request is not :release) }
+  claim if result.answer is :busy { old @operator is some(operator) and operator != caller }
 
   claim identical(result.setup, @station.setup)
   claim if request is :sim(:bump(tilt)) {
