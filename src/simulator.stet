@@ -109,6 +109,15 @@ pub fn Simulator.run(edit self, caller: CallerId, request: Request) -> Reply {
       and aim.warnings.has(:relocked) == lock.was_relocked
   }
 
+  // A new lock's crowding is judged against every reflector that echoes.
+  claim if request is (:lock | :search(_)) and result.answer is not :busy {
+    @station.telescope.tells_of_crowding(
+      @station.world.echoes(),
+      (old @station).telescope.pointing.face(),
+      if request is :lock { :camera } else { :fan },
+    )
+  }
+
   claim if result.answer is :aim(aim) {
     aim.warnings.has(:out_of_level) == (@station.world.tripod.tilt > 180)
   }
