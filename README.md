@@ -103,7 +103,7 @@ The numbers are those of the rules in NOTES.md. Each proof is for the calls that
 |-|-|-|
 | 1. Obstructions | A measurement is only given if the line to its target was found to be clear. A refusal's line has just its reason and the setup. | Where the trees and fences stand and what they hide, against a separate site plan and a slow walk along the line. |
 | 2. Level | A measurement is only given while the lean is 180" or less. A bump leaves at least the lean that was asked for, and only `LEVEL` brings the instrument back to level. Until then, angles come with `out_of_level`. | What a lean does to the angles. |
-| 3. Badly placed marks | A fit is accepted just when the marks meet the 10 m and 45° rules and the check below passes. Marks on one straight line are always refused, and no mark has two sights. | The arithmetic of the fit and of its residuals, and that it refuses mark H or a wrong reflector. |
+| 3. Badly placed marks | A fit is accepted just when the marks meet the 10 m and 45° rules and the check below passes. Marks on one straight line are always refused. No mark has two sights, and a new sight replaces only its own mark's. | The arithmetic of the fit and of its residuals, and that it refuses mark H or a wrong reflector. |
 | 4. Bumps | Any movement of the tripod makes the setup invalid and drops the sights. It stays invalid until a fit succeeds, and until then the reply to each well-formed request ends with `setup=invalid`, and no measurement has coordinates. | That a measurement without coordinates is worded without `point`. |
 | 5. Two faces | `MEASURE BOTH` and `SIGHT` give the true direction to 0.0003° on each circle, for any alignment errors and noise that the instrument can have. | Working out that direction from where things stand, and how large the errors are in one face. |
 | 6. Wrong reflectors | A `LOCK` or `SEARCH` is marked `crowded` just when another of the reflectors that were found to be in sight is within 2°, as under Warnings. The tracker never changes reflectors, or ends a coast on one, without marking the lock `relocked`. Only a new lock, or letting go, clears either mark. A sight gets `mark_mismatch` just when it's worked out to be over 2 cm from the setup or another sight. Angles and measurements carry the lock's marks, and their line names every warning. | Listing the reflectors in sight, which one is chosen, coasting, the arithmetic behind the 2 cm, and the commas between warnings. |
@@ -112,7 +112,7 @@ The numbers are those of the rules in NOTES.md. Each proof is for the calls that
 On every fit, each sight is checked to land within 10 mm of its mark. It's proved that this check is made, with that limit.
 
 Two more things are proved:
-- `MEASURE` does give a measurement if the instrument is level and locked onto a target that's found to be in sight and in range. So does `MEASURE BOTH`, if the target is still and no other caller is operating.
+- `MEASURE` does give a measurement if the instrument is level and locked onto a target that's found to be in sight and in range. So do `MEASURE BOTH` and `SIGHT`, if the target is still and no other caller is operating.
 - Apart from `SIM`, a request only changes the telescope, the sights or the setup if its caller is the operator, or becomes it. That caller keeps its turn until it's released, and `ERR busy` is only given during another's turn. Releasing it on a hang-up is only tested.
 
 The proofs start at a request that has been read, and end at its reply's line. Reading requests, the wording of numbers and the other fields, the assistant's walk, and events and connections are only tested. Nothing tests `ERR server_full`.

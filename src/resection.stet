@@ -124,6 +124,11 @@ pub spec fn lands_on_marks(pose: Pose, sights: [Sight]) -> Bool {
   every sight in sights { pose.residual(sight) <= 0.010 }
 }
 
+// The marks are well placed, and the best fit to them leaves none more than 10 mm out.
+pub spec fn are_sound(sights: [Sight]) -> Bool {
+  sights.size >= 3 and are_well_placed(sights) and lands_on_marks(least_squares(sights), sights)
+}
+
 // Three of the marks each stand 10 m or more off the line through the other two, and two of the
 // sights are 45 degrees or more apart.
 pub spec fn are_well_placed(sights: [Sight]) -> Bool {

@@ -4,7 +4,7 @@ import ./angles
 import ./commands
 import ./replies { Reply }
 import ./requests { Request }
-import ./resection
+import ./resection { Sight }
 import ./station { Station }
 import ./telescope
 
@@ -74,6 +74,19 @@ pub fn Simulator.run(edit self, caller: CallerId, request: Request) -> Reply {
       or (faces is :both and old @operator is some(operator) and operator != caller)
   }
 
+  claim if request is :sight(_) and (old @station).is_ready_for(:both) {
+    result.answer is (:measured(_) | :busy)
+  }
+
+  // A sight takes the place of that mark's last one, and of no other.
+  claim if request is :sight(mark) and result.answer is :measured(shot) {
+    identical(
+      @station.sights,
+      (old @station).sights.filter(sight => sight.mark != mark)
+        + [Sight { mark, reading: shot.reading, distance: shot.distance }],
+    )
+  }
+
   // A position only ever comes from a fit to well-placed marks.
   claim if result.answer is :fitted(_, _) { resection.are_well_placed(@station.sights) }
   claim if result.answer is :fitted(fit, _) {
@@ -83,6 +96,11 @@ pub fn Simulator.run(edit self, caller: CallerId, request: Request) -> Reply {
   }
 
   claim if @station.setup is :valid(_) and not identical(@station.setup, old @station.setup) {
+    result.answer is :fitted(_, _)
+  }
+
+  // A fit to well-placed marks is only refused if a sight misses its mark.
+  claim if request is :fit and result.answer is not :busy and resection.are_sound(@station.sights) {
     result.answer is :fitted(_, _)
   }
 
