@@ -115,4 +115,4 @@ Two more things are proved:
 - `MEASURE` does give a measurement if the instrument is level and locked onto a target that's found to be in sight and in range. So do `MEASURE BOTH` and `SIGHT`, if the target is still and no other caller is operating.
 - Apart from `SIM`, a request only changes the telescope, the sights or the setup if its caller is the operator, or becomes it. That caller keeps its turn until it's released, and `ERR busy` is only given during another's turn. Releasing it on a hang-up is only tested.
 
-The proofs start at a request that has been read, and end at its reply's line. Reading requests, the wording of numbers and the other fields, the assistant's walk, and events and connections are only tested. Nothing tests `ERR server_full`.
+The proofs start at a request that has been read, and end at its reply's line. Reading requests, the wording of numbers and the other fields, the assistant's walk, and events and connections are only tested.

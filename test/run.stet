@@ -6,11 +6,14 @@ import settings
 import tasks
 import server/listener { Connection }
 
+const max_files = 400  // This leaves the server room for the 200 trackers, and not many more.
+
 fn main() {
   program = Env.get("PROGRAM") else panic("PROGRAM isn't set")
   port = settings.port("PORT") else panic("PORT isn't set")
   command = exec.any_program(program, ["--listen", "127.0.0.1:{port}", "--seed", "7"])
-  :started(server) = exec.start(command, exec.Start { output: :pipe, error: :inherit })
+  limits = [exec.ResourceLimit { resource: :files, soft: max_files, hard: max_files }]
+  :started(server) = exec.start(command, exec.Start { output: :pipe, error: :inherit, limits })
     else panic("the server didn't start")
   if Exec.stream(server, :output)?.next() is none { panic("the server didn't start") }
 
@@ -26,6 +29,9 @@ fn main() {
   ask(edit surveyor, "SIM BUMP", "OK setup=invalid")
   surveyor.send("MEASURE\n".repeat(2000))
   for _ in 0..2000 { hear(edit surveyor, "ERR out_of_level setup=invalid") }
+
+  fill_up(port)
+  ask(edit surveyor, "LEVEL", "OK setup=invalid")
 
   if exec.stop(server, :term, 10s) is not :exited(0) { panic("the server didn't stop cleanly") }
 }
@@ -55,6 +61,22 @@ fn watch(port: net.Port) {
   var watcher = listener.wrap_outgoing(socket.id(), 30s)
   ask(edit watcher, "TRACK ON", "OK")
   for _ in 0..5 { hear(edit watcher, "EVENT OK hz=") }
+}
+
+// Holds connections open until the server says that it's full.
+fn fill_up(port: net.Port) {
+  var sockets = List<net.Conn>()
+  for _ in 0..max_files {
+    socket = net.connect("127.0.0.1", port)
+    var caller = listener.wrap_outgoing(socket.id(), 30s)
+    caller.send("RELEASE\n")
+    reply = caller.read_line(1024).utf8_lossy()
+    if reply == "ERR server_full" { return }
+    if not reply.starts_with("OK") { panic("expected OK, and got {reply}") }
+    sockets.push(socket)
+  }
+
+  panic("the server was never full")
 }
 
 fn ask(edit connection: Connection, line: Str, start: Str) {
