@@ -6,6 +6,9 @@
 - **Does each caller get an instrument?** No. There's one, as in the field, so that a setup outlives a dropped connection and a second caller can bump the tripod.
 - **Should the motors take time?** They don't. Only the assistant's walk and the tracker run in real time.
 - **How much can a warning know?** What a real instrument could. One that's aimed at a lone wrong reflector gives no warning until that's sighted as a mark, and disagrees with the setup or another sight.
+- **Should a setup keep its sights' warnings?** It doesn't, since the fit judges the sights. So three wrong reflectors that agree are accepted. If the assistant stands on each mark in turn and is sighted in its place, the sights say `crowded`, but the fit and later shots say nothing, and every height is 0.5 m low. Keeping the warnings would put one on all that follows a sight of B from the first spot.
+- **Should `LOCK` clear `relocked`?** It does, as the caller's way to accept the target. So software that sends `LOCK` whenever it sees `relocked` is left on the vest with no warning. The alternative is to keep the warning until a `TURN` or `SEARCH`.
+- **Should a shot in one face be warned of?** It isn't, though it can be 6 cm out (rule 7). A warning would be on every event.
 
 ## Rules that must always hold
 1. I never get a distance through a tree or a fence.
@@ -20,7 +23,7 @@
 - Each alignment error is 20" to 60". Noise adds up to about 1" to a measured angle and 1 mm to a distance. `ANGLES` has the errors and no noise.
 - A lock always follows its target, with or without `TRACK ON`. If the target is hidden, the telescope goes on turning for 3 s, takes any reflector that comes into view, and otherwise lets go.
 - A reflector within 1.5 m of the instrument can't be seen. People and reflectors hide nothing.
-- `crowded` and `relocked` last until the next `LOCK`, `SEARCH` or `TURN`.
+- `crowded` and `relocked` last until the next `LOCK`, `SEARCH` or `TURN`, or until the target is let go.
 - A refused `LOCK` or `SEARCH` lets go of the target, and the search stops at the end of its sweep.
 - A new sight of a mark replaces the old one. A sight with a warning is kept, and the fit judges it.
 - Sights are kept after a fit. `FORGET` and a refused fit leave the setup as it was.
@@ -29,5 +32,6 @@
 - A bump or a move before any fit also gives `setup=invalid`.
 - The tripod and the assistant stay on the lot, and 25 cm from trees and fences. A refused walk leaves the last one going.
 - A request that takes the instrument does so even if it's then refused.
-- A caller that's silent for 10 minutes is hung up on, unless it's tracking. One that reads its events too slowly misses some.
+- A caller that's silent for 10 minutes is hung up on, unless it's tracking. So is any that stops for a minute in the middle of a line.
+- Events carry no time. A caller that reads them slowly gets old ones, in order, even from before a bump. It only misses some once the network's buffers are full, and is hung up on if it then reads nothing for a minute.
 - A blank line gets no reply.
