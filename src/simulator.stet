@@ -43,8 +43,7 @@ pub fn Simulator.release(edit self, caller: CallerId) {
 pub fn Simulator.run(edit self, caller: CallerId, request: Request) -> Reply {
   // Short of a trainer's intervention, nobody can disturb the operator's work.
   claim if old @operator is some(operator) and operator != caller and request is not :sim(_) {
-    @operator == operator
-      and identical(@station.telescope, old @station.telescope)
+    identical(@station.telescope, old @station.telescope)
       and identical(@station.setup, old @station.setup)
       and identical(@station.sights, old @station.sights)
   }
@@ -57,6 +56,7 @@ pub fn Simulator.run(edit self, caller: CallerId, request: Request) -> Reply {
   }
 
   claim if old @operator == caller { (@operator == caller) == (request is not :release) }
+  claim if old @operator is some(operator) and operator != caller { @operator == operator }
   claim if result.answer is :busy { old @operator is some(operator) and operator != caller }
 
   claim identical(result.setup, @station.setup)
