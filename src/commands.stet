@@ -1,14 +1,16 @@
 // Carries out requests. Nothing here waits.
 import ./replies { Answer, Reply, Truth }
 import ./requests { Intervention, Request }
+import ./stakeout { Stakeout }
 import ./station { Refusal, Station }
 
-pub fn run(edit station: Station, request: Request) -> Reply {
-  answer = carry_out(edit station, request) catch refusal { Answer.refused(refusal) }
+pub fn run(edit station: Station, edit stakeout: Stakeout, request: Request) -> Reply {
+  answer = carry_out(edit station, edit stakeout, request) catch refusal { Answer.refused(refusal) }
   Reply { answer, setup: station.setup }
 }
 
-fn carry_out(edit station: Station, request: Request) -> Answer fails Refusal {
+fn carry_out(edit station: Station, edit stakeout: Stakeout, request: Request) -> Answer
+    fails Refusal {
   match request {
     :marks => :marks
     :angles => :aim(station.aim())
@@ -48,6 +50,16 @@ fn carry_out(edit station: Station, request: Request) -> Answer fails Refusal {
       fit = station.fit() catch problem { return :bad_fit(problem) }
       :fitted(fit, station.sights.map(sight => sight.mark))
     }
+    :point(name, position) => {
+      stakeout.add(name, position)
+      :done
+    }
+    :drop(name) => {
+      stakeout.drop(name)
+      :done
+    }
+    :pegs => :progress([], stakeout.points.keys())
+    :peg_of(name) => :record(name, stakeout.point(name))
     :sim(intervention) => intervene(edit station, intervention)
   }
 }

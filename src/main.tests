@@ -425,6 +425,22 @@ test "a bump that races a fit leaves the setup invalid, whichever comes first" w
   })
 }
 
+test "design points need no setup, and outlast the caller that added them" with scenarios {
+  with_server(() => {
+    for line in ["POINT p2 -1 2.5 1e2", "POINT none 0 0 0", "POINT P1 1 1 1", "DROP p1"] {
+      expect ask(line, "ann") == "OK setup=unset"
+    }
+
+    expect ask("DROP P9", "bo") == "ERR busy setup=unset"
+    expect ask("PEGS P9", "bo") == "ERR no_such_point setup=unset"
+    close("ann")
+    wait(1s)
+    expect ask("DROP P9", "bo") == "ERR no_such_point setup=unset"
+    expect ask("PEGS") == "OK pegged=none left=P2,NONE setup=unset"
+    expect ask("PEGS p2") == "OK stake=P2 design=-1.000,2.500,100.000 peg=none setup=unset"
+  })
+}
+
 test "a shutdown doesn't wait for an idle caller, or a tracking one" with scenarios {
   with_server(() => {
     expect ask("MARKS").starts_with("OK")

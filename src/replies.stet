@@ -2,6 +2,7 @@
 import ./angles { Angle, Reading, degree }
 import ./marks { Mark, Point }
 import ./resection { BadFit, Fit }
+import ./stakeout { DesignPoint, Name }
 import ./station { Aim, Measurement, Refusal, Setup, Warning }
 import ./world { Reflector, Tilt, Tripod }
 
@@ -18,6 +19,8 @@ pub type Answer =
   | tilt(seconds: Tilt, is_level: Bool)
   | fitted(fit: Fit, marks: List<Mark>)
   | bad_fit(BadFit)
+  | progress(pegged: List<Name>, left: List<Name>)
+  | record(Name, DesignPoint)
   | truth(Truth)
 
 pub data Reply { answer: Answer, setup: Setup }
@@ -62,6 +65,8 @@ fn Answer.words(self) -> Text {
     :bad_fit(:marks_in_line) => "ERR marks_in_line"
     :bad_fit(:narrow_view) => "ERR narrow_view"
     :bad_fit(:misfit(mark, residual)) => "ERR misfit {worst_fields(mark, residual)}"
+    :progress(pegged, left) => "OK pegged={name_list(pegged)} left={name_list(left)}"
+    :record(name, point) => "OK {record_fields(name, point)}"
     :truth(truth) => "OK {truth_fields(truth)}"
   }
 }
@@ -74,6 +79,14 @@ fn fit_fields(fit: Fit, marks: [Mark]) -> Text {
 
 fn worst_fields(mark: Mark, residual: F64) -> Text {
   "worst={mark.label()} residual={meters(residual)}"
+}
+
+fn name_list(names: [Name]) -> Text {
+  if names.is_empty() { "none" } else { names.join(",") }
+}
+
+fn record_fields(name: Name, point: DesignPoint) -> Text {
+  "stake={name} design={triple(point.position)} peg=none"
 }
 
 fn truth_fields(truth: Truth) -> Text {

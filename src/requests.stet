@@ -1,13 +1,15 @@
 // Reads a caller's line as a request.
-import vectors { vec2 }
+import vectors { vec2, vec3 }
 import ./angles { Angle, Reading, degree, full_turn }
 import ./lot { Spot }
-import ./marks { Mark }
+import ./marks { Mark, Point }
+import ./stakeout { Name }
 import ./station { Faces }
 import ./telescope { Sweep }
 import ./world { Tilt }
 
 const usual_bump: Tilt = 600
+const max_coordinate = 10_000.0
 
 pub type Request =
   | marks
@@ -24,6 +26,10 @@ pub type Request =
   | forget(Mark)
   | forget_all
   | fit
+  | point(Name, Point)
+  | drop(Name)
+  | pegs
+  | peg_of(Name)
   | release
   | sim(Intervention)
 
@@ -53,6 +59,10 @@ pub fn parse(line: Str) -> Request fails BadLine {
     "forget" if arguments.is_empty() => :forget_all
     "forget" => parse_mark(arguments).map(mark => Request.forget(mark))
     "fit" => alone(:fit, arguments)
+    "point" => parse_point(arguments)
+    "drop" => parse_name(arguments).map(name => Request.drop(name))
+    "pegs" if arguments.is_empty() => :pegs
+    "pegs" => parse_name(arguments).map(name => Request.peg_of(name))
     "release" => alone(:release, arguments)
     "sim" => parse_intervention(arguments).map(intervention => Request.sim(intervention))
     else => fail BadLine.unknown_command
@@ -97,6 +107,18 @@ fn parse_track(arguments: [Str]) -> Request? {
 fn parse_mark(arguments: [Str]) -> Mark? {
   [name] = arguments else return none
   Mark.from_name(name)
+}
+
+fn parse_name(arguments: [Str]) -> Name? {
+  [name] = arguments else return none
+  Name.of(name.upper_ascii())
+}
+
+fn parse_point(arguments: [Str]) -> Request? {
+  [name, east, north, height] = arguments else return none
+  position = vec3(try east.to_float(), try north.to_float(), try height.to_float())
+  if position.max_abs_component() > max_coordinate { return none }
+  :point(try parse_name([name]), position)
 }
 
 fn parse_intervention(arguments: [Str]) -> Intervention? {

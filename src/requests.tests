@@ -27,3 +27,19 @@ test "a route is one or more pairs of numbers" {
   expect parse("SIM WALK 1 2 3.5 4") == :sim(:walk([vec2(1.0, 2.0), vec2(3.5, 4.0)]))
   expect parse(each("SIM WALK", "SIM WALK 1", "SIM WALK 1 2 3", "SIM WALK 1 x")) fails :bad_argument
 }
+
+test "a point's name is 1 to 16 letters, digits or hyphens, and is kept in capitals" {
+  expect parse("DROP at-b") == :drop("AT-B")
+  expect parse("pegs 0123456789-azAZ-") == :peg_of("0123456789-AZAZ-")
+
+  bad = each("0123456789abcdefg", "a,b", "a_b", "a=b", "é", "a b")
+  expect parse(each("POINT {bad} 1 1 1", "DROP {bad}", "PEGS {bad}")) fails :bad_argument
+}
+
+test "a point has three numbers, from -10000 to 10000" {
+  expect parse("POINT p -10000 10000 0.5") == :point("P", vec3(-10_000.0, 10_000.0, 0.5))
+  expect parse(each("POINT", "POINT P 1 1", "POINT P 1 1 1 1", "DROP")) fails :bad_argument
+
+  bad = each("10000.001", "-10000.001", "nan", "inf", "1e999", "x")
+  expect parse("POINT P {each("{bad} 1 1", "1 {bad} 1", "1 1 {bad}")}") fails :bad_argument
+}

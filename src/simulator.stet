@@ -5,6 +5,7 @@ import ./commands
 import ./replies { Reply }
 import ./requests { Request }
 import ./resection { Sight }
+import ./stakeout { Stakeout }
 import ./station { Station }
 import ./telescope
 
@@ -12,6 +13,7 @@ pub type CallerId = distinct Int
 
 pub type Simulator {
   pub readonly station: Station,
+  stakeout: Stakeout = Stakeout(),
   operator: CallerId? = none,
   callers_so_far: Int = 0,
 }
@@ -163,14 +165,16 @@ pub fn Simulator.run(edit self, caller: CallerId, request: Request) -> Reply {
     @operator = caller
   }
 
-  commands.run(edit @station, request)
+  commands.run(edit @station, edit @stakeout, request)
 }
 
-// Whether a request moves the instrument or changes its setup.
+// Whether a request moves the instrument or changes its setup or the stakeout.
 fn operates(request: Request) -> Bool {
   match request {
     :turn(_) | :flip | :lock | :search(_) | :measure(:both) | :level => true
     :sight(_) | :forget(_) | :forget_all | :fit => true
+    :point(_, _) | :drop(_) => true
+    :pegs | :peg_of(_) => false
     :marks | :angles | :measure(:current) | :track(_) | :tilt | :release | :sim(_) => false
   }
 }

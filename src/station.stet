@@ -14,7 +14,15 @@ const distance_noise = 0.001
 const mark_tolerance = 0.02  // A sight that's further than this from its mark gets a warning.
 
 // Why a command wasn't carried out.
-pub type Refusal = no_target | lost_sight | target_moving | out_of_level | no_room
+pub type Refusal =
+  | no_target
+  | lost_sight
+  | target_moving
+  | out_of_level
+  | no_room
+  | name_taken
+  | too_many_points
+  | no_such_point
 
 // A reason to doubt what's reported.
 pub type Warning = crowded | relocked | mark_mismatch | out_of_level
