@@ -58,6 +58,18 @@ fn carry_out(edit station: Station, edit stakeout: Stakeout, request: Request) -
       stakeout.drop(name)
       :done
     }
+    :pole(length) => {
+      stakeout.set_pole(length)
+      :done
+    }
+    :stake(name) => {
+      stakeout.choose(name, edit station)
+      :aim(station.aim())
+    }
+    :stake_none => {
+      stakeout.choose_none()
+      :done
+    }
     :pegs => :progress([], stakeout.points.keys())
     :peg_of(name) => :record(name, stakeout.point(name))
     :sim(intervention) => intervene(edit station, intervention)

@@ -441,6 +441,31 @@ test "design points need no setup, and outlast the caller that added them" with 
   })
 }
 
+// README.md's first setup, as far as its MEASURE BOTH. It leaves the lock on the assistant.
+fn first_setup() {
+  lines = [
+    "SEARCH", "SIGHT B", "TURN 105 90", "LOCK", "SIGHT C", "TURN 281 91", "LOCK", "SIGHT A", "FIT",
+    "TURN 42.5 87", "LOCK", "MEASURE BOTH",
+  ]
+
+  for line in lines { expect ask(line).starts_with("OK") }
+}
+
+test "STAKE needs a setup, and replies as ANGLES does" with scenarios {
+  with_server(() => {
+    _ = ask("POINT P2 70 40 101.8")
+    expect ask("STAKE P2") == "ERR no_setup setup=unset"
+    expect ask("STAKE") == "OK setup=unset"
+
+    first_setup()
+    expect ask("STAKE p2") == ask("ANGLES")
+    _ = ask("TURN 0 90")
+    expect ask("POLE 1.2") == "OK setup=valid"
+    aim = ask("STAKE P2")
+    expect aim == ask("ANGLES") and number(aim, "v").is_near(90.0, 0.01)
+  })
+}
+
 test "a shutdown doesn't wait for an idle caller, or a tracking one" with scenarios {
   with_server(() => {
     expect ask("MARKS").starts_with("OK")

@@ -3,7 +3,7 @@ import vectors { vec2, vec3 }
 import ./angles { Angle, Reading, degree, full_turn }
 import ./lot { Spot }
 import ./marks { Mark, Point }
-import ./stakeout { Name }
+import ./stakeout { Name, PoleLength }
 import ./station { Faces }
 import ./telescope { Sweep }
 import ./world { Tilt }
@@ -28,6 +28,9 @@ pub type Request =
   | fit
   | point(Name, Point)
   | drop(Name)
+  | pole(PoleLength)
+  | stake(Name)
+  | stake_none
   | pegs
   | peg_of(Name)
   | release
@@ -61,6 +64,9 @@ pub fn parse(line: Str) -> Request fails BadLine {
     "fit" => alone(:fit, arguments)
     "point" => parse_point(arguments)
     "drop" => parse_name(arguments).map(name => Request.drop(name))
+    "pole" => parse_pole(arguments)
+    "stake" if arguments.is_empty() => :stake_none
+    "stake" => parse_name(arguments).map(name => Request.stake(name))
     "pegs" if arguments.is_empty() => :pegs
     "pegs" => parse_name(arguments).map(name => Request.peg_of(name))
     "release" => alone(:release, arguments)
@@ -119,6 +125,11 @@ fn parse_point(arguments: [Str]) -> Request? {
   position = vec3(try east.to_float(), try north.to_float(), try height.to_float())
   if position.max_abs_component() > max_coordinate { return none }
   :point(try parse_name([name]), position)
+}
+
+fn parse_pole(arguments: [Str]) -> Request? {
+  [length] = arguments else return none
+  :pole(try PoleLength.of(try length.to_float()))
 }
 
 fn parse_intervention(arguments: [Str]) -> Intervention? {

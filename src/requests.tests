@@ -33,7 +33,9 @@ test "a point's name is 1 to 16 letters, digits or hyphens, and is kept in capit
   expect parse("pegs 0123456789-azAZ-") == :peg_of("0123456789-AZAZ-")
 
   bad = each("0123456789abcdefg", "a,b", "a_b", "a=b", "é", "a b")
-  expect parse(each("POINT {bad} 1 1 1", "DROP {bad}", "PEGS {bad}")) fails :bad_argument
+  expect parse(
+    each("POINT {bad} 1 1 1", "DROP {bad}", "STAKE {bad}", "PEGS {bad}")
+  ) fails :bad_argument
 }
 
 test "a point has three numbers, from -10000 to 10000" {
@@ -42,4 +44,9 @@ test "a point has three numbers, from -10000 to 10000" {
 
   bad = each("10000.001", "-10000.001", "nan", "inf", "1e999", "x")
   expect parse("POINT P {each("{bad} 1 1", "1 {bad} 1", "1 1 {bad}")}") fails :bad_argument
+}
+
+test "a pole is from 0 to 5 m long" {
+  expect parse("POLE 0") == :pole(0.0) and parse("pole 5") == :pole(5.0)
+  expect parse("POLE {each("", "-0.001", "5.001", "nan", "1 2")}") fails :bad_argument
 }

@@ -22,6 +22,12 @@ pub fn Pose.locate(self, offset: Point) -> Point {
   @position + Vec3.of(rotate(offset.xy(), -@heading), offset.z)
 }
 
+// Undoes `locate`.
+pub fn Pose.offset_of(self, point: Point) -> Point {
+  offset = point - @position
+  Vec3.of(rotate(offset.xy(), @heading), offset.z)
+}
+
 // How far a sight lands from its mark's published coordinates.
 pub fn Pose.residual(self, sight: Sight) -> F64 {
   (@locate(sight.offset()) - sight.mark.published()).length()

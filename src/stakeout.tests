@@ -1,4 +1,6 @@
-import vectors { vec3 }
+import vectors { vec2, vec3 }
+import ./marks { Mark }
+import ./world { Reflector }
 
 const somewhere: Point = vec3(62.0, 47.0, 102.0)
 
@@ -20,4 +22,92 @@ test "a full drawing refuses a name that's taken first, and has room again after
 
   stakeout.drop("P7")
   expect stakeout.add("P501", somewhere) succeeds
+}
+
+// Locks onto a reflector, by an aim that only a test could know.
+fn find(edit station: Station, reflector: Reflector) {
+  echo = station.world.echo(reflector) else panic("{reflector} is hidden")
+  station.turn_to(echo.face_one)
+  station.lock_nearest()
+}
+
+// A station at 50,40,103 that has a valid setup, and is locked onto mark D.
+fn set_up(seed: Int = 1) -> Station {
+  var station = Station(seed)
+  for mark in [Mark.a, :c, :d] {
+    find(edit station, :mark(mark))
+    _ = station.sight(mark)
+  }
+
+  _ = station.fit()
+  station
+}
+
+fn with_point(position: Point) -> Stakeout {
+  var stakeout = Stakeout()
+  stakeout.add("P", position)
+  stakeout
+}
+
+test "a free telescope turns to the top of the pole, and keeps its face" (seed: u32) {
+  var station = set_up(seed)
+  (mark, pole) = (each(Mark.b, :e, :f), each(0.0, 5.0))
+  var stakeout = with_point(mark.published() - vec3(0.0, 0.0, pole))
+  stakeout.set_pole(pole)
+  truth = station.world.true_direction(:mark(mark))
+  for expected in [truth, truth.flipped()] {
+    station.turn_to(Reading { horizontal: 0, vertical: expected.vertical }.plus(0, 200_000))
+    stakeout.choose("P", edit station)
+    aim = station.aim()
+    expect aim.lock is :unlocked
+    expect angles.turn_between(expected.horizontal, aim.reading.horizontal).abs() <= 50
+    expect angles.turn_between(expected.vertical, aim.reading.vertical).abs() <= 50
+  }
+}
+
+test "the steepest point that there can be keeps the face too" {
+  var station = set_up(), stakeout = with_point(vec3(51.51, 40.0, each(-10_000.0, 10_000.0)))
+  station.turn_to(Reading { horizontal: 0, vertical: each(900_000, 2_700_000) })
+  face = station.telescope.pointing.face()
+  stakeout.choose("P", edit station)
+  expect station.telescope.pointing.face() == face
+}
+
+test "a telescope that's locked or coasting stays with its target" {
+  var station = set_up(), stakeout = with_point(somewhere)
+  find(edit station, :assistant)
+  if each(true, false) {
+    station.send_assistant([vec2(50.0, 40.0)])
+    while station.aim().lock is :locked { station.tick() }
+    expect station.aim().lock is :coasting
+  }
+
+  before = copy station.telescope
+  stakeout.choose("P", edit station)
+  expect station.telescope == before and stakeout.current == "P"
+}
+
+test "a refused choice says why, and leaves the current point and the telescope alone" {
+  var station = set_up(), stakeout = with_point(vec3(50.0, 41.503, 101.0))
+  stakeout.add("NEAR", vec3(50.0, 41.497, 0.0))
+  stakeout.choose("P", edit station)
+  station.turn_to(Reading { horizontal: 0, vertical: 900_000 })
+  before = copy station.telescope
+  expect stakeout.choose("NEAR", edit station) fails :too_close
+
+  station.bump(0)
+  expect stakeout.choose("NEAR", edit station) fails :no_setup
+  expect stakeout.choose("Q", edit station) fails :no_such_point
+  expect station.telescope == before and stakeout.current == "P"
+}
+
+test "dropping the current point leaves none current, and dropping another doesn't" {
+  var station = set_up(), stakeout = with_point(somewhere)
+  stakeout.add("Q", somewhere)
+  stakeout.choose("P", edit station)
+  stakeout.drop("Q")
+  expect stakeout.current == "P"
+  stakeout.drop("P")
+  stakeout.add("P", somewhere)
+  expect stakeout.current is none
 }

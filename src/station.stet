@@ -23,6 +23,8 @@ pub type Refusal =
   | name_taken
   | too_many_points
   | no_such_point
+  | no_setup
+  | too_close
 
 // A reason to doubt what's reported.
 pub type Warning = crowded | relocked | mark_mismatch | out_of_level

@@ -10,7 +10,9 @@ import ./marks { Mark, Point }
 
 const first_spot: Spot = vec2(50.0, 40.0)
 const instrument_height = 1.6
-const min_range = 1.5  // The optics can't make out a reflector that's nearer than this on the plan.
+
+// The optics can't make out a reflector that's nearer than this on the plan.
+pub const min_range = 1.5
 
 // How far the instrument leans, in seconds of arc.
 pub type Tilt = Int where 0 <= it <= 3600
