@@ -30,7 +30,7 @@ fn carry_out(edit station: Station, edit stakeout: Stakeout, request: Request) -
       station.search(sweep)
       :aim(station.aim())
     }
-    :measure(faces) => :measured(station.measure(faces))
+    :measure(faces) => :measured(stakeout.measure(faces, edit station))
     :track(_) | :release => :done  // These concern the caller, and not the instrument.
     :tilt => :tilt(station.world.tripod.tilt, station.world.tripod.is_level())
     :level => {

@@ -466,6 +466,32 @@ test "STAKE needs a setup, and replies as ANGLES does" with scenarios {
   })
 }
 
+test "every caller's shots and events have directions while they have a point" with scenarios {
+  with_server(() => {
+    first_setup()
+    for line in ["POINT P1 62 47 102", "STAKE P1", "TRACK ON"] { _ = ask(line) }
+    shots = [ask("MEASURE", "bo"), ask("MEASURE BOTH"), listen("surveyor", "", 1s)[0]]
+    expect shots.all(shot => shot.contains(" point={field(shot, "point")} stake=P1 away=2.9"))
+
+    heard = listen("surveyor", "SIM BUMP 0\n", 1s)
+    after = heard[(heard.find("OK setup=invalid") else panic("no reply")) + 1..]
+    expect after.size >= 4
+    expect after.all(line => line.ends_with(" face=one warn=none setup=invalid"))
+  })
+}
+
+test "a sight has no directions, and nor has any shot after STAKE alone" with scenarios {
+  with_server(() => {
+    first_setup()
+    for line in ["POINT P1 62 47 102", "STAKE P1"] { _ = ask(line) }
+    sight = ask("SIGHT E")
+    expect sight.contains(" point={field(sight, "point")} warn=")
+    expect ask("STAKE") == "OK setup=valid"
+    shot = ask("MEASURE BOTH")
+    expect shot.contains(" point={field(shot, "point")} warn=")
+  })
+}
+
 test "a shutdown doesn't wait for an idle caller, or a tracking one" with scenarios {
   with_server(() => {
     expect ask("MARKS").starts_with("OK")

@@ -2,7 +2,7 @@
 import ./angles { Angle, Reading, degree }
 import ./marks { Mark, Point }
 import ./resection { BadFit, Fit }
-import ./stakeout { DesignPoint, Name }
+import ./stakeout { DesignPoint, Directions, Name }
 import ./station { Aim, Measurement, Refusal, Setup, Warning }
 import ./world { Reflector, Tilt, Tripod }
 
@@ -110,8 +110,17 @@ fn measurement_fields(measurement: Measurement) -> Text {
   }
 
   var fields = "{circles(measurement.reading)} sd={meters(measurement.distance)} face={face}"
-  if measurement.point is some(point) { fields.add(" point={triple(point)}") }
+  if measurement.point is some(point) {
+    fields.add(" point={triple(point)}")
+    if measurement.directions is some(directions) { fields.add(" {direction_fields(directions)}") }
+  }
+
   "{fields} {warning_field(measurement.warnings)}"
+}
+
+fn direction_fields(directions: Directions) -> Text {
+  Directions { stake, away, right, fill } = directions
+  "stake={stake} away={meters(away)} right={meters(right)} fill={meters(fill)}"
 }
 
 fn circles(reading: Reading) -> Text {

@@ -17,6 +17,16 @@ test "a measurement is worded in full, with coordinates only if it has them" {
       + " warn=none setup=valid"
 }
 
+test "directions follow the coordinates, and are never worded without them" {
+  directions = Directions { stake: "P1", away: 2.9712, right: -0.0004, fill: -0.21 }
+  shot = Measurement { reading, distance: 9.0, faces: :both, point: none, directions, warnings: [] }
+  expect line_of(:measured(shot)).ends_with(" face=both warn=none setup=unset")
+  expect line_of(:measured(Measurement { ..shot, point: vec3(1.0, 2.0, 3.0) }), :valid(pose))
+    .ends_with(
+      " point=1.000,2.000,3.000 stake=P1 away=2.971 right=0.000 fill=-0.210 warn=none setup=valid"
+    )
+}
+
 test "warnings have commas between them, and none hides another" {
   aim = Aim { reading, lock: :coasting, warnings: [:crowded, :relocked, :out_of_level] }
   expect line_of(:aim(aim))

@@ -3,7 +3,7 @@
 import vectors { Vec3 }
 import ./angles { Reading }
 import ./marks { Point }
-import ./station { Refusal, Station }
+import ./station { Faces, Measurement, Refusal, Station }
 import ./world { min_range }
 
 const max_points = 500
@@ -16,6 +16,12 @@ pub type PoleLength = F64 where 0.0 <= it <= 5.0
 
 // `position` is at finished ground level.
 pub data DesignPoint { position: Point }
+
+// How to move the pole's foot onto the design point `stake`, as seen from the instrument.
+pub data Directions { stake: Name, away: F64, right: F64, fill: F64 }
+
+// How far the ground has to be raised, from a pole's foot up to the design. A cut is negative.
+pub fn DesignPoint.fill_over(self, foot: Point) -> F64 { @position.z - foot.z }
 
 pub type Stakeout {
   pub readonly points: Map<Name, DesignPoint> = Map(),  // in the order that they were added
@@ -61,3 +67,33 @@ pub fn Stakeout.choose(edit self, name: Name, edit station: Station) {
 }
 
 pub fn Stakeout.choose_none(edit self) { @current = none }
+
+// Measures as the station does, and adds the directions to the current point.
+pub fn Stakeout.measure(self, faces: Faces, edit station: Station) -> Measurement {
+  var shot = station.measure(faces)
+  if @current is some(name) and shot.point is some(reflector) and station.setup is :valid(pose) {
+    shot.directions = @directions_to(name, reflector, pose.position)
+  }
+
+  shot
+}
+
+fn Stakeout.directions_to(self, name: Name, reflector: Point, instrument: Point) -> Directions {
+  point = @points[name]
+  foot = @foot_below(reflector)
+  move = (point.position - foot).xy()
+
+  // Nothing within `min_range` is measured, so this line has a length.
+  line = (reflector - instrument).xy()
+  outward = line.scale(1.0 / line.length())
+  Directions {
+    stake: name,
+    away: move.dot(outward),
+    right: move.cross(outward),
+    fill: point.fill_over(foot),
+  }
+}
+
+fn Stakeout.foot_below(self, reflector: Point) -> Point {
+  Vec3.of(reflector.xy(), reflector.z - @pole)
+}

@@ -111,3 +111,21 @@ test "dropping the current point leaves none current, and dropping another doesn
   stakeout.add("P", somewhere)
   expect stakeout.current is none
 }
+
+test "directions are as seen from the instrument, in either face and whatever its heading" {
+  // E is due north, so east is to the right. In one face, a shot of it can be 18 mm out.
+  var station = set_up(each(0..4)), stakeout = with_point(vec3(53.0, 69.0, 101.0))
+  find(edit station, :mark(:e))
+  if each(true, false) { station.flip() }
+  (faces, tolerance) = each((Faces.both, 0.005), (Faces.current, 0.02))
+  expect stakeout.measure(faces, edit station).directions is none
+
+  stakeout.choose("P", edit station)
+  for (pole, fill) in [(2.0, -0.21), (5.0, 2.79)] {
+    stakeout.set_pole(pole)
+    directions = stakeout.measure(faces, edit station).directions else panic("P is current")
+    expect directions.stake == "P"
+    expect directions.away.is_near(-2.0, tolerance) and directions.right.is_near(3.0, tolerance)
+    expect directions.fill.is_near(fill, tolerance)
+  }
+}

@@ -4,6 +4,7 @@ import ./angles { Reading }
 import ./lot { Spot }
 import ./marks { Mark, Point }
 import ./resection { BadFit, Fit, Pose, Sight }
+import ./stakeout { Directions }
 import ./telescope { Sweep, Telescope }
 import ./world { Echo, Tilt, World }
 
@@ -41,7 +42,8 @@ pub data Measurement {
   reading: Reading,
   distance: F64,
   faces: Faces,
-  point: Point?,  // the reflector's coordinates, if the setup is valid
+  point: Point?,                   // the reflector's coordinates, if the setup is valid
+  directions: Directions? = none,  // from `point`, while a design point is being staked
   warnings: List<Warning>,
 }
 
