@@ -81,6 +81,7 @@ fn intervene(edit station: Station, intervention: Intervention) -> Answer fails 
     :bump(tilt) => station.bump(tilt)
     :place(spot) => station.place(spot)
     :walk(route) => station.send_assistant(route)
+    :step(away, right) => station.step_assistant(away, right)
     :truth => return :truth(truth_of(station))
   }
 

@@ -37,7 +37,12 @@ pub type Request =
   | sim(Intervention)
 
 // What a trainer can do to the simulation, which no real instrument could be asked.
-pub type Intervention = bump(Tilt) | place(Spot) | walk(List<Spot>) | truth
+pub type Intervention =
+  | bump(Tilt)
+  | place(Spot)
+  | walk(List<Spot>)
+  | step(away: F64, right: F64)
+  | truth
 
 pub type BadLine = unknown_command | bad_argument
 
@@ -138,6 +143,7 @@ fn parse_intervention(arguments: [Str]) -> Intervention? {
     ["bump", tilt] => :bump(try Tilt.of(try tilt.to_int()))
     ["place", east, north] => :place(try parse_spot(east, north))
     ["walk", _, ..] => :walk(try parse_route(arguments[1..]))
+    ["step", away, right] => :step(try away.to_float(), try right.to_float())
     ["halt"] => :walk([])
     ["truth"] => :truth
     else => none

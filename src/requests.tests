@@ -50,3 +50,8 @@ test "a pole is from 0 to 5 m long" {
   expect parse("POLE 0") == :pole(0.0) and parse("pole 5") == :pole(5.0)
   expect parse("POLE {each("", "-0.001", "5.001", "nan", "1 2")}") fails :bad_argument
 }
+
+test "a step is two numbers" {
+  expect parse("SIM STEP 2.5 -1") == :sim(:step(2.5, -1.0))
+  expect parse("SIM STEP {each("", "1", "1 2 3", "nan 1", "1 inf", "1e999 1")}") fails :bad_argument
+}

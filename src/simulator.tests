@@ -1,6 +1,6 @@
 // Whole days in the field, played at random and checked against the simulation's own truth.
 import random
-import vectors { vec2 }
+import vectors { Vec3, vec2 }
 import ./lot { Spot }
 import ./station { Faces, Measurement }
 import ./world { Reflector }
@@ -80,6 +80,46 @@ test "the worst alignment errors keep to the limit over the lot's longest line" 
     point = measurement.point else panic("it's set up")
     error = (point - simulator.station.world.position_of(:assistant)).length()
     if faces is :current { expect 0.05 < error < 0.06 }
+  }
+}
+
+fn Simulator.finish_walk(edit self) {
+  while @station.world.assistant.is_walking() { @tick() }
+}
+
+// Steps by one both-face shot's directions, rounded as a caller reads them. Returns how far that
+// leaves the assistant from `spot`, or none if there's no line of sight or no room.
+fn Simulator.steer_to(edit self, spot: Spot) -> F64? {
+  @find_assistant()
+  if @target() != :assistant { return none }
+  _ = @ask(:drop("P"))
+  _ = @ask(:point("P", Vec3.of(spot, 100.0)))
+  if @ask(:stake("P")).answer is :refused(:too_close) { return none }
+
+  :measured(shot) = @ask(:measure(:both)).answer else panic("the assistant is in sight")
+  directions = shot.directions else panic("P is current")
+  step = @ask(:sim(:step(directions.away.round_to(3), directions.right.round_to(3))))
+  if step.answer is :refused(:no_room) { return none }
+
+  _ = @ask(:turn(@station.telescope.pointing))  // The ticks are quicker with no lock.
+  @finish_walk()
+  (@station.world.position_of(:assistant).xy() - spot).length()
+}
+
+test "after any fit, one shot's directions lead to within 10 mm of any point" (seed: u32) {
+  var rng = random.new(seed), simulator = Simulator(seed), arrivals = 0
+
+  // An error in the line's direction counts for most when the line is short.
+  reach = each(2.0, 100.0)
+  while arrivals < 3 {
+    beside = angles.rotate(vec2(1.5 + reach * rng.float(), 0.0), 7.0 * rng.float())
+    spot = simulator.station.world.position_of(:assistant).xy() + beside
+    if simulator.ask(:sim(:place(spot))).answer is not :done { continue }
+    if not simulator.set_up(edit rng) { continue }
+
+    miss = simulator.steer_to(any_spot(edit rng)) else continue
+    expect miss <= 0.010
+    arrivals += 1
   }
 }
 

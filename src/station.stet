@@ -85,6 +85,16 @@ pub fn Station.send_assistant(edit self, route: [Spot]) {
   if not @world.assistant.walk(route) { fail Refusal.no_room }
 }
 
+// Sends the assistant along and across the line from where the instrument really is.
+pub fn Station.step_assistant(edit self, away: F64, right: F64) {
+  start = @world.position_of(:assistant).xy()
+  line = start - @world.tripod.position.xy()
+  if line.length() < world.min_range { fail Refusal.no_room }
+
+  outward = line.scale(1.0 / line.length())
+  @send_assistant([start + outward.scale(away) - outward.perpendicular().scale(right)])
+}
+
 pub fn Station.tick(edit self) {
   @ticks += 1
   @world.assistant.step()

@@ -276,6 +276,42 @@ test "the assistant can walk right through the instrument" {
   expect station.world.echo(:assistant) is none
 }
 
+// Lets the walk end, and returns how far that leaves the assistant from a spot.
+fn Station.ends_from(edit self, spot: Spot) -> F64 {
+  while @world.assistant.is_walking() { @tick() }
+  (@world.position_of(:assistant).xy() - spot).length()
+}
+
+test "a step is as seen from where the instrument really is, and replaces a walk" {
+  // From here the assistant is due east, so south is to the right.
+  var station = Station(1)
+  station.place(vec2(55.0, 44.0))
+  station.send_assistant([vec2(60.0, 30.0), vec2(70.0, 30.0)])
+  station.step_assistant(3.0, 2.0)
+  expect station.ends_from(vec2(63.0, 42.0)) < 1e-9
+}
+
+test "a step needs room, and a refused one leaves the last walk going" {
+  var station = Station(1)
+  station.place(vec2(60.0, 48.0))
+  station.send_assistant([vec2(61.0, 44.0)])
+
+  // These lead through the tall fence, off the lot, and past the largest number.
+  (away, right) = each((30.0, 0.0), (0.0, -41.0), (F64.max_value(), F64.max_value()))
+  expect station.step_assistant(away, right) fails :no_room
+  expect station.ends_from(vec2(61.0, 44.0)) == 0.0
+}
+
+test "a step can't start within 1.5 m of the instrument, though it can end there" {
+  var station = Station(1)
+  station.place(vec2(60.0, each(44.0, 42.501)))
+  expect station.step_assistant(1.0, 0.0) fails :no_room
+
+  station.place(vec2(60.0, 42.5))
+  station.step_assistant(-1.5, 0.0)
+  expect station.ends_from(vec2(60.0, 42.5)) < 1e-9
+}
+
 test "the tallest reflector isn't too steep from close by, however the instrument leans" {
   var station = Station(1)
   for degrees in 0..360 {
