@@ -70,7 +70,8 @@ fn carry_out(edit station: Station, edit stakeout: Stakeout, request: Request) -
       stakeout.choose_none()
       :done
     }
-    :pegs => :progress([], stakeout.points.keys())
+    :peg => :measured(stakeout.peg(edit station))
+    :pegs => :progress(stakeout.names(is_pegged: true), stakeout.names(is_pegged: false))
     :peg_of(name) => :record(name, stakeout.point(name))
     :sim(intervention) => intervene(edit station, intervention)
   }

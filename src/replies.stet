@@ -86,7 +86,10 @@ fn name_list(names: [Name]) -> Text {
 }
 
 fn record_fields(name: Name, point: DesignPoint) -> Text {
-  "stake={name} design={triple(point.position)} peg=none"
+  design = "stake={name} design={triple(point.position)}"
+  peg = point.peg else return "{design} peg=none"
+  fill = meters(point.fill_over(peg.foot))
+  "{design} peg={triple(peg.foot)} fill={fill} {warning_field(peg.warnings)}"
 }
 
 fn truth_fields(truth: Truth) -> Text {

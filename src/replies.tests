@@ -1,5 +1,6 @@
 import vectors { vec3 }
 import ./resection { Pose }
+import ./stakeout { Peg }
 
 const pose: Pose = Pose { position: vec3(50.0, 40.0, 103.0), heading: -0.5 }
 const reading: Reading = Reading { horizontal: 3_599_999, vertical: 2_700_050 }
@@ -40,4 +41,11 @@ test "a fit is worded in full, and so is each reason to refuse one" {
     )
   expect line_of(:bad_fit(:narrow_view)) == "ERR narrow_view setup=unset"
   expect line_of(:bad_fit(:misfit(:h, 0.0621))) == "ERR misfit worst=H residual=0.062 setup=unset"
+}
+
+test "a peg's record has its fill, and every warning of its shot" {
+  peg = Peg { foot: vec3(62.004, 46.999, 102.25), warnings: [:crowded, :relocked] }
+  expect line_of(:record("P1", DesignPoint { position: vec3(62.0, 47.0, 102.0), peg }), :invalid)
+    == "OK stake=P1 design=62.000,47.000,102.000 peg=62.004,46.999,102.250 fill=-0.250"
+      + " warn=crowded,relocked setup=invalid"
 }

@@ -31,6 +31,7 @@ pub type Request =
   | pole(PoleLength)
   | stake(Name)
   | stake_none
+  | peg
   | pegs
   | peg_of(Name)
   | release
@@ -72,6 +73,7 @@ pub fn parse(line: Str) -> Request fails BadLine {
     "pole" => parse_pole(arguments)
     "stake" if arguments.is_empty() => :stake_none
     "stake" => parse_name(arguments).map(name => Request.stake(name))
+    "peg" => alone(:peg, arguments)
     "pegs" if arguments.is_empty() => :pegs
     "pegs" => parse_name(arguments).map(name => Request.peg_of(name))
     "release" => alone(:release, arguments)

@@ -8,7 +8,7 @@ test "angles are in degrees, up to a full turn" {
 }
 
 test "a command needs the right number of arguments" {
-  expect parse(each("TURN 1", "TURN 1 2 3", "FLIP 1", "SEARCH 1 2")) fails :bad_argument
+  expect parse(each("TURN 1", "TURN 1 2 3", "FLIP 1", "SEARCH 1 2", "PEG P1")) fails :bad_argument
 }
 
 test "a mistyped word is refused, and not taken for another" {

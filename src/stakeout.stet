@@ -3,10 +3,11 @@
 import vectors { Vec3 }
 import ./angles { Reading }
 import ./marks { Point }
-import ./station { Faces, Measurement, Refusal, Station }
+import ./station { Faces, Measurement, Refusal, Station, Warning }
 import ./world { min_range }
 
 const max_points = 500
+const peg_tolerance = 0.010
 const name_letters = ascii_set_where(c => c is 'A'..='Z' | '0'..='9' | '-')
 
 pub type Name = Text where 1 <= it.size <= 16 and it.bytes.all(c => name_letters.has(c))
@@ -14,14 +15,17 @@ pub type Name = Text where 1 <= it.size <= 16 and it.bytes.all(c => name_letters
 // How far below the reflector the pole's foot is, in meters.
 pub type PoleLength = F64 where 0.0 <= it <= 5.0
 
-// `position` is at finished ground level.
-pub data DesignPoint { position: Point }
+// Where the pole's foot was measured to be, and the warnings of that shot.
+pub data Peg { foot: Point, warnings: List<Warning> }
 
-// How to move the pole's foot onto the design point `stake`, as seen from the instrument.
-pub data Directions { stake: Name, away: F64, right: F64, fill: F64 }
+// `position` is at finished ground level.
+pub data DesignPoint { position: Point, peg: Peg? = none }
 
 // How far the ground has to be raised, from a pole's foot up to the design. A cut is negative.
 pub fn DesignPoint.fill_over(self, foot: Point) -> F64 { @position.z - foot.z }
+
+// How to move the pole's foot onto the design point `stake`, as seen from the instrument.
+pub data Directions { stake: Name, away: F64, right: F64, fill: F64 }
 
 pub type Stakeout {
   pub readonly points: Map<Name, DesignPoint> = Map(),  // in the order that they were added
@@ -47,6 +51,10 @@ pub fn Stakeout.drop(edit self, name: Name) {
 
 pub fn Stakeout.point(self, name: Name) -> DesignPoint {
   @points.get(name) else fail Refusal.no_such_point
+}
+
+pub fn Stakeout.names(self, is_pegged: Bool) -> List<Name> {
+  @points.filter((_, point) => (point.peg is not none) == is_pegged).keys()
 }
 
 // ## Staking
@@ -75,6 +83,19 @@ pub fn Stakeout.measure(self, faces: Faces, edit station: Station) -> Measuremen
     shot.directions = @directions_to(name, reflector, pose.position)
   }
 
+  shot
+}
+
+// Measures in both faces, and records the pole's foot as the current point's peg.
+pub fn Stakeout.peg(edit self, edit station: Station) -> Measurement {
+  name = @current else fail Refusal.no_stake
+  if station.setup is not :valid(_) { fail Refusal.no_setup }
+  shot = @measure(:both, edit station)
+  foot = @foot_below(shot.point else panic("a valid setup gives coordinates"))
+
+  is_on_point = (@points[name].position - foot).xy().length() <= peg_tolerance
+  if not is_on_point { fail Refusal.off_point }
+  @points[name].peg = Peg { foot, warnings: shot.warnings }
   shot
 }
 

@@ -129,3 +129,69 @@ test "directions are as seen from the instrument, in either face and whatever it
     expect directions.fill.is_near(fill, tolerance)
   }
 }
+
+test "a peg may be 10 mm off in any direction on the plan, and any height" (turn: u16, z: i8) {
+  var station = set_up()
+  find(edit station, :assistant)
+
+  // A copy of the station has the same noise, so this is where the next shot will land.
+  var twin = copy station
+  reflector = twin.measure(:both).point else panic("it's set up")
+  (gap, is_kept) = each((0.00999, true), (0.01001, false))
+  spot = reflector.xy() + angles.rotate(vec2(gap, 0.0), F64(turn))
+  var stakeout = with_point(Vec3.of(spot, F64(z)))
+  stakeout.choose("P", edit station)
+  if is_kept {
+    expect stakeout.peg(edit station).point == reflector
+    expect stakeout.point("P").peg == Peg { foot: reflector - vec3(0.0, 0.0, 2.0), warnings: [] }
+  } else {
+    expect stakeout.peg(edit station) fails :off_point
+    expect stakeout.point("P").peg is none
+  }
+}
+
+test "a peg's refusals come in order, and each keeps the earlier peg" {
+  var station = set_up(), stakeout = with_point(vec3(60.0, 44.0, 101.0))
+  find(edit station, :assistant)
+  stakeout.choose("P", edit station)
+  _ = stakeout.peg(edit station)
+  record = stakeout.point("P")
+
+  station.send_assistant([vec2(50.0, 40.0)])
+  station.tick()
+  expect stakeout.peg(edit station) fails :target_moving
+  find(edit station, :shed)
+  expect stakeout.peg(edit station) fails :off_point
+  find(edit station, :assistant)
+  while station.aim().lock is :locked { station.tick() }
+  expect stakeout.peg(edit station) fails :lost_sight
+  station.turn_to(station.aim().reading)
+  expect stakeout.peg(edit station) fails :no_target
+  station.bump(600)
+  expect stakeout.peg(edit station) fails :no_setup
+  stakeout.choose_none()
+  expect stakeout.peg(edit station) fails :no_stake
+  expect stakeout.point("P") == record
+}
+
+test "a new peg replaces the last, with its warnings, and goes when its point does" {
+  var station = set_up(), stakeout = with_point(vec3(60.0, 44.0, 101.0))
+  find(edit station, :assistant)
+  stakeout.choose("P", edit station)
+
+  // The assistant goes behind a tree, and comes back.
+  station.send_assistant([vec2(66.0, 52.0), vec2(64.0, 56.0), vec2(58.0, 58.0), vec2(60.0, 44.0)])
+  while station.world.assistant.is_walking() { station.tick() }
+  _ = stakeout.peg(edit station)
+  expect stakeout.point("P").peg is some(first) and first.warnings == [:relocked]
+
+  station.lock_nearest()
+  stakeout.set_pole(1.0)
+  _ = stakeout.peg(edit station)
+  second = stakeout.point("P").peg else panic("it's pegged")
+  expect second.warnings == [] and second.foot.z.is_near(102.64, 0.003)
+
+  stakeout.drop("P")
+  stakeout.add("P", somewhere)
+  expect stakeout.point("P").peg is none
+}

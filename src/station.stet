@@ -26,6 +26,8 @@ pub type Refusal =
   | no_such_point
   | no_setup
   | too_close
+  | no_stake
+  | off_point
 
 // A reason to doubt what's reported.
 pub type Warning = crowded | relocked | mark_mismatch | out_of_level
