@@ -295,7 +295,7 @@ test "events keep coming while TRACK ON is repeated" with scenarios {
   })
 }
 
-type Line = Int where 0 <= it < 20
+type Line = Int where 0 <= it < 27
 type Lines = List<Line> where it.size <= 4
 
 test "whatever else a tracking caller sends, it gets five events a second" (picks: Lines)
@@ -303,7 +303,8 @@ test "whatever else a tracking caller sends, it gets five events a second" (pick
   lines = [
     "MARKS", "ANGLES", "TURN 1 90", "FLIP", "LOCK", "SEARCH", "MEASURE", "MEASURE BOTH", "TRACK ON",
     "TILT", "LEVEL", "SIGHT A", "FORGET", "FIT", "RELEASE", "SIM BUMP", "SIM PLACE 5 5",
-    "SIM WALK 60 30", "TRACK", "",
+    "SIM WALK 60 30", "TRACK", "", "POINT P 1 1 1", "DROP P", "POLE 1", "STAKE P", "PEG", "PEGS",
+    "SIM STEP 1 1",
   ]
 
   with_server(() => {
@@ -441,14 +442,16 @@ test "design points need no setup, and outlast the caller that added them" with 
   })
 }
 
+fn send_all(lines: [Str]) {
+  for line in lines { expect ask(line).starts_with("OK") }
+}
+
 // README.md's first setup, as far as its MEASURE BOTH. It leaves the lock on the assistant.
 fn first_setup() {
-  lines = [
+  send_all([
     "SEARCH", "SIGHT B", "TURN 105 90", "LOCK", "SIGHT C", "TURN 281 91", "LOCK", "SIGHT A", "FIT",
     "TURN 42.5 87", "LOCK", "MEASURE BOTH",
-  ]
-
-  for line in lines { expect ask(line).starts_with("OK") }
+  ])
 }
 
 test "STAKE needs a setup, and replies as ANGLES does" with scenarios {
@@ -469,7 +472,7 @@ test "STAKE needs a setup, and replies as ANGLES does" with scenarios {
 test "every caller's shots and events have directions while they have a point" with scenarios {
   with_server(() => {
     first_setup()
-    for line in ["POINT P1 62 47 102", "STAKE P1", "TRACK ON"] { _ = ask(line) }
+    send_all(["POINT P1 62 47 102", "STAKE P1", "TRACK ON"])
     shots = [ask("MEASURE", "bo"), ask("MEASURE BOTH"), listen("surveyor", "", 1s)[0]]
     expect shots.all(shot => shot.contains(" point={field(shot, "point")} stake=P1 away=2.9"))
 
@@ -483,12 +486,149 @@ test "every caller's shots and events have directions while they have a point" w
 test "a sight has no directions, and nor has any shot after STAKE alone" with scenarios {
   with_server(() => {
     first_setup()
-    for line in ["POINT P1 62 47 102", "STAKE P1"] { _ = ask(line) }
+    send_all(["POINT P1 62 47 102", "STAKE P1"])
     sight = ask("SIGHT E")
     expect sight.contains(" point={field(sight, "point")} warn=")
     expect ask("STAKE") == "OK setup=valid"
     shot = ask("MEASURE BOTH")
     expect shot.contains(" point={field(shot, "point")} warn=")
+  })
+}
+
+// Whether a reply has these words in a row. Its lengths may differ by 3 mm, and its angles by 0.01.
+fn says(reply: Str, wanted: Str) -> Bool {
+  (ours, theirs) = (reply.words().list(), wanted.words().list())
+  any start in 0..=ours.size - theirs.size {
+    every at, word in theirs { is_like(ours[start + at], word) }
+  }
+}
+
+fn is_like(ours: Str, theirs: Str) -> Bool {
+  (name, value) = theirs.cut('=')
+  if ours.cut('=').0 != name { return false }
+  match name {
+    "hz" | "v" => number(ours, name).is_near(number(theirs, name), 0.01)
+    "away" | "right" | "fill" => number(ours, name).is_near(number(theirs, name), 0.0031)
+    "point" | "peg" if value != "none" => agree(name, ours, theirs)
+    else => ours == theirs
+  }
+}
+
+// Steers the assistant to P1, and pegs it.
+fn peg_first_point() {
+  expect ask("PEGS") == "OK pegged=none left=none setup=valid"
+  expect ask("PEG") == "ERR no_stake setup=valid"
+  expect ask("POINT p1 62 47 102") == "OK setup=valid"
+  expect field(ask("STAKE P1"), "target") == "locked"
+  expect field(ask("SIM TRUTH"), "reflector") == "assistant"
+  expect says(
+    ask("MEASURE BOTH"),
+    "point=60.000,44.000,103.640 stake=P1 away=2.971 right=-2.043 fill=0.360 warn=none setup=valid",
+  )
+  expect ask("PEG") == "ERR off_point setup=valid"
+  expect ask("PEGS p1") == "OK stake=P1 design=62.000,47.000,102.000 peg=none setup=valid"
+
+  expect listen("surveyor", "SIM STEP 2.971 -2.043\nPEG\n", 3s)
+    == ["OK setup=valid", "ERR target_moving setup=valid"]
+  expect says(
+    ask("PEG"),
+    "face=both point=62.000,47.000,103.710 stake=P1 away=0.000 right=0.000 fill=0.290 warn=none",
+  )
+  expect says(
+    ask("PEGS P1"),
+    "OK stake=P1 design=62.000,47.000,102.000 peg=62.000,47.000,101.710 fill=0.290 warn=none"
+      + " setup=valid",
+  )
+}
+
+test "a drawing is staked out, from the first point to a new setup" with scenarios {
+  with_server(() => {
+    first_setup()
+    peg_first_point()
+    record = ask("PEGS P1")
+
+    // The pole changes the fill, and neither the coordinates nor the peg.
+    for (pole, fill) in [("2.5", "0.790"), ("1.5", "-0.210")] {
+      send_all(["POLE {pole}"])
+      shot = ask("MEASURE BOTH")
+      expect says(shot, "point=62.000,47.000,103.710") and says(shot, "fill={fill}")
+    }
+
+    expect ask("PEGS P1") == record
+    expect ask("POLE 5.001") == "ERR bad_argument"
+
+    // A free telescope turns to the point, in either face.
+    send_all(["POLE 2", "POINT P2 70 40 101.8", "TURN 0 90"])
+    expect says(ask("STAKE P2"), "OK hz=64.4236 v=87.7094 target=unlocked warn=none setup=valid")
+    send_all(["TURN 0 270"])
+    expect says(ask("STAKE P2"), "hz=244.4236 v=272.2906")
+
+    // After these refusals, P2 is still current.
+    expect ask("POINT p2 1 1 1") == "ERR name_taken setup=valid"
+    expect ask("POINT a,b 1 1 1") == "ERR bad_argument"
+    expect ask("POINT P9 10001 1 1") == "ERR bad_argument"
+    expect ask("STAKE P9") == "ERR no_such_point setup=valid"
+    send_all(["POINT near 51 40 101.4"])
+    expect ask("STAKE NEAR") == "ERR too_close setup=valid"
+    expect ask("PEGS") == "OK pegged=P1 left=P2,NEAR setup=valid"
+    find("shed")
+    expect field(ask("MEASURE"), "stake") == "P2"
+
+    // A peg keeps its shot's warning.
+    send_all(["POINT at-b 90 72 102.52", "POLE 1.5", "TURN 25.75 88.87", "LOCK", "STAKE AT-B"])
+    expect field(ask("SIM TRUTH"), "reflector") == "B"
+    expect field(ask("PEG"), "warn") == "crowded"
+    expect says(ask("PEGS AT-B"), "peg=90.000,72.000,102.520 fill=0.000 warn=crowded")
+
+    // A second caller can only watch.
+    for line in ["POINT X 1 1 1", "DROP P1", "POLE 2", "STAKE P1", "STAKE", "PEG"] {
+      expect ask(line, "bo") == "ERR busy setup=valid"
+    }
+
+    expect ask("PEGS", "bo") == "OK pegged=P1,AT-B left=P2,NEAR setup=valid"
+    events = listen("bo", "TRACK ON\n", 1s)[1..]
+    expect events.size >= 4 and events.all(event => field(event, "stake") == "AT-B")
+
+    // A bump takes the directions away, and leaves the pegs.
+    send_all(["SIM BUMP 0"])
+    expect ask("MEASURE").words().map(word => word.cut('=').0)
+      == ["OK", "hz", "v", "sd", "face", "warn", "setup"]
+    expect ask("STAKE P1") == "ERR no_setup setup=invalid"
+    expect ask("PEG") == "ERR no_setup setup=invalid"
+    expect ask("PEGS P1") == record.replace("setup=valid", "setup=invalid")
+
+    expect field(set_up(["B", "C", "A"]), "setup") == "valid"
+    find("B")
+    expect says(ask("MEASURE BOTH"), "stake=AT-B away=0.000 right=0.000 fill=0.000")
+    send_all(["DROP AT-B"])
+    shot = ask("MEASURE BOTH")
+    expect shot.contains(" point={field(shot, "point")} warn=")
+    expect ask("PEGS") == "OK pegged=P1 left=P2,NEAR setup=valid"
+  })
+}
+
+test "a peg that races a bump is on record just when it was measured first" with scenarios {
+  with_server(() => {
+    first_setup()
+    send_all(["POINT P1 60 44 101", "STAKE P1"])
+    steps = [("PEG", "surveyor"), ("SIM BUMP 0", "trainer")]
+    replies = simulate(only: [], () => tasks.map(steps, ((line, caller)) => ask(line, caller)))
+    if replies[0] == "ERR no_setup setup=invalid" {
+      expect ask("PEGS") == "OK pegged=none left=P1 setup=invalid"
+    } else {
+      expect replies[0].ends_with(" warn=none setup=valid")
+      expect says(ask("PEGS P1"), "peg=60.000,44.000,101.640")
+    }
+  })
+}
+
+test "of callers that add the same point at once, just one does" with scenarios {
+  with_server(() => {
+    replies =
+      simulate(only: [], () => tasks.map_index(3, i => ask("POINT P {i} 0 0", "caller-{i}")))
+    expect replies.count(reply => reply == "ERR busy setup=unset") == 2
+    first = replies.find("OK setup=unset") else panic("nobody added it")
+    expect field(ask("PEGS P"), "design") == "{first}.000,0.000,0.000"
   })
 }
 
