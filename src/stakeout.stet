@@ -28,7 +28,8 @@ pub fn DesignPoint.fill_over(self, foot: Point) -> F64 { @position.z - foot.z }
 pub data Directions { stake: Name, away: F64, right: F64, fill: F64 }
 
 pub type Stakeout {
-  pub readonly points: Map<Name, DesignPoint> = Map(),  // in the order that they were added
+  // In the order that they were added. They're frozen, or every request and tick would copy them.
+  pub readonly points: Frozen<Map<Name, DesignPoint>> = Frozen.of(Map()),
   pub readonly current: Name? = none,
   pub readonly pole: PoleLength = 2.0,
 }
@@ -38,23 +39,23 @@ pub fn Stakeout.new() -> Stakeout { Stakeout {} }
 // ## The drawing
 
 pub fn Stakeout.add(edit self, name: Name, position: Point) {
-  if @points.has(name) { fail Refusal.name_taken }
-  if @points.size >= max_points { fail Refusal.too_many_points }
-  @points[name] = DesignPoint { position }
+  if @points.value.has(name) { fail Refusal.name_taken }
+  if @points.value.size >= max_points { fail Refusal.too_many_points }
+  @points.edit_value(points => points[name] = DesignPoint { position })
 }
 
 pub fn Stakeout.drop(edit self, name: Name) {
-  if not @points.has(name) { fail Refusal.no_such_point }
-  @points.retain((other, _) => other != name)
+  if not @points.value.has(name) { fail Refusal.no_such_point }
+  @points.edit_value(points => points.retain((other, _) => other != name))
   if @current == name { @current = none }
 }
 
 pub fn Stakeout.point(self, name: Name) -> DesignPoint {
-  @points.get(name) else fail Refusal.no_such_point
+  @points.value.get(name) else fail Refusal.no_such_point
 }
 
 pub fn Stakeout.names(self, is_pegged: Bool) -> List<Name> {
-  @points.filter((_, point) => (point.peg is not none) == is_pegged).keys()
+  @points.value.filter((_, point) => (point.peg is not none) == is_pegged).keys()
 }
 
 // ## Staking
@@ -93,14 +94,14 @@ pub fn Stakeout.peg(edit self, edit station: Station) -> Measurement {
   shot = @measure(:both, edit station)
   foot = @foot_below(shot.point else panic("a valid setup gives coordinates"))
 
-  is_on_point = (@points[name].position - foot).xy().length() <= peg_tolerance
+  is_on_point = (@points.value[name].position - foot).xy().length() <= peg_tolerance
   if not is_on_point { fail Refusal.off_point }
-  @points[name].peg = Peg { foot, warnings: shot.warnings }
+  @points.edit_value(points => points[name].peg = Peg { foot, warnings: shot.warnings })
   shot
 }
 
 fn Stakeout.directions_to(self, name: Name, reflector: Point, instrument: Point) -> Directions {
-  point = @points[name]
+  point = @points.value[name]
   foot = @foot_below(reflector)
   move = (point.position - foot).xy()
 

@@ -10,7 +10,7 @@ test "points keep the order that they were added in, whichever is dropped" {
   stakeout.drop("Z")
   expect stakeout.drop("Z") fails :no_such_point
   stakeout.add("Z", somewhere)
-  expect stakeout.points.keys() == ["A", "M", "B", "Z"]
+  expect stakeout.names(is_pegged: false) == ["A", "M", "B", "Z"]
 }
 
 test "a full drawing refuses a name that's taken first, and has room again after a drop" {

@@ -21,6 +21,7 @@ fn main() {
   var surveyor = listener.wrap_outgoing(socket.id(), 30s)
   set_up(edit surveyor)
   find(edit surveyor, "assistant")
+  peg_full_drawing(edit surveyor)
 
   // This is the longest route that fits on a line.
   ask(edit surveyor, "SIM WALK{" 9 9 9 5".repeat(127)}", "OK")
@@ -43,6 +44,19 @@ fn set_up(edit surveyor: Connection) {
   }
 
   ask(edit surveyor, "FIT", "OK station=")
+}
+
+// Pegs the most points that there can be, with the longest names, where the assistant stands.
+fn peg_full_drawing(edit surveyor: Connection) {
+  names = List.filled_by(500, number => number.zero_pad(16))
+  for name in names {
+    ask(edit surveyor, "POINT {name} 60 44 -10000", "OK")
+    ask(edit surveyor, "STAKE {name}", "OK hz=")
+    ask(edit surveyor, "PEG", "OK hz=")
+  }
+
+  ask(edit surveyor, "POINT MORE 1 1 1", "ERR too_many_points")
+  ask(edit surveyor, "PEGS", "OK pegged={names.join(",")} left=none setup=valid")
 }
 
 fn find(edit surveyor: Connection, reflector: Str) {
@@ -85,6 +99,6 @@ fn ask(edit connection: Connection, line: Str, start: Str) {
 }
 
 fn hear(edit connection: Connection, start: Str) {
-  reply = connection.read_line(1024).utf8_lossy()
+  reply = connection.read_line(10_000).utf8_lossy()
   if not reply.starts_with(start) { panic("expected {start}, and got {reply}") }
 }
