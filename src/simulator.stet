@@ -24,6 +24,8 @@ pub type Simulator {
       and identical(@station.setup, old @station.setup)
       and identical(@station.sights, old @station.sights)
   }
+  // Time and hang-ups leave the points, the pegs, the pole and the current point alone.
+  claim every method except [run] { identical(@stakeout, old @stakeout) }
   // Neither time nor a newcomer ends a caller's turn.
   claim every method except [run, release] { @operator == old @operator }
 
@@ -142,9 +144,9 @@ pub fn Simulator.run(edit self, caller: CallerId, request: Request) -> Reply {
     aim.warnings.has(:out_of_level) == (@station.world.tripod.tilt > 180)
   }
 
-  claim if request is (:measure(:both) | :sight(_)) and result.answer is :measured(measurement) {
+  claim if request is (:measure(:both) | :sight(_) | :peg) and result.answer is :measured(shot) {
     @station.telescope.lock is some(lock)
-      and angles.are_within(3, @station.world.true_direction(lock.target), measurement.reading)
+      and angles.are_within(3, @station.world.true_direction(lock.target), shot.reading)
   }
 
   claim if request is :sight(mark) and result.answer is :measured(measurement) {
@@ -154,6 +156,49 @@ pub fn Simulator.run(edit self, caller: CallerId, request: Request) -> Reply {
   // No other request clears a lock's warnings, or changes its target.
   claim if request is not (:lock | :search(_)) {
     telescope.keeps_doubts(old @station.telescope.lock, @station.telescope.lock)
+  }
+
+  // The stakeout only changes when the operator asks for that, and isn't refused.
+  claim identical(@stakeout, old @stakeout)
+    or (request is (:point(_, _) | :drop(_) | :pole(_) | :stake(_) | :stake_none | :peg)
+      and @operator == caller
+      and result.answer is not (:refused(_) | :busy))
+  claim identical(@stakeout.pole, old @stakeout.pole) or request is :pole(_)
+  claim @stakeout.current == old @stakeout.current
+    or request is (:stake(_) | :stake_none | :drop(_))
+
+  // A peg only ever comes from a PEG of the current point, in both faces and under a valid setup.
+  claim every name, point in @stakeout.points.value {
+    point.peg is none
+      or identical((old @stakeout).points.value.get(name), some(point))
+      or (request is :peg and result.answer is :measured(_) and @stakeout.current == name)
+  }
+
+  claim if request is :peg and result.answer is :measured(shot) {
+    result.setup is :valid(_) and @stakeout.current is some(name) and @stakeout.records(name, shot)
+  }
+
+  // Until a point is dropped it stays where it is, and only a new peg replaces its last.
+  claim every name, was in (old @stakeout).points.value {
+    (request is :drop(dropped) and dropped == name)
+      or (@stakeout.points.value.get(name) is some(now)
+        and identical(now.position, was.position)
+        and (identical(now.peg, was.peg) or (request is :peg and @stakeout.current == name)))
+  }
+
+  // While a point is current, any shot with coordinates but a sight has directions. No other does.
+  claim if result.answer is :measured(shot) {
+    if result.setup is :valid(pose) and @stakeout.current is not none and request is not :sight(_) {
+      @stakeout.directs(shot, pose.position)
+    } else {
+      shot.directions is none
+    }
+  }
+
+  // STAKE never takes the telescope off a target, and doesn't move it if it's refused.
+  claim if request is :stake(_) {
+    identical(@station.telescope, old @station.telescope)
+      or (result.answer is :aim(_) and old @station.telescope.lock is none)
   }
 
   if request is :release { @release(caller) }

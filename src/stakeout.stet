@@ -1,6 +1,6 @@
 // The points of a drawing, and the work of staking them out. None of it depends on where the
 // instrument stands, so it outlasts every setup.
-import vectors { Vec3 }
+import vectors { Vec3, vec3 }
 import ./angles { Reading }
 import ./marks { Point }
 import ./station { Faces, Measurement, Refusal, Station, Warning }
@@ -33,12 +33,25 @@ pub type Stakeout {
   pub readonly current: Name? = none,
   pub readonly pole: PoleLength = 2.0,
 }
+  // Every peg lies within 10 mm of its design point on the plan.
+  claim every _, point in @points.value {
+    if point.peg is some(peg) { point.is_met_by(peg.foot) }
+  }
+  claim @points.value.size <= 500
+  claim if @current is some(name) { @points.value.has(name) }
+
+spec fn DesignPoint.is_met_by(self, spot: Point) -> Bool {
+  (@position - spot).xy().length() <= 0.010
+}
 
 pub fn Stakeout.new() -> Stakeout { Stakeout {} }
 
 // ## The drawing
 
 pub fn Stakeout.add(edit self, name: Name, position: Point) {
+  claim (fails :name_taken) == (old @points).value.has(name)
+  claim succeeds == (not (old @points).value.has(name) and (old @points).value.size < 500)
+
   if @points.value.has(name) { fail Refusal.name_taken }
   if @points.value.size >= max_points { fail Refusal.too_many_points }
   @points.edit_value(points => points[name] = DesignPoint { position })
@@ -64,6 +77,15 @@ pub fn Stakeout.set_pole(edit self, length: PoleLength) { @pole = length }
 
 // Makes a point current. A telescope that has no target turns to where the reflector should go.
 pub fn Stakeout.choose(edit self, name: Name, edit station: Station) {
+  claim if not @points.value.has(name) {
+    fails :no_such_point
+  } else if station.setup is :valid(pose) {
+    range = (@points.value[name].position - pose.position).xy().length()
+    if range < 1.5 { fails :too_close } else { succeeds and @current == name }
+  } else {
+    fails :no_setup
+  }
+
   design = @point(name).position
   :valid(pose) = station.setup else fail Refusal.no_setup
   if (design - pose.position).xy().length() < min_range { fail Refusal.too_close }
@@ -79,6 +101,10 @@ pub fn Stakeout.choose_none(edit self) { @current = none }
 
 // Measures as the station does, and adds the directions to the current point.
 pub fn Stakeout.measure(self, faces: Faces, edit station: Station) -> Measurement {
+  claim if succeeds and station.setup is :valid(pose) and @current is not none {
+    @directs(result, pose.position)
+  }
+
   var shot = station.measure(faces)
   if @current is some(name) and shot.point is some(reflector) and station.setup is :valid(pose) {
     shot.directions = @directions_to(name, reflector, pose.position)
@@ -89,14 +115,26 @@ pub fn Stakeout.measure(self, faces: Faces, edit station: Station) -> Measuremen
 
 // Measures in both faces, and records the pole's foot as the current point's peg.
 pub fn Stakeout.peg(edit self, edit station: Station) -> Measurement {
+  claim (fails :no_stake) == (@current is none)
+  claim (fails :no_setup) == (@current is not none and station.setup is not :valid(_))
+
+  // A good shot is only refused if it misses the point.
+  claim if @current is some(name) and station.setup is :valid(_) and station.is_ready_for(:both) {
+    last Station.measure returned taken
+      and taken.point is some(reflector)
+      and if @points.value[name].is_met_by(reflector) { succeeds } else { fails :off_point }
+  }
+
   name = @current else fail Refusal.no_stake
   if station.setup is not :valid(_) { fail Refusal.no_setup }
   shot = @measure(:both, edit station)
   foot = @foot_below(shot.point else panic("a valid setup gives coordinates"))
 
-  is_on_point = (@points.value[name].position - foot).xy().length() <= peg_tolerance
+  point = @points.value[name]
+  is_on_point = (point.position - foot).xy().length() <= peg_tolerance
   if not is_on_point { fail Refusal.off_point }
-  @points.edit_value(points => points[name].peg = Peg { foot, warnings: shot.warnings })
+  pegged = DesignPoint { ..point, peg: Peg { foot, warnings: shot.warnings } }
+  @points.edit_value(points => points[name] = pegged)
   shot
 }
 
@@ -118,4 +156,26 @@ fn Stakeout.directions_to(self, name: Name, reflector: Point, instrument: Point)
 
 fn Stakeout.foot_below(self, reflector: Point) -> Point {
   Vec3.of(reflector.xy(), reflector.z - @pole)
+}
+
+// The point's peg is the foot of the pole below a both-face shot, and has that shot's warnings.
+pub spec fn Stakeout.records(self, name: Name, shot: Measurement) -> Bool {
+  peg = @points.value.get(name)?.peg else return false
+  reflector = shot.point else return false
+  shot.faces is :both
+    and identical(peg.foot, vec3(reflector.x, reflector.y, reflector.z - @pole))
+    and peg.warnings == shot.warnings
+}
+
+// A shot's directions are to the current point, and are worked out from its own coordinates.
+pub spec fn Stakeout.directs(self, shot: Measurement, instrument: Point) -> Bool {
+  directions = shot.directions else return false
+  reflector = shot.point else return false
+  design = @points.value.get(directions.stake)?.position else return false
+  (move, line) = (design.xy() - reflector.xy(), reflector.xy() - instrument.xy())
+  outward = line.scale(1.0 / line.length())
+  @current == directions.stake
+    and identical(directions.away, move.dot(outward))
+    and identical(directions.right, move.cross(outward))
+    and identical(directions.fill, design.z - (reflector.z - @pole))
 }

@@ -179,6 +179,7 @@ pub fn Station.measure(edit self, faces: Faces) -> Measurement {
   claim succeeds == @is_ready_for(faces)
   claim if @world.tripod.tilt > 180 { fails :out_of_level }
   claim if succeeds { (result.point is not none) == (@setup is :valid(_)) }
+  claim if succeeds { result.faces == faces and result.directions is none }
 
   // Both faces give the true direction to 3 steps, or about 1", whatever the alignment errors are.
   claim if succeeds and faces is :both and @telescope.lock is some(held) {
