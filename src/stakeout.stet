@@ -117,6 +117,7 @@ pub fn Stakeout.measure(self, faces: Faces, edit station: Station) -> Measuremen
 pub fn Stakeout.peg(edit self, edit station: Station) -> Measurement {
   claim (fails :no_stake) == (@current is none)
   claim (fails :no_setup) == (@current is not none and station.setup is not :valid(_))
+  claim if succeeds and station.setup is :valid(pose) { @directs(result, pose.position) }
 
   // A good shot is only refused if it misses the point.
   claim if @current is some(name) and station.setup is :valid(_) and station.is_ready_for(:both) {
