@@ -84,6 +84,7 @@ test "the worst alignment errors keep to the limit over the lot's longest line" 
 }
 
 fn Simulator.finish_walk(edit self) {
+  _ = @ask(:turn(@station.telescope.pointing))  // The ticks are quicker with no lock.
   while @station.world.assistant.is_walking() { @tick() }
 }
 
@@ -101,27 +102,37 @@ fn Simulator.steer_to(edit self, spot: Spot) -> F64? {
   step = @ask(:sim(:step(directions.away.round_to(3), directions.right.round_to(3))))
   if step.answer is :refused(:no_room) { return none }
 
-  _ = @ask(:turn(@station.telescope.pointing))  // The ticks are quicker with no lock.
   @finish_walk()
   (@station.world.position_of(:assistant).xy() - spot).length()
 }
 
-test "after any fit, one shot's directions lead to within 10 mm of any point" (seed: u32) {
+// Steers to three points, each after a new fit from up to `reach` beyond the shortest sight.
+fn check_steering(seed: Int, reach: F64) {
   var rng = random.new(seed), simulator = Simulator(seed), arrivals = 0
-
-  // An error in the line's direction counts for most when the line is short.
-  reach = each(2.0, 100.0)
   while arrivals < 3 {
     beside = angles.rotate(vec2(1.5 + reach * rng.float(), 0.0), 7.0 * rng.float())
     spot = simulator.station.world.position_of(:assistant).xy() + beside
     if simulator.ask(:sim(:place(spot))).answer is not :done { continue }
-    if not simulator.set_up(edit rng) { continue }
+    if not simulator.set_up(edit rng) {
+      // There may be no fit from anywhere near here.
+      _ = simulator.ask(:sim(:walk([any_spot(edit rng)])))
+      simulator.finish_walk()
+      continue
+    }
 
     miss = simulator.steer_to(any_spot(edit rng)) else continue
     expect miss <= 0.010
     arrivals += 1
   }
 }
+
+test "after any fit, one shot's directions lead to within 10 mm of any point" (seed: u32) {
+  // An error in the line's direction counts for most when the line is short.
+  check_steering(seed, reach: each(2.0, 100.0))
+}
+
+// This seed can strand the assistant behind the tall fence, where the marks in sight are in a line.
+test "steering goes on from a spot where no fit is accepted" { check_steering(92_000, reach: 2.0) }
 
 type Step = set_up | bump(is_hard: Bool) | place | level | search | find_assistant | walk | flip
 type Steps = List<Step> where it.size <= 20
