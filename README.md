@@ -1,6 +1,6 @@
 # Robotic Survey Instrument
 
-A TCP server that plays a total station on a made-up lot, so that field software can be tried indoors. It searches for reflectors, follows a walking assistant, measures in both faces, and fits its position to known marks.
+A TCP server that plays a total station on a made-up lot, so that field software can be tried indoors. It searches for reflectors, follows a walking assistant, measures in both faces, fits its position to known marks, and stakes out points from a drawing.
 
     stet build
     tmp/main --listen 127.0.0.1:7000 --seed 1
@@ -43,8 +43,30 @@ Connect with any line client, and send the lines that are marked `>`.
     > MEASURE
     OK hz=42.7065 v=86.6126 sd=10.787 face=one warn=none setup=invalid
 
+Three wrong reflectors that agree with each other pass a fit, and nothing that follows is warned of. So a fourth mark is worth sighting before `FIT`.
+
+## Staking a point
+This goes on from the first setup's `MEASURE BOTH`, in place of the bump. The assistant takes three seconds to get there, between the two `PEG`s.
+
+    > POINT P1 62 47 102
+    OK setup=valid
+    > STAKE P1
+    OK hz=42.6096 v=86.6126 target=locked warn=none setup=valid
+    > MEASURE BOTH
+    OK hz=42.6222 v=86.5994 sd=10.789 face=both point=59.999,43.999,103.640 stake=P1 away=2.972 right=-2.043 fill=0.360 warn=none setup=valid
+    > SIM STEP 2.972 -2.043
+    OK setup=valid
+    > PEG
+    ERR target_moving setup=valid
+    > PEG
+    OK hz=34.1664 v=87.0745 sd=13.912 face=both point=62.001,47.000,103.710 stake=P1 away=-0.001 right=0.000 fill=0.290 warn=none setup=valid
+    > PEGS P1
+    OK stake=P1 design=62.000,47.000,102.000 peg=62.001,47.000,101.710 fill=0.290 warn=none setup=valid
+    > PEGS
+    OK pegged=P1 left=none setup=valid
+
 ## The protocol
-A request is a line of up to 1,024 bytes, in either case. Its reply is a line: `OK` or `ERR reason`, then `name=value` fields. Lengths are in meters and angles in degrees, and coordinates are `east,north,height` of a reflector's center or of the telescope's. `hz` runs clockwise from the circle's zero, whose bearing is `heading`. `v` runs from straight up, and is over 180 in face two. `sd` is the slope distance.
+A request is a line of up to 1,024 bytes, in either case. Its reply is a line: `OK` or `ERR reason`, then `name=value` fields. Lengths are in meters and angles in degrees, and coordinates are `east,north,height` of a reflector's center or of the telescope's, or for `design` and `peg`, of the ground. `hz` runs clockwise from the circle's zero, whose bearing is `heading`. `v` runs from straight up, and is over 180 in face two. `sd` is the slope distance.
 
 | Request | What it does | Refusals |
 |-|-|-|
@@ -62,11 +84,26 @@ A request is a line of up to 1,024 bytes, in either case. Its reply is a line: `
 | `SIGHT mark` * | Does `MEASURE BOTH`, and keeps it as that mark's sight | as `MEASURE BOTH` |
 | `FORGET [mark]` * | Drops one sight, or all | |
 | `FIT` * | Fits the position and heading to the sights, and makes that the setup | `too_few_marks`, `marks_in_line`, `narrow_view`, `misfit` |
+| `POINT name east north height` * | Keeps a design point, at finished ground level. Each number is from -10000 to 10000, and there's room for 500 points | `name_taken`, `too_many_points` |
+| `DROP name` * | Removes a point and its peg. If it was current, none is | `no_such_point` |
+| `POLE meters` * | Says how far below the reflector the pole's foot is, from 0 to 5 and at first 2. It changes neither `point`, the assistant nor any peg | |
+| `STAKE name` * | Makes that point current, and replies as `ANGLES` does. Unless it's locked or coasting, the telescope turns, in its present face, to where the reflector would be with the pole's foot on the point | `no_such_point`, `no_setup`, `too_close` |
+| `STAKE` * | Leaves no point current | |
+| `PEG` * | Does `MEASURE BOTH`, and records the pole's foot and the shot's warnings as the current point's peg, in place of any earlier one | `no_stake`, `no_setup`, as `MEASURE BOTH`, `off_point` |
+| `PEGS` | Lists the points that are `pegged` and those `left`, each in the order added, or `none`. The line can be 8.6 KB long | |
+| `PEGS name` | Gives that point's `design`, then its `peg`, `fill` and `warn`, or just `peg=none` | `no_such_point` |
 | `RELEASE` | Lets another caller operate | |
 
 \* The first caller to send one of these operates the instrument until it sends `RELEASE` or hangs up. Until then, others get `ERR busy` for them.
 
 **Setup.** Every reply to a well-formed request ends with `setup=unset`, `valid` or `invalid`, and a measurement has coordinates (`point`) only while it's valid. A fit needs three marks that each stand 10 m off the line through the other two, two sights that are 45° apart, and no sight more than 10 mm from its mark. Bumping or moving the tripod makes the setup invalid, and drops the sights.
+
+**Staking out.** A point's name is 1 to 16 ASCII letters, digits or hyphens, and is shown in capitals. While a point is current, any caller's `MEASURE`, `MEASURE BOTH` or event that has `point` follows it with `stake`, `away`, `right` and `fill`. A `SIGHT` doesn't.
+- `away` and `right` are the level move from the pole's foot to the design point, along and square to the line from the instrument to the reflector, as seen from the instrument in either face.
+- `fill` is the design height less the foot's, so a cut is negative.
+- `too_close` means that the point is under 1.5 m from the station on the plan, and `off_point` that the foot is over 10 mm from the point on the plan. Height isn't judged.
+- Refusals come in the order listed, after `busy`, and change no point, peg or aim.
+- All callers share the points, the pegs, the pole and the current point. Those outlast hang-ups, bumps, moves and fits, but not the server.
 
 **Accuracy.** `MEASURE BOTH` gives coordinates to 5 mm. `MEASURE` and every `EVENT` use one face, so the alignment errors can add up to 0.42 mm for each meter of distance, or about 5 cm across the lot.
 
@@ -86,6 +123,7 @@ Any caller may send these at any time.
 | `SIM BUMP [seconds]` | Bumps the tripod, and leaves it leaning by 0 to 3600 seconds of arc (600 by default) | |
 | `SIM PLACE east north` | Moves the tripod, which then needs leveling | `no_room` |
 | `SIM WALK east north …` | Sends the assistant through those spots at 1.4 m/s | `no_room` |
+| `SIM STEP away right` | Walks the assistant by that move, as seen from where the instrument really is, in place of any walk under way. It can't start under 1.5 m from the instrument on the plan | `no_room` |
 | `SIM HALT` | Stops the assistant | |
 | `SIM TRUTH` | Says where the instrument and the assistant really are, and which reflector is locked | |
 
@@ -105,14 +143,20 @@ The numbers are those of the rules in NOTES.md. Each proof is for the calls that
 | 2. Level | A measurement is only given while the lean is 180" or less. A bump leaves at least the lean that was asked for, and only `LEVEL` brings the instrument back to level. Until then, angles come with `out_of_level`. | What a lean does to the angles. |
 | 3. Badly placed marks | A fit is accepted just when the marks meet the 10 m and 45° rules and the check below passes. Marks on one straight line are always refused. No mark has two sights, and a new sight replaces only its own mark's. | The arithmetic of the fit and of its residuals, and that it refuses mark H or a wrong reflector. |
 | 4. Bumps | Any movement of the tripod makes the setup invalid and drops the sights. It stays invalid until a fit succeeds, and until then the reply to each well-formed request ends with `setup=invalid`, and no measurement has coordinates. | That a measurement without coordinates is worded without `point`. |
-| 5. Two faces | `MEASURE BOTH` and `SIGHT` give the true direction to 0.0003° on each circle, for any alignment errors and noise that the instrument can have. | Working out that direction from where things stand, and how large the errors are in one face. |
+| 5. Two faces | `MEASURE BOTH`, `SIGHT` and `PEG` give the true direction to 0.0003° on each circle, for any alignment errors and noise that the instrument can have. | Working out that direction from where things stand, and how large the errors are in one face. |
 | 6. Wrong reflectors | A `LOCK` or `SEARCH` is marked `crowded` just when another of the reflectors that were found to be in sight is within 2°, as under Warnings. The tracker never changes reflectors, or ends a coast on one, without marking the lock `relocked`. Only a new lock, or letting go, clears either mark. A sight gets `mark_mismatch` just when it's worked out to be over 2 cm from the setup or another sight. Angles and measurements carry the lock's marks, and their line names every warning. | Listing the reflectors in sight, which one is chosen, coasting, the arithmetic behind the 2 cm, and the commas between warnings. |
 | 7. Coordinates | A measurement's coordinates come from the accepted fit and from the very angles and distance that it reports, by the same formula in either face. | That formula, the distance, and so the limits under Accuracy. They're tried from all over the lot, and along its diagonal with the largest errors. |
+| 8. Pegs | Every peg's measured place is within 10 mm of its design point on the plan. A peg only comes from a `PEG` of the current point, in both faces and under a valid setup. It's the pole's length below that shot's coordinates, and has its warnings. Until its point is dropped, that point doesn't move, and only another `PEG` of it changes the peg. | That `DROP` removes them, and what `PEGS` reports. |
+| 9. Directions | A measurement has directions just when it has coordinates, a point is current and it isn't a `SIGHT`. They're worked out from those very coordinates, the current point, the pole and the fitted station. | That the formula means what Staking out says, and that `stake` is only worded after `point`. |
+| 10. Following them | Nothing beyond rules 7 and 9. | The 10 mm, with fits and points from all over the lot, and directions rounded as they're sent. Also `SIM STEP`, and where `STAKE` turns to. |
 
 On every fit, each sight is checked to land within 10 mm of its mark. It's proved that this check is made, with that limit.
 
-Two more things are proved:
+These are proved too:
 - `MEASURE` does give a measurement if the instrument is level and locked onto a target that's found to be in sight and in range. So do `MEASURE BOTH` and `SIGHT`, if the target is still and no other caller is operating.
 - Apart from `SIM`, a request only changes the telescope, the sights or the setup if its caller is the operator, or becomes it. That caller keeps its turn until it's released, and `ERR busy` is only given during another's turn. Releasing it on a hang-up is only tested.
+- The points, the pegs, the pole and the current point only change when the operator's `POINT`, `DROP`, `POLE`, `STAKE` or `PEG` is carried out, and never on a refusal.
+- `STAKE` doesn't move a telescope that's locked or coasting, or move it at all if it's refused.
+- Once the caller has the turn, `POINT` is refused just for a name in use or a 501st point, and `STAKE` just for its three reasons, in order. With a current point, a valid setup and a shot that `MEASURE BOTH` would give, `PEG` is only refused if the foot is over 10 mm off.
 
 The proofs start at a request that has been read, and end at its reply's line. Reading requests, the wording of numbers and the other fields, the assistant's walk, and events and connections are only tested.

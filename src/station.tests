@@ -282,6 +282,21 @@ fn Station.ends_from(edit self, spot: Spot) -> F64 {
   (@world.position_of(:assistant).xy() - spot).length()
 }
 
+test "three wrong reflectors that agree pass a fit, and a fourth mark shows it" {
+  // The assistant stands on each mark, with the prism 0.5 m above the mark's own.
+  var station = Station(1)
+  for mark in [Mark.e, :b, :c] {
+    station.send_assistant([mark.published().xy()])
+    expect station.ends_from(mark.published().xy()) == 0.0
+    station.find(:assistant)
+    expect station.sight(mark).warnings == [:crowded]
+  }
+
+  expect station.fit().pose.position.z.is_near(102.5, 0.005)
+  expect station.sight_all([:a]) == [:mark_mismatch]
+  expect station.fit() fails :misfit(_, _)
+}
+
 test "a step is as seen from where the instrument really is, and replaces a walk" {
   // From here the assistant is due east, so south is to the right.
   var station = Station(1)
