@@ -157,6 +157,7 @@ These are proved too:
 - Apart from `SIM`, a request only changes the telescope, the sights or the setup if its caller is the operator, or becomes it. That caller keeps its turn until it's released, and `ERR busy` is only given during another's turn. Releasing it on a hang-up is only tested.
 - The points, the pegs, the pole and the current point only change when the operator's `POINT`, `DROP`, `POLE`, `STAKE` or `PEG` is carried out, and never on a refusal.
 - `STAKE` doesn't move a telescope that's locked or coasting, or move it at all if it's refused.
-- Once the caller has the turn, `POINT` is refused just for a name in use or a 501st point, and `STAKE` just for its three reasons, in order. With a current point, a valid setup and a shot that `MEASURE BOTH` would give, `PEG` is only refused if the foot is over 10 mm off.
+- Unless another caller is operating, `POLE` keeps the length that it's given, and so does `POINT` its coordinates, if the name is free and there's room. A `STAKE name` that isn't refused makes that point current.
+- The rule for choosing a point refuses just for `STAKE`'s three reasons, in order. With a current point, a valid setup and a good shot, the rule for pegging only refuses a foot that's over 10 mm off. That `STAKE` and `PEG` pass those refusals on, and add no others, is only tested.
 
 The proofs start at a request that has been read, and end at its reply's line. Reading requests, the wording of numbers and the other fields, the assistant's walk, and events and connections are only tested.

@@ -5,7 +5,7 @@ import ./commands
 import ./replies { Reply }
 import ./requests { Request }
 import ./resection { Sight }
-import ./stakeout { Stakeout }
+import ./stakeout { DesignPoint, Stakeout }
 import ./station { Station }
 import ./telescope
 
@@ -166,6 +166,21 @@ pub fn Simulator.run(edit self, caller: CallerId, request: Request) -> Reply {
   claim identical(@stakeout.pole, old @stakeout.pole) or request is :pole(_)
   claim @stakeout.current == old @stakeout.current
     or request is (:stake(_) | :stake_none | :drop(_))
+
+  // A point and a pole are kept as they're given.
+  claim if request is :point(name, position) and result.answer is not :busy {
+    before = (old @stakeout).points.value
+    (before.has(name) or before.size >= 500)
+      or identical(@stakeout.points.value.get(name), some(DesignPoint { position }))
+  }
+
+  claim if request is :pole(length) and result.answer is not :busy {
+    identical(@stakeout.pole, length)
+  }
+
+  claim if request is :stake(name) and result.answer is not (:busy | :refused(_)) {
+    @stakeout.current == name
+  }
 
   // A peg only ever comes from a PEG of the current point, in both faces and under a valid setup.
   claim every name, point in @stakeout.points.value {
