@@ -1,8 +1,7 @@
 # Notes
 
 ## Open questions about the spec
-- **Is a peg's 10 mm as measured, or as it really is?** As measured, before rounding, since that's all the instrument knows. So a peg can really be 15 mm from its point (rule 7), and figures that are rounded to millimeters can put it 11 mm away.
-- **What does `STAKE` alone reply?** Just `OK` and the setup, as `DROP` does. It needs no setup and no current point.
+- **What becomes of a peg when `REVISE` moves its point away from it?** The ticket says that a revised point keeps its peg, and rule 8 says that a peg on record is within 10 mm of its point. Both can't hold once the new coordinates are over 10 mm from the peg on the plan, so there rule 8 wins: the revision is accepted, the peg goes off the record, and the point is `left` again. The reply is still just `OK`, so only `PEGS` shows it. Would you rather have the reply say so, have the revision refused, or change rule 8?
 
 ## Rules that must always hold
 1. I never get a distance through a tree or a fence.
@@ -12,9 +11,11 @@
 5. Measuring with the telescope flipped both ways cancels the alignment errors.
 6. If the instrument may have locked onto the wrong reflector, I'm warned.
 7. After a good setup, the coordinates that I get in both faces are within 5 mm of where the reflector really is. A shot in one face, as every tracking event is, also carries the alignment errors, with no warning but its `face`. Those add at most 0.42 mm for each meter of distance, so it's within 6 cm anywhere on the lot.
-8. A peg on record was measured in both faces under a valid setup, and lies within 10 mm of its design point on the plan.
+8. A peg on record was measured in both faces under a valid setup, and lies within 10 mm of its design point on the plan. That's as measured, before rounding, since that's all the instrument knows. So a peg can really be 15 mm from its point (rule 7), and figures that are rounded to millimeters can put it 11 mm away.
 9. I never get directions without the measured coordinates that they come from.
 10. After a good setup, following one both-face shot's directions brings the pole's foot within 10 mm of the point on the plan.
+11. Once a revision is accepted, every direction and fill that's worked out for that point comes from its new coordinates.
+12. A revision changes no other point or peg, and a refused one changes none at all.
 
 ## Other rules
 - Marks are badly placed if they're bunched, nearly in a line or all in a narrow view, and also if one isn't where its published coordinates say.
@@ -37,10 +38,13 @@
 - A bump or a move before any fit also gives `setup=invalid`.
 - The tripod and the assistant stay on the lot, and 25 cm from trees and fences. A refused walk or step leaves the last one going.
 - A design point may be off the lot, or where nobody can stand. One that's dropped and added again goes last, and has no peg.
+- A revised point keeps its place in the order. It keeps its peg if that peg's measured place is within 10 mm of the new coordinates on the plan, whatever the height. Otherwise the peg is gone, and revising the point back doesn't restore it.
+- `REVISE` never changes which point is current, even if it puts that point too close for `STAKE`. Nor does it turn the telescope or change its lock.
+- `STAKE` alone replies with just `OK` and the setup, as `DROP` does. It needs no setup and no current point.
 - `STAKE` aims by the fit alone, so the alignment errors aren't allowed for, and it doesn't lock. `too_close` is judged from the fitted station, even while the telescope is locked, and only at the time of the `STAKE`.
 - Directions and pegs take whichever reflector is locked to be on the pole, even a mark's.
 - A point stays current once it's pegged.
 - A request that takes the instrument does so even if it's then refused.
 - A caller that's silent for 10 minutes is hung up on, unless it's tracking. So is any that stops for a minute in the middle of a line.
-- Events carry no time. A caller that reads them slowly gets old ones, in order, even from before a bump. It only misses some once the network's buffers are full, and is hung up on if it then reads nothing for a minute.
+- Events carry no time. A caller that reads them slowly gets old ones, in order, even from before a bump or a revision. It only misses some once the network's buffers are full, and is hung up on if it then reads nothing for a minute.
 - A blank line gets no reply.
