@@ -85,6 +85,7 @@ A request is a line of up to 1,024 bytes, in either case. Its reply is a line: `
 | `FORGET [mark]` * | Drops one sight, or all | |
 | `FIT` * | Fits the position and heading to the sights, and makes that the setup | `too_few_marks`, `marks_in_line`, `narrow_view`, `misfit` |
 | `POINT name east north height` * | Keeps a design point, at finished ground level. Each number is from -10000 to 10000, and there's room for 500 points | `name_taken`, `too_many_points` |
+| `REVISE name east north height` * | Gives a point new coordinates, within `POINT`'s limits. It keeps its place in `PEGS`, and stays current if it was. It keeps its peg too, unless that's now over 10 mm from it on the plan, when the point is `left` again. The telescope doesn't move | `no_such_point` |
 | `DROP name` * | Removes a point and its peg. If it was current, none is | `no_such_point` |
 | `POLE meters` * | Says how far below the reflector the pole's foot is, from 0 to 5 and at first 2. It changes neither `point`, the assistant nor any peg | |
 | `STAKE name` * | Makes that point current, and replies as `ANGLES` does. Unless it's locked or coasting, the telescope turns, in its present face, to where the reflector would be with the pole's foot on the point | `no_such_point`, `no_setup`, `too_close` |

@@ -54,6 +54,10 @@ fn carry_out(edit station: Station, edit stakeout: Stakeout, request: Request) -
       stakeout.add(name, position)
       :done
     }
+    :revise(name, position) => {
+      stakeout.revise(name, position)
+      :done
+    }
     :drop(name) => {
       stakeout.drop(name)
       :done

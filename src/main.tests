@@ -295,7 +295,7 @@ test "events keep coming while TRACK ON is repeated" with scenarios {
   })
 }
 
-type Line = Int where 0 <= it < 27
+type Line = Int where 0 <= it < 28
 type Lines = List<Line> where it.size <= 4
 
 test "whatever else a tracking caller sends, it gets five events a second" (picks: Lines)
@@ -304,7 +304,7 @@ test "whatever else a tracking caller sends, it gets five events a second" (pick
     "MARKS", "ANGLES", "TURN 1 90", "FLIP", "LOCK", "SEARCH", "MEASURE", "MEASURE BOTH", "TRACK ON",
     "TILT", "LEVEL", "SIGHT A", "FORGET", "FIT", "RELEASE", "SIM BUMP", "SIM PLACE 5 5",
     "SIM WALK 60 30", "TRACK", "", "POINT P 1 1 1", "DROP P", "POLE 1", "STAKE P", "PEG", "PEGS",
-    "SIM STEP 1 1",
+    "SIM STEP 1 1", "REVISE P 2 2 2",
   ]
 
   with_server(() => {

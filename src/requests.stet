@@ -27,6 +27,7 @@ pub type Request =
   | forget_all
   | fit
   | point(Name, Point)
+  | revise(Name, Point)
   | drop(Name)
   | pole(PoleLength)
   | stake(Name)
@@ -68,7 +69,8 @@ pub fn parse(line: Str) -> Request fails BadLine {
     "forget" if arguments.is_empty() => :forget_all
     "forget" => parse_mark(arguments).map(mark => Request.forget(mark))
     "fit" => alone(:fit, arguments)
-    "point" => parse_point(arguments)
+    "point" => parse_point(arguments).map(((name, position)) => Request.point(name, position))
+    "revise" => parse_point(arguments).map(((name, position)) => Request.revise(name, position))
     "drop" => parse_name(arguments).map(name => Request.drop(name))
     "pole" => parse_pole(arguments)
     "stake" if arguments.is_empty() => :stake_none
@@ -127,11 +129,11 @@ fn parse_name(arguments: [Str]) -> Name? {
   Name.of(name.upper_ascii())
 }
 
-fn parse_point(arguments: [Str]) -> Request? {
+fn parse_point(arguments: [Str]) -> (Name, Point)? {
   [name, east, north, height] = arguments else return none
   position = vec3(try east.to_float(), try north.to_float(), try height.to_float())
   if position.max_abs_component() > max_coordinate { return none }
-  :point(try parse_name([name]), position)
+  (try parse_name([name]), position)
 }
 
 fn parse_pole(arguments: [Str]) -> Request? {

@@ -34,16 +34,19 @@ test "a point's name is 1 to 16 letters, digits or hyphens, and is kept in capit
 
   bad = each("0123456789abcdefg", "a,b", "a_b", "a=b", "é", "a b")
   expect parse(
-    each("POINT {bad} 1 1 1", "DROP {bad}", "STAKE {bad}", "PEGS {bad}")
+    each("POINT {bad} 1 1 1", "REVISE {bad} 1 1 1", "DROP {bad}", "STAKE {bad}", "PEGS {bad}")
   ) fails :bad_argument
 }
 
 test "a point has three numbers, from -10000 to 10000" {
   expect parse("POINT p -10000 10000 0.5") == :point("P", vec3(-10_000.0, 10_000.0, 0.5))
-  expect parse(each("POINT", "POINT P 1 1", "POINT P 1 1 1 1", "DROP")) fails :bad_argument
+  expect parse("REVISE p -10000 10000 0.5") == :revise("P", vec3(-10_000.0, 10_000.0, 0.5))
+
+  verb = each("POINT", "REVISE")
+  expect parse(each("{verb}", "{verb} P 1 1", "{verb} P 1 1 1 1", "DROP")) fails :bad_argument
 
   bad = each("10000.001", "-10000.001", "nan", "inf", "1e999", "x")
-  expect parse("POINT P {each("{bad} 1 1", "1 {bad} 1", "1 1 {bad}")}") fails :bad_argument
+  expect parse("{verb} P {each("{bad} 1 1", "1 {bad} 1", "1 1 {bad}")}") fails :bad_argument
 }
 
 test "a pole is from 0 to 5 m long" {

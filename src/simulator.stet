@@ -233,7 +233,8 @@ fn operates(request: Request) -> Bool {
   match request {
     :turn(_) | :flip | :lock | :search(_) | :measure(:both) | :level => true
     :sight(_) | :forget(_) | :forget_all | :fit => true
-    :point(_, _) | :drop(_) | :pole(_) | :stake(_) | :stake_none | :peg => true
+    :point(_, _) | :revise(_, _) | :drop(_) => true
+    :pole(_) | :stake(_) | :stake_none | :peg => true
     :pegs | :peg_of(_) => false
     :marks | :angles | :measure(:current) | :track(_) | :tilt | :release | :sim(_) => false
   }

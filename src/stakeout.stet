@@ -24,6 +24,11 @@ pub data DesignPoint { position: Point, peg: Peg? = none }
 // How far the ground has to be raised, from a pole's foot up to the design. A cut is negative.
 pub fn DesignPoint.fill_over(self, foot: Point) -> F64 { @position.z - foot.z }
 
+// Whether a peg may stand at `foot`. Height isn't judged.
+fn DesignPoint.allows_peg_at(self, foot: Point) -> Bool {
+  (@position - foot).xy().length() <= peg_tolerance
+}
+
 // How to move the pole's foot onto the design point `stake`, as seen from the instrument.
 pub data Directions { stake: Name, away: F64, right: F64, fill: F64 }
 
@@ -55,6 +60,13 @@ pub fn Stakeout.add(edit self, name: Name, position: Point) {
   if @points.value.has(name) { fail Refusal.name_taken }
   if @points.value.size >= max_points { fail Refusal.too_many_points }
   @points.edit_value(points => points[name] = DesignPoint { position })
+}
+
+// Gives a point new coordinates. It keeps its peg, unless that would no longer be on the point.
+pub fn Stakeout.revise(edit self, name: Name, position: Point) {
+  var revised = DesignPoint { ..@point(name), position }
+  if revised.peg is some(peg) and not revised.allows_peg_at(peg.foot) { revised.peg = none }
+  @points.edit_value(points => points[name] = revised)
 }
 
 pub fn Stakeout.drop(edit self, name: Name) {
@@ -132,8 +144,7 @@ pub fn Stakeout.peg(edit self, edit station: Station) -> Measurement {
   foot = @foot_below(shot.point else panic("a valid setup gives coordinates"))
 
   point = @points.value[name]
-  is_on_point = (point.position - foot).xy().length() <= peg_tolerance
-  if not is_on_point { fail Refusal.off_point }
+  if not point.allows_peg_at(foot) { fail Refusal.off_point }
   pegged = DesignPoint { ..point, peg: Peg { foot, warnings: shot.warnings } }
   @points.edit_value(points => points[name] = pegged)
   shot

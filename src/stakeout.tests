@@ -195,3 +195,56 @@ test "a new peg replaces the last, with its warnings, and goes when its point do
   stakeout.add("P", somewhere)
   expect stakeout.point("P").peg is none
 }
+
+test "a revised point keeps its place in the order, and the current point stays as it was" {
+  var station = set_up(), stakeout = Stakeout()
+  names: List<Name> = ["Z", "A", "M"]
+  for name in names { stakeout.add(name, somewhere) }
+  if each(true, false) { stakeout.choose("A", edit station) }
+  current = copy stakeout.current
+
+  // This is where the instrument stands, which is too close to choose.
+  (revised, position) = (each(names), vec3(50.0, 40.0, 101.0))
+  stakeout.revise(revised, position)
+  expect stakeout.revise("Q", position) fails :no_such_point
+  expect stakeout.names(is_pegged: false) == names and stakeout.current == current
+  for name in names {
+    expect stakeout.point(name).position == if name == revised { position } else { somewhere }
+  }
+}
+
+// Pegs P on mark B, whose lock is crowded. The design is 6 mm east of the mark.
+fn with_peg() -> Stakeout {
+  var station = set_up(), stakeout = with_point(Mark.b.published() + vec3(0.006, 0.0, -2.0))
+  find(edit station, :mark(:b))
+  stakeout.choose("P", edit station)
+  _ = stakeout.peg(edit station)
+  stakeout
+}
+
+test "a revision keeps a peg that's within 10 mm of it on the plan" (turn: u16, z: i8) {
+  var stakeout = with_peg()
+  peg = stakeout.point("P").peg else panic("it's pegged")
+  expect peg.warnings == [:crowded]
+
+  (gap, is_kept) = each((0.0, true), (0.00999, true), (0.01001, false), (5000.0, false))
+  position = Vec3.of(peg.foot.xy() + angles.rotate(vec2(gap, 0.0), F64(turn)), F64(z))
+  stakeout.revise("P", position)
+  expect stakeout.point("P") == DesignPoint { position, peg: if is_kept { peg } else { none } }
+  expect stakeout.current == "P"
+}
+
+test "small revisions can't walk a point away from its peg, and going back doesn't restore it" {
+  var stakeout = with_peg()
+  design = stakeout.point("P").position
+  for (shift, is_pegged) in [
+    (0.0, true),
+    (-0.007, true),
+    (-0.013, true),
+    (-0.02, false),
+    (0.0, false),
+  ] {
+    stakeout.revise("P", design + vec3(shift, 0.0, 0.0))
+    expect stakeout.names(is_pegged) == ["P"]
+  }
+}
