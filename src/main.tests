@@ -541,69 +541,151 @@ fn peg_first_point() {
   )
 }
 
-test "a drawing is staked out, from the first point to a new setup" with scenarios {
-  with_server(() => {
-    first_setup()
-    peg_first_point()
-    record = ask("PEGS P1")
+// It ends under a new setup and locked onto mark B, with P1 pegged and the assistant standing
+// there.
+fn stake_out_drawing() {
+  first_setup()
+  peg_first_point()
+  record = ask("PEGS P1")
 
-    // The pole changes the fill, and neither the coordinates nor the peg.
-    for (pole, fill) in [("2.5", "0.790"), ("1.5", "-0.210")] {
-      send_all(["POLE {pole}"])
-      shot = ask("MEASURE BOTH")
-      expect says(shot, "point=62.000,47.000,103.710") and says(shot, "fill={fill}")
-    }
-
-    expect ask("PEGS P1") == record
-    expect ask("POLE 5.001") == "ERR bad_argument"
-
-    // A free telescope turns to the point, in either face.
-    send_all(["POLE 2", "POINT P2 70 40 101.8", "TURN 0 90"])
-    expect says(ask("STAKE P2"), "OK hz=64.4236 v=87.7094 target=unlocked warn=none setup=valid")
-    send_all(["TURN 0 270"])
-    expect says(ask("STAKE P2"), "hz=244.4236 v=272.2906")
-
-    // After these refusals, P2 is still current.
-    expect ask("POINT p2 1 1 1") == "ERR name_taken setup=valid"
-    expect ask("POINT a,b 1 1 1") == "ERR bad_argument"
-    expect ask("POINT P9 10001 1 1") == "ERR bad_argument"
-    expect ask("STAKE P9") == "ERR no_such_point setup=valid"
-    send_all(["POINT near 51 40 101.4"])
-    expect ask("STAKE NEAR") == "ERR too_close setup=valid"
-    expect ask("PEGS") == "OK pegged=P1 left=P2,NEAR setup=valid"
-    find("shed")
-    expect field(ask("MEASURE"), "stake") == "P2"
-
-    // A peg keeps its shot's warning.
-    send_all(["POINT at-b 90 72 102.52", "POLE 1.5", "TURN 25.75 88.87", "LOCK", "STAKE AT-B"])
-    expect field(ask("SIM TRUTH"), "reflector") == "B"
-    expect field(ask("PEG"), "warn") == "crowded"
-    expect says(ask("PEGS AT-B"), "peg=90.000,72.000,102.520 fill=0.000 warn=crowded")
-
-    // A second caller can only watch.
-    for line in ["POINT X 1 1 1", "DROP P1", "POLE 2", "STAKE P1", "STAKE", "PEG"] {
-      expect ask(line, "bo") == "ERR busy setup=valid"
-    }
-
-    expect ask("PEGS", "bo") == "OK pegged=P1,AT-B left=P2,NEAR setup=valid"
-    events = listen("bo", "TRACK ON\n", 1s)[1..]
-    expect events.size >= 4 and events.all(event => field(event, "stake") == "AT-B")
-
-    // A bump takes the directions away, and leaves the pegs.
-    send_all(["SIM BUMP 0"])
-    expect ask("MEASURE").words().map(word => word.cut('=').0)
-      == ["OK", "hz", "v", "sd", "face", "warn", "setup"]
-    expect ask("STAKE P1") == "ERR no_setup setup=invalid"
-    expect ask("PEG") == "ERR no_setup setup=invalid"
-    expect ask("PEGS P1") == record.replace("setup=valid", "setup=invalid")
-
-    expect field(set_up(["B", "C", "A"]), "setup") == "valid"
-    find("B")
-    expect says(ask("MEASURE BOTH"), "stake=AT-B away=0.000 right=0.000 fill=0.000")
-    send_all(["DROP AT-B"])
+  // The pole changes the fill, and neither the coordinates nor the peg.
+  for (pole, fill) in [("2.5", "0.790"), ("1.5", "-0.210")] {
+    send_all(["POLE {pole}"])
     shot = ask("MEASURE BOTH")
-    expect shot.contains(" point={field(shot, "point")} warn=")
-    expect ask("PEGS") == "OK pegged=P1 left=P2,NEAR setup=valid"
+    expect says(shot, "point=62.000,47.000,103.710") and says(shot, "fill={fill}")
+  }
+
+  expect ask("PEGS P1") == record
+  expect ask("POLE 5.001") == "ERR bad_argument"
+
+  // A free telescope turns to the point, in either face.
+  send_all(["POLE 2", "POINT P2 70 40 101.8", "TURN 0 90"])
+  expect says(ask("STAKE P2"), "OK hz=64.4236 v=87.7094 target=unlocked warn=none setup=valid")
+  send_all(["TURN 0 270"])
+  expect says(ask("STAKE P2"), "hz=244.4236 v=272.2906")
+
+  // After these refusals, P2 is still current.
+  expect ask("POINT p2 1 1 1") == "ERR name_taken setup=valid"
+  expect ask("POINT a,b 1 1 1") == "ERR bad_argument"
+  expect ask("POINT P9 10001 1 1") == "ERR bad_argument"
+  expect ask("STAKE P9") == "ERR no_such_point setup=valid"
+  send_all(["POINT near 51 40 101.4"])
+  expect ask("STAKE NEAR") == "ERR too_close setup=valid"
+  expect ask("PEGS") == "OK pegged=P1 left=P2,NEAR setup=valid"
+  find("shed")
+  expect field(ask("MEASURE"), "stake") == "P2"
+
+  // A peg keeps its shot's warning.
+  send_all(["POINT at-b 90 72 102.52", "POLE 1.5", "TURN 25.75 88.87", "LOCK", "STAKE AT-B"])
+  expect field(ask("SIM TRUTH"), "reflector") == "B"
+  expect field(ask("PEG"), "warn") == "crowded"
+  expect says(ask("PEGS AT-B"), "peg=90.000,72.000,102.520 fill=0.000 warn=crowded")
+
+  // A second caller can only watch.
+  for line in ["POINT X 1 1 1", "DROP P1", "POLE 2", "STAKE P1", "STAKE", "PEG"] {
+    expect ask(line, "bo") == "ERR busy setup=valid"
+  }
+
+  expect ask("PEGS", "bo") == "OK pegged=P1,AT-B left=P2,NEAR setup=valid"
+  events = listen("bo", "TRACK ON\n", 1s)[1..]
+  expect events.size >= 4 and events.all(event => field(event, "stake") == "AT-B")
+
+  // A bump takes the directions away, and leaves the pegs.
+  send_all(["SIM BUMP 0"])
+  expect ask("MEASURE").words().map(word => word.cut('=').0)
+    == ["OK", "hz", "v", "sd", "face", "warn", "setup"]
+  expect ask("STAKE P1") == "ERR no_setup setup=invalid"
+  expect ask("PEG") == "ERR no_setup setup=invalid"
+  expect ask("PEGS P1") == record.replace("setup=valid", "setup=invalid")
+
+  expect field(set_up(["B", "C", "A"]), "setup") == "valid"
+  find("B")
+  expect says(ask("MEASURE BOTH"), "stake=AT-B away=0.000 right=0.000 fill=0.000")
+  send_all(["DROP AT-B"])
+  shot = ask("MEASURE BOTH")
+  expect shot.contains(" point={field(shot, "point")} warn=")
+  expect ask("PEGS") == "OK pegged=P1 left=P2,NEAR setup=valid"
+}
+
+test "a drawing is staked out, from the first point to a new setup" with scenarios {
+  with_server(stake_out_drawing)
+}
+
+// Raises and lowers P1, which keeps its peg.
+fn revise_pegged_point() {
+  peg = field(ask("PEGS P1"), "peg")
+  expect ask("REVISE p1 62 47 102.15") == "OK setup=valid"
+  expect says(
+    ask("PEGS P1"),
+    "OK stake=P1 design=62.000,47.000,102.150 peg=62.000,47.000,101.710 fill=0.440 warn=none"
+      + " setup=valid",
+  )
+
+  expect ask("REVISE P1 62 47 101.5") == "OK setup=valid"
+  record = ask("PEGS P1")
+  expect field(record, "peg") == peg and says(record, "fill=-0.210")
+  expect ask("REVISE P1 62 47 101.5") == "OK setup=valid"
+  expect ask("PEGS P1") == record
+  shot = ask("MEASURE")
+  expect shot.contains(" point={field(shot, "point")} warn=")
+}
+
+// Shifts P2 before and while it's current, and then pegs it.
+fn revise_current_point() {
+  send_all(["REVISE P2 64 45 101.9"])
+  expect ask("PEGS P2") == "OK stake=P2 design=64.000,45.000,101.900 peg=none setup=valid"
+  expect ask("PEGS") == "OK pegged=P1 left=P2,NEAR setup=valid"
+  send_all(["POLE 2", "TURN 0 90"])
+  aim = ask("STAKE P2")
+  expect says(aim, "OK hz=44.8330 v=86.5353 target=unlocked warn=none setup=valid")
+  expect ask("REVISE P2 50.5 40 101.4") == "OK setup=valid"
+  expect ask("ANGLES") == aim
+  send_all(["REVISE P2 64 45 101.9"])
+
+  send_all(["TURN 34.2 87.1", "LOCK"])
+  point = "point=62.000,47.000,103.710"
+  expect says(ask("MEASURE BOTH"), "{point} stake=P2 away=0.724 right=2.734 fill=0.190")
+  send_all(["REVISE P2 63 49 101.6"])
+  expect says(ask("MEASURE BOTH"), "{point} stake=P2 away=1.869 right=-1.227 fill=-0.110")
+  events = listen("cy", "TRACK ON\n", 1s)[1..]
+  expect events.size >= 4 and events.all(event => field(event, "stake") == "P2")
+  for (name, length) in [("away", 1.869), ("right", -1.227), ("fill", -0.11)] {
+    expect events.all(event => number(event, name).is_near(length, 0.010))
+  }
+
+  send_all(["REVISE P2 62 47 101.6"])
+  expect says(ask("PEG"), "stake=P2 away=0.000 right=0.000 fill=-0.110 warn=none")
+  expect ask("PEGS") == "OK pegged=P1,P2 left=NEAR setup=valid"
+}
+
+test "that drawing is revised, from a pegged point to a full drawing" with scenarios {
+  with_server(() => {
+    stake_out_drawing()
+    revise_pegged_point()
+    record = ask("PEGS P1")
+    revise_current_point()
+    expect ask("PEGS P1") == record
+
+    // None of these changes NEAR.
+    expect ask("REVISE P9 1 1 1") == "ERR no_such_point setup=valid"
+    for line in ["REVISE NEAR 10001 1 1", "REVISE NEAR 1 1", "REVISE a,b 1 1 1"] {
+      expect ask(line) == "ERR bad_argument"
+    }
+
+    expect ask("POINT NEAR 1 1 1") == "ERR name_taken setup=valid"
+    expect ask("REVISE NEAR 1 1 1", "di") == "ERR busy setup=valid"
+    expect ask("REVISE P9 1 1 1", "di") == "ERR busy setup=valid"
+    expect ask("PEGS NEAR") == "OK stake=NEAR design=51.000,40.000,101.400 peg=none setup=valid"
+
+    // It needs no setup, and no room.
+    send_all(["SIM BUMP 0"])
+    expect ask("REVISE NEAR -10000 10000 0") == "OK setup=invalid"
+    expect ask("PEGS NEAR")
+      == "OK stake=NEAR design=-10000.000,10000.000,0.000 peg=none setup=invalid"
+    for count in 1..=497 { send_all(["POINT MORE-{count} 1 1 1"]) }
+    expect ask("POINT LAST 1 1 1") == "ERR too_many_points setup=invalid"
+    expect ask("REVISE NEAR 55 40 101.5") == "OK setup=invalid"
+    expect ask("PEGS").starts_with("OK pegged=P1,P2 left=NEAR,")
   })
 }
 
