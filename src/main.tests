@@ -689,6 +689,52 @@ test "that drawing is revised, from a pegged point to a full drawing" with scena
   })
 }
 
+test "a corner that's shifted off its peg is left to peg again, in its old place" with scenarios {
+  with_server(() => {
+    first_setup()
+    peg_first_point()
+    send_all(["POINT P2 2 2 2", "REVISE P1 62.5 47 102"])
+    expect ask("PEGS") == "OK pegged=none left=P1,P2 setup=valid"
+    expect ask("PEGS P1") == "OK stake=P1 design=62.500,47.000,102.000 peg=none setup=valid"
+    expect ask("PEG") == "ERR off_point setup=valid"
+
+    shot = ask("MEASURE BOTH")
+    send_all(["SIM STEP {field(shot, "away")} {field(shot, "right")}"])
+    wait(1s)
+    send_all(["PEG"])
+    expect ask("PEGS") == "OK pegged=P1 left=P2 setup=valid"
+  })
+}
+
+test "a caller that's already tracking gets new directions from its next event on" with scenarios {
+  with_server(() => {
+    first_setup()
+    send_all(["POINT P1 62 47 102", "STAKE P1", "TRACK ON"])
+    heard = listen("surveyor", "REVISE P1 60 44 101.64\n", 1s)
+    after = heard[(heard.find("OK setup=valid") else panic("no reply")) + 1..]
+    expect after.size >= 4
+    for name in ["away", "right", "fill"] {
+      expect after.all(event => number(event, name).is_near(0.0, 0.010))
+    }
+  })
+}
+
+test "a shot that races two revisions has all its directions from one design" with scenarios {
+  with_server(() => {
+    first_setup()
+    send_all(["POINT P1 62 47 102", "STAKE P1", "RELEASE"])
+    lines = ["REVISE P1 60 44 103", "REVISE P1 60 44 104", "MEASURE"]
+    replies = simulate(only: [], () => tasks.map_index(3, i => ask(lines[i], "caller-{i}")))
+    first = replies.find("OK setup=valid") else panic("nobody revised it")
+    expect replies[1 - first] == "ERR busy setup=valid"
+    expect field(ask("PEGS P1"), "design") == "60.000,44.000,{103 + first}.000"
+
+    (away, fill) = (number(replies[2], "away"), number(replies[2], "fill"))
+    expect (away.is_near(2.971, 0.010) and fill.is_near(0.36, 0.010))
+      or (away.is_near(0.0, 0.010) and fill.is_near(1.36 + F64(first), 0.010))
+  })
+}
+
 test "a peg that races a bump is on record just when it was measured first" with scenarios {
   with_server(() => {
     first_setup()

@@ -88,15 +88,20 @@ fn Simulator.finish_walk(edit self) {
   while @station.world.assistant.is_walking() { @tick() }
 }
 
-// Steps by one both-face shot's directions, rounded as a caller reads them. Returns how far that
-// leaves the assistant from `spot`, or none if there's no line of sight or no room.
+// Stakes a point at `spot`, and follows the directions. Returns none if it can't be staked, or if
+// there's no line of sight or no room.
 fn Simulator.steer_to(edit self, spot: Spot) -> F64? {
   @find_assistant()
   if @target() != :assistant { return none }
   _ = @ask(:drop("P"))
   _ = @ask(:point("P", Vec3.of(spot, 100.0)))
   if @ask(:stake("P")).answer is :refused(:too_close) { return none }
+  @follow_directions(spot)
+}
 
+// Steps by one both-face shot's directions, rounded as a caller reads them. Returns how far that
+// leaves the assistant from `spot`, or none if there's no room.
+fn Simulator.follow_directions(edit self, spot: Spot) -> F64? {
   :measured(shot) = @ask(:measure(:both)).answer else panic("the assistant is in sight")
   directions = shot.directions else panic("P is current")
   step = @ask(:sim(:step(directions.away.round_to(3), directions.right.round_to(3))))
@@ -133,6 +138,18 @@ test "after any fit, one shot's directions lead to within 10 mm of any point" (s
 
 // This seed can strand the assistant behind the tall fence, where the marks in sight are in a line.
 test "steering goes on from a spot where no fit is accepted" { check_steering(92_000, reach: 2.0) }
+
+test "directions lead to a revised point, even one that's too close to stake" (seed: u32) {
+  var rng = random.new(seed), simulator = Simulator(seed)
+  while not simulator.set_up(edit rng) {}
+  expect simulator.steer_to(vec2(62.0, 47.0)) is not none
+  simulator.find_assistant()
+
+  // The instrument stands at 50,40, and nothing else is within 10 m of it.
+  spot = vec2(50.0, 40.0) + angles.rotate(vec2(each(0.0, 1.0, 10.0), 0.0), 7.0 * rng.float())
+  expect simulator.ask(:revise("P", Vec3.of(spot, 100.0))).answer is :done
+  expect simulator.follow_directions(spot) is some(miss) and miss <= 0.010
+}
 
 type Step = set_up | bump(is_hard: Bool) | place | level | search | find_assistant | walk | flip
 type Steps = List<Step> where it.size <= 20

@@ -8,6 +8,9 @@ import server/listener { Connection }
 
 const max_files = 400  // This leaves the server room for the 200 trackers, and not many more.
 
+// These are the most points that there can be, with the longest names.
+const names: List<Text> = List.filled_by(500, number => number.zero_pad(16))
+
 fn main() {
   program = Env.get("PROGRAM") else panic("PROGRAM isn't set")
   port = settings.port("PORT") else panic("PORT isn't set")
@@ -22,6 +25,7 @@ fn main() {
   set_up(edit surveyor)
   find(edit surveyor, "assistant")
   peg_full_drawing(edit surveyor)
+  revise_full_drawing(edit surveyor)
 
   // This is the longest route that fits on a line.
   ask(edit surveyor, "SIM WALK{" 9 9 9 5".repeat(127)}", "OK")
@@ -46,9 +50,8 @@ fn set_up(edit surveyor: Connection) {
   ask(edit surveyor, "FIT", "OK station=")
 }
 
-// Pegs the most points that there can be, with the longest names, where the assistant stands.
+// Pegs every point where the assistant stands.
 fn peg_full_drawing(edit surveyor: Connection) {
-  names = List.filled_by(500, number => number.zero_pad(16))
   for name in names {
     ask(edit surveyor, "POINT {name} 60 44 -10000", "OK")
     ask(edit surveyor, "STAKE {name}", "OK hz=")
@@ -57,6 +60,20 @@ fn peg_full_drawing(edit surveyor: Connection) {
 
   ask(edit surveyor, "POINT MORE 1 1 1", "ERR too_many_points")
   ask(edit surveyor, "PEGS", "OK pegged={names.join(",")} left=none setup=valid")
+}
+
+// Raises every point, which keeps its peg, and then shifts half of them off theirs.
+fn revise_full_drawing(edit surveyor: Connection) {
+  for name in names {
+    ask(edit surveyor, "REVISE {name} 60 44 10000", "OK setup=valid")
+  }
+
+  (shifted, kept) = (names[..250], names[250..])
+  for name in shifted {
+    ask(edit surveyor, "REVISE {name} -10000 10000 0", "OK setup=valid")
+  }
+
+  ask(edit surveyor, "PEGS", "OK pegged={kept.join(",")} left={shifted.join(",")} setup=valid")
 }
 
 fn find(edit surveyor: Connection, reflector: Str) {
