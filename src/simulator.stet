@@ -160,7 +160,13 @@ pub fn Simulator.run(edit self, caller: CallerId, request: Request) -> Reply {
 
   // The stakeout only changes when the operator asks for that, and isn't refused.
   claim identical(@stakeout, old @stakeout)
-    or (request is (:point(_, _) | :drop(_) | :pole(_) | :stake(_) | :stake_none | :peg)
+    or (request is (:point(_, _)
+        | :revise(_, _)
+        | :drop(_)
+        | :pole(_)
+        | :stake(_)
+        | :stake_none
+        | :peg)
       and @operator == caller
       and result.answer is not (:refused(_) | :busy))
   claim identical(@stakeout.pole, old @stakeout.pole) or request is :pole(_)
@@ -182,20 +188,51 @@ pub fn Simulator.run(edit self, caller: CallerId, request: Request) -> Reply {
     @stakeout.current == name
   }
 
+  // A point that exists can always be revised. It keeps its peg just when that's still on it.
+  claim if request is :revise(name, position) and result.answer is not :busy {
+    if (old @stakeout).points.value.get(name) is some(was) {
+      result.answer is :done
+        and @stakeout.points.value.get(name) is some(now)
+        and identical(now.position, position)
+        and if was.peg is some(peg) and now.is_met_by(peg.foot) {
+          identical(now.peg, was.peg)
+        } else {
+          now.peg is none
+        }
+    } else {
+      result.answer is :refused(:no_such_point)
+    }
+  }
+
+  // A revision leaves the points in their order, and doesn't touch the instrument.
+  claim if request is :revise(_, _) {
+    @stakeout.points.value.keys() == (old @stakeout).points.value.keys()
+      and identical(@station, old @station)
+  }
+
+  // PEGS gives a point as it now stands.
+  claim if request is :peg_of(name) and result.answer is :record(_, point) {
+    identical(@stakeout.points.value.get(name), some(point))
+  }
+
   // A peg only ever comes from a PEG of the current point, in both faces and under a valid setup.
   claim every name, point in @stakeout.points.value {
     point.peg is none
       or identical((old @stakeout).points.value.get(name), some(point))
       or (request is :peg and result.answer is :measured(_) and @stakeout.current == name)
+      or (request is :revise(revised, _)
+        and revised == name
+        and identical((old @stakeout).points.value.get(name)?.peg, point.peg))
   }
 
   claim if request is :peg and result.answer is :measured(shot) {
     result.setup is :valid(_) and @stakeout.current is some(name) and @stakeout.records(name, shot)
   }
 
-  // Until a point is dropped it stays where it is, and only a new peg replaces its last.
+  // Until a point is dropped or revised it stays where it is, and only a new peg replaces its last.
   claim every name, was in (old @stakeout).points.value {
     (request is :drop(dropped) and dropped == name)
+      or (request is :revise(revised, _) and revised == name)
       or (@stakeout.points.value.get(name) is some(now)
         and identical(now.position, was.position)
         and (identical(now.peg, was.peg) or (request is :peg and @stakeout.current == name)))

@@ -45,7 +45,7 @@ pub type Stakeout {
   claim @points.value.size <= 500
   claim if @current is some(name) { @points.value.has(name) }
 
-spec fn DesignPoint.is_met_by(self, spot: Point) -> Bool {
+pub spec fn DesignPoint.is_met_by(self, spot: Point) -> Bool {
   (@position - spot).xy().length() <= 0.010
 }
 
