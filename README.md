@@ -65,6 +65,17 @@ This goes on from the first setup's `MEASURE BOTH`, in place of the bump. The as
     > PEGS
     OK pegged=P1 left=none setup=valid
 
+If the drawing is reissued, a new level keeps the peg. A shift that leaves the peg over 10 mm from its point takes it off the record, so check `PEGS` afterward.
+
+    > REVISE P1 62 47 102.15
+    OK setup=valid
+    > PEGS P1
+    OK stake=P1 design=62.000,47.000,102.150 peg=62.001,47.000,101.710 fill=0.440 warn=none setup=valid
+    > REVISE P1 62.5 47 102.15
+    OK setup=valid
+    > PEGS
+    OK pegged=none left=P1 setup=valid
+
 ## The protocol
 A request is a line of up to 1,024 bytes, in either case. Its reply is a line: `OK` or `ERR reason`, then `name=value` fields. Lengths are in meters and angles in degrees, and coordinates are `east,north,height` of a reflector's center or of the telescope's, or for `design` and `peg`, of the ground. `hz` runs clockwise from the circle's zero, whose bearing is `heading`. `v` runs from straight up, and is over 180 in face two. `sd` is the slope distance.
 
@@ -147,16 +158,18 @@ The numbers are those of the rules in NOTES.md. Each proof is for the calls that
 | 5. Two faces | `MEASURE BOTH`, `SIGHT` and `PEG` give the true direction to 0.0003° on each circle, for any alignment errors and noise that the instrument can have. | Working out that direction from where things stand, and how large the errors are in one face. |
 | 6. Wrong reflectors | A `LOCK` or `SEARCH` is marked `crowded` just when another of the reflectors that were found to be in sight is within 2°, as under Warnings. The tracker never changes reflectors, or ends a coast on one, without marking the lock `relocked`. Only a new lock, or letting go, clears either mark. A sight gets `mark_mismatch` just when it's worked out to be over 2 cm from the setup or another sight. Angles and measurements carry the lock's marks, and their line names every warning. | Listing the reflectors in sight, which one is chosen, coasting, the arithmetic behind the 2 cm, and the commas between warnings. |
 | 7. Coordinates | A measurement's coordinates come from the accepted fit and from the very angles and distance that it reports, by the same formula in either face. | That formula, the distance, and so the limits under Accuracy. They're tried from all over the lot, and along its diagonal with the largest errors. |
-| 8. Pegs | Every peg's measured place is within 10 mm of its design point on the plan. A peg only comes from a `PEG` of the current point, in both faces and under a valid setup. It's the pole's length below that shot's coordinates, and has its warnings. Until its point is dropped, that point doesn't move, and only another `PEG` of it changes the peg. | That `DROP` removes them, and what `PEGS` reports. |
+| 8. Pegs | Every peg's measured place is within 10 mm of its design point on the plan. A peg only comes from a `PEG` of the current point, in both faces and under a valid setup. It's the pole's length below that shot's coordinates, and has its warnings. Until its point is dropped or revised, that point doesn't move, and only another `PEG` of it changes the peg. A revision keeps the peg, with its place and warnings, just when that's within 10 mm of the new coordinates on the plan. | That `DROP` removes them, which points `PEGS` lists as pegged, and how it words a peg. |
 | 9. Directions | A measurement has directions just when it has coordinates, a point is current and it isn't a `SIGHT`. They're worked out from those very coordinates, the current point, the pole and the fitted station. | That the formula means what Staking out says, and that `stake` is only worded after `point`. |
 | 10. Following them | Nothing beyond rules 7 and 9. | The 10 mm, with fits and points from all over the lot, and directions rounded as they're sent. Also `SIM STEP`, and where `STAKE` turns to. |
+| 11. Revised coordinates | Unless another caller is operating, `REVISE` of a point that exists is accepted, and the point then has just those coordinates. Directions (rule 9) and the record that `PEGS name` gives come from the point as it now stands. | Working out the `fill` in that record. |
+| 12. Other points | A revision changes no other point or peg, nor the points' order, the current point, the pole or the instrument. An unknown name is refused, and a refused revision changes no point or peg. | That a malformed one is refused. |
 
 On every fit, each sight is checked to land within 10 mm of its mark. It's proved that this check is made, with that limit.
 
 These are proved too:
 - `MEASURE` does give a measurement if the instrument is level and locked onto a target that's found to be in sight and in range. So do `MEASURE BOTH` and `SIGHT`, if the target is still and no other caller is operating.
 - Apart from `SIM`, a request only changes the telescope, the sights or the setup if its caller is the operator, or becomes it. That caller keeps its turn until it's released, and `ERR busy` is only given during another's turn. Releasing it on a hang-up is only tested.
-- The points, the pegs, the pole and the current point only change when the operator's `POINT`, `DROP`, `POLE`, `STAKE` or `PEG` is carried out, and never on a refusal.
+- The points, the pegs, the pole and the current point only change when the operator's `POINT`, `REVISE`, `DROP`, `POLE`, `STAKE` or `PEG` is carried out, and never on a refusal.
 - `STAKE` doesn't move a telescope that's locked or coasting, or move it at all if it's refused.
 - Unless another caller is operating, `POLE` keeps the length that it's given, and so does `POINT` its coordinates, if the name is free and there's room. A `STAKE name` that isn't refused makes that point current.
 - The rule for choosing a point refuses just for `STAKE`'s three reasons, in order. With a current point, a valid setup and a good shot, the rule for pegging only refuses a foot that's over 10 mm off. That `STAKE` and `PEG` pass those refusals on, and add no others, is only tested.
