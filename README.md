@@ -147,31 +147,31 @@ It runs 100 m east and 80 m north. The tripod starts at 50,40 and the assistant 
 - So does a vest on the tall fence. Lock onto the assistant and send `SIM WALK 72 18 60 18`, and the vest steals the lock.
 
 ## What's proved, and what's only tested
-The numbers are those of the rules in NOTES.md. Each proof is for the calls that return.
+The numbers are those of the rules in NOTES.md. Three gaps apply to all of them:
+- The proofs are about the answer to a request. Reading requests, connections, sending events and the assistant's walk are only tested.
+- So is writing that answer as a line, with its numbers and fields, except where the table says otherwise.
+- The proofs don't rule out a crash, or a request that never ends.
 
 | Rule | Proved | Only tested |
 |-|-|-|
-| 1. Obstructions | A measurement is only given if the line to its target was found to be clear. A refusal's line has just its reason and the setup. | Where the trees and fences stand and what they hide, against a separate site plan and a slow walk along the line. |
+| 1. Obstructions | A measurement is only given if the line to its target was found to be clear. When the instrument refuses one, the reply has just the reason and the setup. | Finding whether a line is clear: where the trees and fences stand, and what they hide. |
 | 2. Level | A measurement is only given while the lean is 180" or less. A bump leaves at least the lean that was asked for, and only `LEVEL` brings the instrument back to level. Until then, angles come with `out_of_level`. | What a lean does to the angles. |
-| 3. Badly placed marks | A fit is accepted just when the marks meet the 10 m and 45° rules and the check below passes. Marks on one straight line are always refused. No mark has two sights, and a new sight replaces only its own mark's. | The arithmetic of the fit and of its residuals, and that it refuses mark H or a wrong reflector. |
-| 4. Bumps | Any movement of the tripod makes the setup invalid and drops the sights. It stays invalid until a fit succeeds, and until then the reply to each well-formed request ends with `setup=invalid`, and no measurement has coordinates. | That a measurement without coordinates is worded without `point`. |
+| 3. Badly placed marks | A fit is accepted just when the marks meet the 10 m and 45° rules under Setup, and each sight is worked out to land within 10 mm of its mark. That's checked on every fit. Marks on one straight line are always refused. No mark has two sights, and a new sight replaces only its own mark's. | Working out the position and where each sight lands, and so that a fit with mark H or one wrong reflector is refused. |
+| 4. Bumps | Any movement of the tripod makes the setup invalid and drops the sights. Until a fit succeeds, the reply to each well-formed request ends with `setup=invalid`, and no measurement has coordinates. | Just the gaps above. |
 | 5. Two faces | `MEASURE BOTH`, `SIGHT` and `PEG` give the true direction to 0.0003° on each circle, for any alignment errors and noise that the instrument can have. | Working out that direction from where things stand, and how large the errors are in one face. |
-| 6. Wrong reflectors | A `LOCK` or `SEARCH` is marked `crowded` just when another of the reflectors that were found to be in sight is within 2°, as under Warnings. The tracker never changes reflectors, or ends a coast on one, without marking the lock `relocked`. Only a new lock, or letting go, clears either mark. A sight gets `mark_mismatch` just when it's worked out to be over 2 cm from the setup or another sight. Angles and measurements carry the lock's marks, and their line names every warning. | Listing the reflectors in sight, which one is chosen, coasting, the arithmetic behind the 2 cm, and the commas between warnings. |
-| 7. Coordinates | A measurement's coordinates come from the accepted fit and from the very angles and distance that it reports, by the same formula in either face. | That formula, the distance, and so the limits under Accuracy. They're tried from all over the lot, and along its diagonal with the largest errors. |
-| 8. Pegs | Every peg's measured place is within 10 mm of its design point on the plan. A peg only comes from a `PEG` of the current point, in both faces and under a valid setup. It's the pole's length below that shot's coordinates, and has its warnings. Until its point is dropped or revised, that point doesn't move, and only another `PEG` of it changes the peg. A revision keeps the peg, with its place and warnings, just when that's within 10 mm of the new coordinates on the plan. | That `DROP` removes them, which points `PEGS` lists as pegged, and how it words a peg. |
-| 9. Directions | A measurement has directions just when it has coordinates, a point is current and it isn't a `SIGHT`. They're worked out from those very coordinates, the current point, the pole and the fitted station. | That the formula means what Staking out says, and that `stake` is only worded after `point`. |
-| 10. Following them | Nothing beyond rules 7 and 9. | The 10 mm, with fits and points from all over the lot, and directions rounded as they're sent. Also `SIM STEP`, and where `STAKE` turns to. |
-| 11. Revised coordinates | Unless another caller is operating, `REVISE` of a point that exists is accepted, and the point then has just those coordinates. Directions (rule 9) and the record that `PEGS name` gives come from the point as it now stands. | Working out the `fill` in that record. |
-| 12. Other points | A revision changes no other point or peg, nor the points' order, the current point, the pole or the instrument. An unknown name is refused, and a refused revision changes no point or peg. | That a malformed one is refused. |
-
-On every fit, each sight is checked to land within 10 mm of its mark. It's proved that this check is made, with that limit.
+| 6. Wrong reflectors | A new lock gets `crowded` just when a second reflector is found within 2° of where the telescope stops, as under Warnings. It gets `relocked` whenever the tracker changes reflectors, or picks one up after coasting. Both warnings stay on angles and measurements, and in their reply's line, until a new lock or letting go. A sight gets `mark_mismatch` just when it's worked out to be over 2 cm from the setup or another sight. | Finding the reflectors in sight, choosing one and centering on it, starting to coast when it's hidden, and the arithmetic behind the 2 cm. A wrong reflector that stands alone gets no warning when it's locked. |
+| 7. Coordinates | A measurement's coordinates are worked out from the accepted fit, and from the angles and distance in the same reply. | That the formula and the distance are right, and so the 5 mm and the other limits under Accuracy. |
+| 8. Pegs | Every peg's measured place is within 10 mm of its design point on the plan. A peg only comes from a `PEG` of the current point, in both faces and under a valid setup. It's the pole's length below that shot's coordinates, and has its warnings. Until a point is dropped or revised it doesn't move, and only another `PEG` of it changes its peg. A revision keeps the peg unchanged if it's within 10 mm of the new coordinates on the plan, and otherwise erases it. | That `DROP` removes the point and its peg, and which points `PEGS` lists as pegged. Nothing checks that the locked reflector is the one on the pole. |
+| 9. Directions | A measurement has directions just when it has coordinates, a point is current and it isn't a `SIGHT`. They're worked out from those coordinates, the current point, the pole and the fitted station. | That `away`, `right` and `fill` mean what Staking out says. |
+| 10. Following directions | Nothing beyond rules 7 and 9. | That they lead to within 10 mm of the point. Also `SIM STEP`, and where `STAKE` turns to. |
+| 11. Revised coordinates | Unless another caller is operating, `REVISE` of a point that exists is accepted, and the point then has exactly those coordinates. Directions and `PEGS name` use the point as it now stands. | Working out the `fill` that `PEGS name` gives. |
+| 12. Other points | A revision changes no other point or peg, nor the points' order, the current point, the pole or the instrument. An unknown name is refused, and a refused revision changes no point or peg. | Just the gaps above. |
 
 These are proved too:
 - `MEASURE` does give a measurement if the instrument is level and locked onto a target that's found to be in sight and in range. So do `MEASURE BOTH` and `SIGHT`, if the target is still and no other caller is operating.
-- Apart from `SIM`, a request only changes the telescope, the sights or the setup if its caller is the operator, or becomes it. That caller keeps its turn until it's released, and `ERR busy` is only given during another's turn. Releasing it on a hang-up is only tested.
+- Apart from `SIM`, only the operator's requests change the telescope, the sights or the setup. The operator keeps its turn until that's released, and `ERR busy` is only given during another's turn. That hanging up releases it is only tested.
 - The points, the pegs, the pole and the current point only change when the operator's `POINT`, `REVISE`, `DROP`, `POLE`, `STAKE` or `PEG` is carried out, and never on a refusal.
-- `STAKE` doesn't move a telescope that's locked or coasting, or move it at all if it's refused.
-- Unless another caller is operating, `POLE` keeps the length that it's given, and so does `POINT` its coordinates, if the name is free and there's room. A `STAKE name` that isn't refused makes that point current.
-- The rule for choosing a point refuses just for `STAKE`'s three reasons, in order. With a current point, a valid setup and a good shot, the rule for pegging only refuses a foot that's over 10 mm off. That `STAKE` and `PEG` pass those refusals on, and add no others, is only tested.
+- Unless another caller is operating, `POLE` keeps the length that it's given. `POINT` likewise keeps its coordinates, if the name is free and there's room.
+- A `STAKE name` that isn't refused makes that point current. `STAKE` never moves a telescope that's locked or coasting, and a refused one never moves it at all.
 
-The proofs start at a request that has been read, and end at its reply's line. Reading requests, the wording of numbers and the other fields, the assistant's walk, and events and connections are only tested.
+That `STAKE` and `PEG` are refused just for the reasons listed is proved of the functions that decide it. That the caller gets their decision unchanged is only tested.
