@@ -508,8 +508,8 @@ fn is_like(ours: Str, theirs: Str) -> Bool {
   if ours.cut('=').0 != name { return false }
   match name {
     "hz" | "v" => number(ours, name).is_near(number(theirs, name), 0.01)
-    "away" | "right" | "fill" => number(ours, name).is_near(number(theirs, name), 0.0031)
-    "point" | "peg" if value != "none" => agree(name, ours, theirs)
+    "away" | "right" | "fill" | "moved" => number(ours, name).is_near(number(theirs, name), 0.0031)
+    "station" | "point" | "peg" if value != "none" => agree(name, ours, theirs)
     else => ours == theirs
   }
 }
@@ -757,6 +757,61 @@ test "of callers that add the same point at once, just one does" with scenarios 
     expect replies.count(reply => reply == "ERR busy setup=unset") == 2
     first = replies.find("OK setup=unset") else panic("nobody added it")
     expect field(ask("PEGS P"), "design") == "{first}.000,0.000,0.000"
+  })
+}
+
+// Sends the assistant off, and waits out any walk of up to 70 m.
+fn walk(line: Str) {
+  expect ask(line) == "OK setup=valid"
+  wait(50s)
+}
+
+fn lock_at(aim: Str) { send_all(["TURN {aim}", "LOCK"]) }
+
+// Sights the assistant's prism over a mark, which is 0.5 m above that mark's own.
+fn sight_assistant_as(mark: Str, spot: Str, aim: Str) {
+  walk("SIM WALK {spot}")
+  lock_at(aim)
+  expect field(ask("SIGHT {mark}"), "warn") == "crowded,mark_mismatch"
+}
+
+// Replaces the first setup with one that's 0.5 m low, and returns the reply to its FIT.
+fn set_up_too_low() -> Text {
+  send_all(["FORGET"])
+  sight_assistant_as("E", "50 71", "334.4 88.7")
+  sight_assistant_as("B", "90 72", "25.75 88.3")
+  sight_assistant_as("C", "85 10", "105 89")
+  ask("FIT")
+}
+
+test "once a true sight disputes the setup, every shot, event and peg says so" with scenarios {
+  with_server(() => {
+    first_setup()
+    _ = set_up_too_low()
+    lock_at("281 91")
+    expect field(ask("SIGHT A"), "warn") == "mark_mismatch"
+    expect says(ask("MEASURE BOTH"), "point=10.000,70.000,101.900 warn=setup_disputed setup=valid")
+
+    walk("SIM WALK 70 30")
+    find("assistant")
+    send_all(["POINT P1 70 30 102", "STAKE P1"])
+    events = listen("watcher", "TRACK ON\n", 1s)[1..]
+    expect events.size >= 4 and events.all(event => field(event, "warn") == "setup_disputed")
+    for line in ["MEASURE", "MEASURE BOTH", "PEG", "PEGS P1"] {
+      expect field(ask(line), "warn") == "setup_disputed"
+    }
+
+    for line in ["ANGLES", "FLIP", "LOCK", "STAKE P1"] { expect field(ask(line), "warn") == "none" }
+  })
+}
+
+test "a fit that moves the station says how far, and leaves the pegs alone" with scenarios {
+  with_server(() => {
+    first_setup()
+    send_all(["POINT P1 60 44 102", "STAKE P1", "PEG"])
+    record = ask("PEGS P1")
+    expect says(set_up_too_low(), "moved=0.500 setup=valid")
+    expect ask("PEGS P1") == record
   })
 }
 
