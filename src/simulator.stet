@@ -153,6 +153,30 @@ pub fn Simulator.run(edit self, caller: CallerId, request: Request) -> Reply {
     measurement.warnings.has(:mark_mismatch) == (old @station).disputes(mark, measurement)
   }
 
+  // No coordinates but a sight's come unwarned while a kept sight is over 2 cm from its mark.
+  claim if result.answer is :measured(shot) {
+    shot.warnings.has(:setup_disputed)
+      == (request is not :sight(_)
+        and result.setup is :valid(pose)
+        and any sight in @station.sights { pose.residual(sight) > 0.02 })
+  }
+
+  claim if result.answer is :aim(aim) { not aim.warnings.has(:setup_disputed) }
+
+  // Whatever shifts a valid setup's station by over 2 cm says how far, and nothing else does.
+  claim if old @station.setup is :valid(was) and @station.setup is :valid(now) {
+    shift = (now.position - was.position).length()
+    if result.answer is :fitted(fit, _) {
+      if shift > 0.02 { identical(fit.moved, some(shift)) } else { fit.moved is none }
+    } else {
+      identical(now, was)
+    }
+  }
+
+  claim if old @station.setup is not :valid(_) and result.answer is :fitted(fit, _) {
+    fit.moved is none
+  }
+
   // No other request clears a lock's warnings, or changes its target.
   claim if request is not (:lock | :search(_)) {
     telescope.keeps_doubts(old @station.telescope.lock, @station.telescope.lock)

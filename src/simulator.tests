@@ -2,6 +2,7 @@
 import random
 import vectors { Vec3, vec2 }
 import ./lot { Spot }
+import ./marks { Mark }
 import ./station { Faces, Measurement }
 import ./world { Reflector }
 import ./site_plan
@@ -80,6 +81,47 @@ test "the worst alignment errors keep to the limit over the lot's longest line" 
     point = measurement.point else panic("it's set up")
     error = (point - simulator.station.world.position_of(:assistant)).length()
     if faces is :current { expect 0.05 < error < 0.06 }
+  }
+}
+
+// A reflector is sighted as its own mark if it has one and `is_careful`, and otherwise as `mark`.
+type Chore = sight(is_careful: Bool, mark: Mark) | forget(Mark) | fit | bump
+type Chores = List<Chore> where it.size <= 20
+
+test "shots are disputed just while a wrong sight is kept under a setup" (
+  seed: u32,
+  chores: Chores,
+) {
+  var rng = random.new(seed), simulator = Simulator(seed), wrong = Set<Mark>(), is_set_up = true
+  while not simulator.set_up(edit rng) {}
+  for chore in chores {
+    _ = simulator.ask(:search(angles.full_turn))
+    match chore {
+      :sight(is_careful, other) => {
+        mark = if is_careful and simulator.target() is some(:mark(own)) { own } else { other }
+        _ = simulator.ask(:sight(mark))
+        wrong.swap_remove(mark)
+        if simulator.target() != :mark(mark) or mark is :h { wrong.add(mark) }
+      }
+      :forget(mark) => {
+        _ = simulator.ask(:forget(mark))
+        wrong.swap_remove(mark)
+      }
+      :fit => if simulator.ask(:fit).answer is :fitted(fit, _) {
+        expect fit.moved is none
+        is_set_up = true
+      }
+      :bump => {
+        _ = simulator.ask(:sim(:bump(0)))
+        (wrong, is_set_up) = (Set(), false)
+      }
+    }
+
+    for faces in Faces.all {
+      :measured(shot) = simulator.ask(:measure(faces)).answer else panic("it's in sight")
+      expect (shot.point is not none) == is_set_up
+      expect shot.warnings.has(:setup_disputed) == (is_set_up and not wrong.is_empty())
+    }
   }
 }
 

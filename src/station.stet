@@ -30,7 +30,7 @@ pub type Refusal =
   | off_point
 
 // A reason to doubt what's reported.
-pub type Warning = crowded | relocked | mark_mismatch | out_of_level
+pub type Warning = crowded | relocked | mark_mismatch | out_of_level | setup_disputed
 
 pub type LockState = unlocked | locked | coasting
 
