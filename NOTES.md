@@ -16,6 +16,7 @@
 10. After a good setup, following one both-face shot's directions brings the pole's foot within 10 mm of the point on the plan.
 11. Once a revision is accepted, every direction and fill that's worked out for that point comes from its new coordinates.
 12. A revision changes no other point or peg, and a refused one changes none at all.
+13. I never get coordinates from a `MEASURE`, event or `PEG` without a warning while a kept sight is over 2 cm from where the setup puts its mark.
 
 ## Other rules
 - Marks are badly placed if they're bunched, nearly in a line or all in a narrow view, and also if one isn't where its published coordinates say.
@@ -23,7 +24,9 @@
 - All callers share one instrument, so a setup outlives a dropped connection, and a second caller can bump the tripod.
 - The motors take no time. Only the assistant's walk and the tracker run in real time.
 - A warning knows only what a real instrument could. A lone wrong reflector gets none until it's sighted as a mark, and disagrees with the setup or another sight.
-- A setup doesn't keep its sights' warnings, since the fit judges the sights. So three wrong reflectors that agree are accepted, and later shots say nothing of it.
+- A setup doesn't keep its sights' warnings, since the fit judges the sights. So three wrong reflectors that agree are accepted, and later shots say nothing of it until a sight disputes the setup.
+- `setup_disputed` is judged afresh at each shot, from the sights kept then. So forgetting or replacing the sight ends it, even if the setup was what's wrong.
+- `moved` compares a fit with just the setup before it, and just by the station. So it doesn't tell of a change in heading, of small shifts that add up, or of anything across a bump or a move.
 - `LOCK` clears `relocked`, as the caller's way to accept the target, even if that's the vest.
 - A shot in one face isn't warned of, though it can be 6 cm out (rule 7).
 - Each alignment error is 20" to 60". Noise adds up to about 1" to a measured angle and 1 mm to a distance. `ANGLES` has the errors and no noise.

@@ -43,7 +43,9 @@ Connect with any line client, and send the lines that are marked `>`.
     > MEASURE
     OK hz=42.7065 v=86.6126 sd=10.787 face=one warn=none setup=invalid
 
-Three wrong reflectors that agree with each other pass a fit, and nothing that follows is warned of. So a fourth mark is worth sighting before `FIT`.
+Three wrong reflectors that agree with each other pass a fit, and nothing shows it until another mark is sighted. So a fourth mark is worth sighting before `FIT`.
+
+While a kept sight disagrees with the setup, shots say `setup_disputed`. The instrument can't tell whether the sight or the setup is wrong, and `misfit` may blame the right sight. So check the reflectors, sight again or `FORGET` the wrong ones, and `FIT`. If that fit has `moved`, peg again, since the earlier pegs stay as they were recorded.
 
 ## Staking a point
 This goes on from the first setup's `MEASURE BOTH`, in place of the bump. The assistant takes three seconds to get there, between the two `PEG`s.
@@ -94,7 +96,7 @@ A request is a line of up to 1,024 bytes, in either case. Its reply is a line: `
 | `LEVEL` * | Levels the instrument | |
 | `SIGHT mark` * | Does `MEASURE BOTH`, and keeps it as that mark's sight | as `MEASURE BOTH` |
 | `FORGET [mark]` * | Drops one sight, or all | |
-| `FIT` * | Fits the position and heading to the sights, and makes that the setup | `too_few_marks`, `marks_in_line`, `narrow_view`, `misfit` |
+| `FIT` * | Fits the position and heading to the sights, and makes that the setup. If that shifts a valid setup's station by over 2 cm in space, the distance is given as `moved` | `too_few_marks`, `marks_in_line`, `narrow_view`, `misfit` |
 | `POINT name east north height` * | Keeps a design point, at finished ground level. Each number is from -10000 to 10000, and there's room for 500 points | `name_taken`, `too_many_points` |
 | `REVISE name east north height` * | Gives a point new coordinates, within `POINT`'s limits. It keeps its place in `PEGS`, and stays current if it was. It keeps its peg too, unless that's now over 10 mm from it on the plan, when the point is `left` again. The telescope doesn't move | `no_such_point` |
 | `DROP name` * | Removes a point and its peg. If it was current, none is | `no_such_point` |
@@ -119,11 +121,12 @@ A request is a line of up to 1,024 bytes, in either case. Its reply is a line: `
 
 **Accuracy.** `MEASURE BOTH` gives coordinates to 5 mm. `MEASURE` and every `EVENT` use one face, so the alignment errors can add up to 0.42 mm for each meter of distance, or about 5 cm across the lot.
 
-**Warnings** come in `warn`, with commas between them, or it's `none`.
+**Warnings** come in `warn`, in this order with commas between them, or it's `none`. None refuses anything.
 - `crowded`: another reflector was within 2° when the lock was made. For `LOCK` that's on both circles. `SEARCH` goes by bearing alone, so there it's 2° to either side, at any height.
 - `relocked`: the target was hidden, and what the telescope picked up may be another.
 - `mark_mismatch`: a sight disagrees by over 2 cm with the setup, or with another sight about the distance and height between their marks.
 - `out_of_level`: the angles are off by the instrument's lean.
+- `setup_disputed`: under the valid setup, a kept sight lands over 2 cm from its mark. It comes with every `MEASURE`, `MEASURE BOTH`, event and `PEG`, but never with a `SIGHT` or with just angles.
 
 A malformed request gets `ERR bad_argument`. After `ERR unknown_command`, `ERR line_too_long` or `ERR server_full`, the server hangs up.
 
@@ -166,6 +169,7 @@ The numbers are those of the rules in NOTES.md. Three gaps apply to all of them:
 | 10. Following directions | Nothing beyond rules 7 and 9. | That they lead to within 10 mm of the point. Also `SIM STEP`, and where `STAKE` turns to. |
 | 11. Revised coordinates | Unless another caller is operating, `REVISE` of a point that exists is accepted, and the point then has exactly those coordinates. Directions and `PEGS name` use the point as it now stands. | Working out the `fill` that `PEGS name` gives. |
 | 12. Other points | A revision changes no other point or peg, nor the points' order, the current point, the pole or the instrument. An unknown name is refused, and a refused revision changes no point or peg. | Just the gaps above. |
+| 13. Disputed setups | A measurement has `setup_disputed` just when it isn't a `SIGHT`, the setup is valid, and a kept sight is worked out to land over 2 cm from its mark. Angles never have it. Only a fit replaces one valid setup with another, and it has `moved`, with the distance, just when that shifts the station by over 2 cm. | Working out where a sight lands, and the order of the warnings. |
 
 These are proved too:
 - `MEASURE` does give a measurement if the instrument is level and locked onto a target that's found to be in sight and in range. So do `MEASURE BOTH` and `SIGHT`, if the target is still and no other caller is operating.

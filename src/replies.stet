@@ -74,7 +74,8 @@ fn Answer.words(self) -> Text {
 fn fit_fields(fit: Fit, marks: [Mark]) -> Text {
   pose = pose_fields(fit.pose.position, fit.pose.heading)
   labels = marks.map(mark => mark.label()).join(",")
-  "{pose} marks={labels} {worst_fields(fit.worst_mark, fit.worst_residual)}"
+  fields = "{pose} marks={labels} {worst_fields(fit.worst_mark, fit.worst_residual)}"
+  if fit.moved is some(shift) { "{fields} moved={meters(shift)}" } else { fields }
 }
 
 fn worst_fields(mark: Mark, residual: F64) -> Text {

@@ -12,7 +12,8 @@ import ./world { Echo, Tilt, World }
 const angle_noise = 3  // about 1"
 const distance_noise = 0.001
 
-const mark_tolerance = 0.02  // A sight that's further than this from its mark gets a warning.
+const mark_tolerance = 0.02   // A sight that's further than this from its mark gets a warning.
+const shift_tolerance = 0.02  // A fit that moves the station further than this says so.
 
 // Why a command wasn't carried out.
 pub type Refusal =
@@ -173,8 +174,15 @@ pub fn Station.search(edit self, sweep: Sweep) {
 
 // ## Measuring
 
-// Every distance that a caller gets comes from here.
+// Measures the target, and warns if any kept sight says that the setup may be wrong.
 pub fn Station.measure(edit self, faces: Faces) -> Measurement {
+  var measurement = @observe(faces)
+  if @sights.any(sight => @misplaces(sight)) { measurement.warnings.push(:setup_disputed) }
+  measurement
+}
+
+// Every distance that a caller gets comes from here.
+fn Station.observe(edit self, faces: Faces) -> Measurement {
   claim if succeeds { @has_clear_shot() }
   claim succeeds == @is_ready_for(faces)
   claim if @world.tripod.tilt > 180 { fails :out_of_level }
@@ -191,7 +199,10 @@ pub fn Station.measure(edit self, faces: Faces) -> Measurement {
     identical(result.point, some(pose.locate(result.reading.offset(result.distance))))
   }
 
-  claim if succeeds { not result.warnings.has(:mark_mismatch) }
+  claim if succeeds {
+    every warning in result.warnings { warning is (:crowded | :relocked) }
+  }
+
   claim if succeeds and @telescope.lock is some(held) {
     result.warnings.has(:crowded) == held.is_crowded
       and result.warnings.has(:relocked) == held.was_relocked
@@ -265,20 +276,23 @@ pub fn Station.sight(edit self, mark: Mark) -> Measurement {
       and identical(kept, Sight { mark, reading: result.reading, distance: result.distance })
   }
 
-  var measurement = @measure(:both)
+  var measurement = @observe(:both)
   sight = Sight { mark, reading: measurement.reading, distance: measurement.distance }
   @forget(mark)
 
-  is_misplaced =
-    measurement.point is some(point) and (point - mark.published()).length() > mark_tolerance
   prove @sights.any(other => are_at_odds(sight, other))
     == (old @sights).any(other => other.mark != mark and disagree(sight, other))
-  if is_misplaced or @sights.any(other => are_at_odds(sight, other)) {
+  if @misplaces(sight) or @sights.any(other => are_at_odds(sight, other)) {
     measurement.warnings.push(:mark_mismatch)
   }
 
   @sights.push(sight)
   measurement
+}
+
+// Whether there's a valid setup, under which the sight lands too far from its mark.
+fn Station.misplaces(self, sight: Sight) -> Bool {
+  @setup is :valid(pose) and pose.residual(sight) > mark_tolerance
 }
 
 // Taken as a sight of `mark`, a measurement is over 2 cm from where the setup puts that mark, or
@@ -320,6 +334,14 @@ pub fn Station.fit(edit self) -> Fit fails BadFit {
   claim if fails { identical(@setup, old @setup) }
 
   found = resection.fit(@sights)
+  moved = @shift_to(found.pose)
   @setup = :valid(found.pose)
-  found
+  Fit { ..found, moved }
+}
+
+// How far `pose` is from a valid setup's station, if that's enough to tell of.
+fn Station.shift_to(self, pose: Pose) -> F64? {
+  :valid(present) = @setup else return none
+  shift = (pose.position - present.position).length()
+  if shift > shift_tolerance { shift } else { none }
 }

@@ -111,6 +111,42 @@ test "a sight is warned of once it's 2 cm from where the setup puts its mark" {
   expect station.sight_all([:e]) == [:mark_mismatch]
 }
 
+test "shots are disputed once any kept sight is 2 cm from where the setup puts its mark" {
+  var station = Station(each(0..3))
+  direction = each(vec3(1.0, 0.0, 0.0), vec3(0.0, -1.0, 0.0), vec3(0.0, 0.0, 1.0))
+  Tripod { position, heading, .. } = copy station.world.tripod
+  _ = station.sight_all([:b])
+
+  station.setup = :valid(Pose { position: position + direction.scale(0.0185), heading })
+  expect station.measure(:both).warnings == [:crowded]
+  station.setup = :valid(Pose { position: position + direction.scale(0.0215), heading })
+  expect station.measure(each(Faces.all)).warnings == [:crowded, :setup_disputed]
+  expect station.aim().warnings == [:crowded]
+  expect station.sight_all([:e]) == [:mark_mismatch]
+
+  station.forget_all()
+  expect station.measure(:both).warnings == []
+}
+
+test "a fit tells of a shift of over 2 cm in space, from a valid setup only" {
+  var station = Station(1)
+  _ = station.sight_all([:a, :c, :d])
+  first = station.fit()
+  expect first.moved is none
+
+  direction = each(vec3(1.0, 0.0, 0.0), vec3(0.0, 0.0, -1.0), vec3(0.48, -0.64, 0.6))
+  for (shift, moved) in [(0.0199, none), (0.0201, some(0.0201))] {
+    station.setup =
+      :valid(Pose { ..first.pose, position: first.pose.position + direction.scale(shift) })
+    expect station.fit().moved?.round_to(6) == moved
+  }
+
+  station.place(vec2(52.0, 40.0))
+  station.level()
+  _ = station.sight_all([:a, :c, :d])
+  expect station.fit().moved is none
+}
+
 test "with no setup, a sight is warned of once it's 2 cm at odds with any other" {
   var station = Station(each(0..3))
   farther = each(1.0, -1.0)
