@@ -815,6 +815,25 @@ test "a fit that moves the station says how far, and leaves the pegs alone" with
   })
 }
 
+test "a pole that an earlier caller left shows beside the fill, and can be asked for"
+    with scenarios {
+  with_server(() => {
+    expect ask("POLE 1.5", "ann") == "OK setup=unset"
+    close("ann")
+    wait(1s)
+    first_setup()
+    send_all(["POINT P1 60 44 102", "STAKE P1"])
+    expect says(ask("PEG"), "fill=-0.140 pole=1.500 warn=none setup=valid")
+    expect ask("POLE", "bo") == "OK pole=1.500 setup=valid"
+
+    // Asking doesn't take the instrument.
+    send_all(["RELEASE"])
+    expect ask("pole", "bo") == "OK pole=1.500 setup=valid"
+    send_all(["POLE 2"])
+    expect says(ask("PEGS P1"), "fill=-0.140 pole=1.500 warn=none setup=valid")
+  })
+}
+
 test "a shutdown doesn't wait for an idle caller, or a tracking one" with scenarios {
   with_server(() => {
     expect ask("MARKS").starts_with("OK")
