@@ -834,6 +834,51 @@ test "a pole that an earlier caller left shows beside the fill, and can be asked
   })
 }
 
+type Decimeters = Int where 0 <= it <= 50
+type Errand = pole(Decimeters) | revise(height: Decimeters) | peg | hand_over
+type Errands = List<Errand> where it.size <= 6
+
+test "whoever set the pole, each fill follows from the length that comes with it" (errands: Errands)
+    with scenarios {
+  with_server(() => {
+    first_setup()
+    send_all(["POINT P1 60 44 102", "STAKE P1", "PEG"])
+    var caller = "surveyor", design = 102.0, pole = 2.0, pegged_with = 2.0
+    for turn, errand in errands + [Errand.hand_over] {
+      match errand {
+        :pole(length) => {
+          pole = F64(length) / 10.0
+          expect ask("POLE {pole}", caller) == "OK setup=valid"
+        }
+        :revise(height) => {
+          design = 100.0 + F64(height) / 10.0
+          expect ask("REVISE P1 60 44 {design}", caller) == "OK setup=valid"
+        }
+        :peg => {
+          check_fill(ask("PEG", caller), design, pole)
+          pegged_with = pole
+        }
+        :hand_over => {
+          close(caller)
+          wait(1s)
+          caller = "caller-{turn}"
+        }
+      }
+
+      for line in ["MEASURE", "MEASURE BOTH"] { check_fill(ask(line, caller), design, pole) }
+      check_fill(listen("watcher-{turn}", "TRACK ON\n", 400ms)[1], design, pole)
+      check_fill(ask("PEGS P1", "visitor"), design, pegged_with)
+      expect ask("POLE", "visitor") == "OK pole={pole.to_fixed(3)} setup=valid"
+    }
+  })
+}
+
+// The assistant's reflector is at a height of 103.640, and one face may put it 10 mm out.
+fn check_fill(reply: Str, design: F64, pole: F64) {
+  expect reply.contains(" fill={field(reply, "fill")} pole={pole.to_fixed(3)} warn=")
+  expect number(reply, "fill").is_near(design - (103.64 - pole), 0.010)
+}
+
 test "a shutdown doesn't wait for an idle caller, or a tracking one" with scenarios {
   with_server(() => {
     expect ask("MARKS").starts_with("OK")
