@@ -17,6 +17,7 @@
 11. Once a revision is accepted, every direction and fill that's worked out for that point comes from its new coordinates.
 12. A revision changes no other point or peg, and a refused one changes none at all.
 13. I never get coordinates from a `MEASURE`, event or `PEG` without a warning while a kept sight is over 2 cm from where the setup puts its mark.
+14. Every fill comes with the pole length behind it.
 
 ## Other rules
 - Marks are badly placed if they're bunched, nearly in a line or all in a narrow view, and also if one isn't where its published coordinates say.

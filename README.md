@@ -55,15 +55,15 @@ This goes on from the first setup's `MEASURE BOTH`, in place of the bump. The as
     > STAKE P1
     OK hz=42.6096 v=86.6126 target=locked warn=none setup=valid
     > MEASURE BOTH
-    OK hz=42.6222 v=86.5994 sd=10.789 face=both point=59.999,43.999,103.640 stake=P1 away=2.972 right=-2.043 fill=0.360 warn=none setup=valid
+    OK hz=42.6222 v=86.5994 sd=10.789 face=both point=59.999,43.999,103.640 stake=P1 away=2.972 right=-2.043 fill=0.360 pole=2.000 warn=none setup=valid
     > SIM STEP 2.972 -2.043
     OK setup=valid
     > PEG
     ERR target_moving setup=valid
     > PEG
-    OK hz=34.1664 v=87.0745 sd=13.912 face=both point=62.001,47.000,103.710 stake=P1 away=-0.001 right=0.000 fill=0.290 warn=none setup=valid
+    OK hz=34.1664 v=87.0745 sd=13.912 face=both point=62.001,47.000,103.710 stake=P1 away=-0.001 right=0.000 fill=0.290 pole=2.000 warn=none setup=valid
     > PEGS P1
-    OK stake=P1 design=62.000,47.000,102.000 peg=62.001,47.000,101.710 fill=0.290 warn=none setup=valid
+    OK stake=P1 design=62.000,47.000,102.000 peg=62.001,47.000,101.710 fill=0.290 pole=2.000 warn=none setup=valid
     > PEGS
     OK pegged=P1 left=none setup=valid
 
@@ -72,7 +72,7 @@ If the drawing is reissued, a new level keeps the peg. A shift that leaves the p
     > REVISE P1 62 47 102.15
     OK setup=valid
     > PEGS P1
-    OK stake=P1 design=62.000,47.000,102.150 peg=62.001,47.000,101.710 fill=0.440 warn=none setup=valid
+    OK stake=P1 design=62.000,47.000,102.150 peg=62.001,47.000,101.710 fill=0.440 pole=2.000 warn=none setup=valid
     > REVISE P1 62.5 47 102.15
     OK setup=valid
     > PEGS
@@ -101,20 +101,21 @@ A request is a line of up to 1,024 bytes, in either case. Its reply is a line: `
 | `REVISE name east north height` * | Gives a point new coordinates, within `POINT`'s limits. It keeps its place in `PEGS`, and stays current if it was. It keeps its peg too, unless that's now over 10 mm from it on the plan, when the point is `left` again. The telescope doesn't move | `no_such_point` |
 | `DROP name` * | Removes a point and its peg. If it was current, none is | `no_such_point` |
 | `POLE meters` * | Says how far below the reflector the pole's foot is, from 0 to 5 and at first 2. It changes neither `point`, the assistant nor any peg | |
+| `POLE` | Gives the present length, as `pole` | |
 | `STAKE name` * | Makes that point current, and replies as `ANGLES` does. Unless it's locked or coasting, the telescope turns, in its present face, to where the reflector would be with the pole's foot on the point | `no_such_point`, `no_setup`, `too_close` |
 | `STAKE` * | Leaves no point current | |
-| `PEG` * | Does `MEASURE BOTH`, and records the pole's foot and the shot's warnings as the current point's peg, in place of any earlier one | `no_stake`, `no_setup`, as `MEASURE BOTH`, `off_point` |
+| `PEG` * | Does `MEASURE BOTH`, and records the pole's foot, its length and the shot's warnings as the current point's peg, in place of any earlier one | `no_stake`, `no_setup`, as `MEASURE BOTH`, `off_point` |
 | `PEGS` | Lists the points that are `pegged` and those `left`, each in the order added, or `none`. The line can be 8.6 KB long | |
-| `PEGS name` | Gives that point's `design`, then its `peg`, `fill` and `warn`, or just `peg=none` | `no_such_point` |
+| `PEGS name` | Gives that point's `design`, then its `peg`, `fill`, `pole` and `warn`, or just `peg=none` | `no_such_point` |
 | `RELEASE` | Lets another caller operate | |
 
 \* The first caller to send one of these operates the instrument until it sends `RELEASE` or hangs up. Until then, others get `ERR busy` for them.
 
 **Setup.** Every reply to a well-formed request ends with `setup=unset`, `valid` or `invalid`, and a measurement has coordinates (`point`) only while it's valid. A fit needs three marks that each stand 10 m off the line through the other two, two sights that are 45° apart, and no sight more than 10 mm from its mark. Bumping or moving the tripod makes the setup invalid, and drops the sights.
 
-**Staking out.** A point's name is 1 to 16 ASCII letters, digits or hyphens, and is shown in capitals. While a point is current, any caller's `MEASURE`, `MEASURE BOTH` or event that has `point` follows it with `stake`, `away`, `right` and `fill`. A `SIGHT` doesn't.
+**Staking out.** A point's name is 1 to 16 ASCII letters, digits or hyphens, and is shown in capitals. While a point is current, any caller's `MEASURE`, `MEASURE BOTH` or event that has `point` follows it with `stake`, `away`, `right`, `fill` and `pole`. A `SIGHT` doesn't.
 - `away` and `right` are the level move from the pole's foot to the design point, along and square to the line from the instrument to the reflector, as seen from the instrument in either face.
-- `fill` is the design height less the foot's, so a cut is negative.
+- `fill` is the design height less the foot's, so a cut is negative. `pole` is the length that it was worked out with, which in `PEGS name` is the length when the point was pegged.
 - `too_close` means that the point is under 1.5 m from the station on the plan, and `off_point` that the foot is over 10 mm from the point on the plan. Height isn't judged.
 - Refusals come in the order listed, after `busy`, and change no point, peg or aim.
 - All callers share the points, the pegs, the pole and the current point. Those outlast hang-ups, bumps, moves and fits, but not the server.
@@ -170,6 +171,7 @@ The numbers are those of the rules in NOTES.md. Three gaps apply to all of them:
 | 11. Revised coordinates | Unless another caller is operating, `REVISE` of a point that exists is accepted, and the point then has exactly those coordinates. Directions and `PEGS name` use the point as it now stands. | Working out the `fill` that `PEGS name` gives. |
 | 12. Other points | A revision changes no other point or peg, nor the points' order, the current point, the pole or the instrument. An unknown name is refused, and a refused revision changes no point or peg. | Just the gaps above. |
 | 13. Disputed setups | A measurement has `setup_disputed` just when it isn't a `SIGHT`, the setup is valid, and a kept sight is worked out to land over 2 cm from its mark. Angles never have it. Only a fit replaces one valid setup with another, and it has `moved`, with the distance, just when that shifts the station by over 2 cm. | Working out where a sight lands, and the order of the warnings. |
+| 14. Poles | Directions and pegs hold the pole's length that their fill and foot were worked out with. `POLE` alone gives the present length to any caller, and takes no turn. | That each line with `fill` has that length after it. |
 
 These are proved too:
 - `MEASURE` does give a measurement if the instrument is level and locked onto a target that's found to be in sight and in range. So do `MEASURE BOTH` and `SIGHT`, if the target is still and no other caller is operating.

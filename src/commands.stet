@@ -66,6 +66,7 @@ fn carry_out(edit station: Station, edit stakeout: Stakeout, request: Request) -
       stakeout.set_pole(length)
       :done
     }
+    :present_pole => :pole(stakeout.pole)
     :stake(name) => {
       stakeout.choose(name, edit station)
       :aim(station.aim())

@@ -295,7 +295,7 @@ test "events keep coming while TRACK ON is repeated" with scenarios {
   })
 }
 
-type Line = Int where 0 <= it < 28
+type Line = Int where 0 <= it < 29
 type Lines = List<Line> where it.size <= 4
 
 test "whatever else a tracking caller sends, it gets five events a second" (picks: Lines)
@@ -304,7 +304,7 @@ test "whatever else a tracking caller sends, it gets five events a second" (pick
     "MARKS", "ANGLES", "TURN 1 90", "FLIP", "LOCK", "SEARCH", "MEASURE", "MEASURE BOTH", "TRACK ON",
     "TILT", "LEVEL", "SIGHT A", "FORGET", "FIT", "RELEASE", "SIM BUMP", "SIM PLACE 5 5",
     "SIM WALK 60 30", "TRACK", "", "POINT P 1 1 1", "DROP P", "POLE 1", "STAKE P", "PEG", "PEGS",
-    "SIM STEP 1 1", "REVISE P 2 2 2",
+    "SIM STEP 1 1", "REVISE P 2 2 2", "POLE",
   ]
 
   with_server(() => {
@@ -523,7 +523,8 @@ fn peg_first_point() {
   expect field(ask("SIM TRUTH"), "reflector") == "assistant"
   expect says(
     ask("MEASURE BOTH"),
-    "point=60.000,44.000,103.640 stake=P1 away=2.971 right=-2.043 fill=0.360 warn=none setup=valid",
+    "point=60.000,44.000,103.640 stake=P1 away=2.971 right=-2.043 fill=0.360 pole=2.000 warn=none"
+      + " setup=valid",
   )
   expect ask("PEG") == "ERR off_point setup=valid"
   expect ask("PEGS p1") == "OK stake=P1 design=62.000,47.000,102.000 peg=none setup=valid"
@@ -532,12 +533,13 @@ fn peg_first_point() {
     == ["OK setup=valid", "ERR target_moving setup=valid"]
   expect says(
     ask("PEG"),
-    "face=both point=62.000,47.000,103.710 stake=P1 away=0.000 right=0.000 fill=0.290 warn=none",
+    "face=both point=62.000,47.000,103.710 stake=P1 away=0.000 right=0.000 fill=0.290 pole=2.000"
+      + " warn=none",
   )
   expect says(
     ask("PEGS P1"),
-    "OK stake=P1 design=62.000,47.000,102.000 peg=62.000,47.000,101.710 fill=0.290 warn=none"
-      + " setup=valid",
+    "OK stake=P1 design=62.000,47.000,102.000 peg=62.000,47.000,101.710 fill=0.290 pole=2.000"
+      + " warn=none setup=valid",
   )
 }
 
@@ -579,7 +581,7 @@ fn stake_out_drawing() {
   send_all(["POINT at-b 90 72 102.52", "POLE 1.5", "TURN 25.75 88.87", "LOCK", "STAKE AT-B"])
   expect field(ask("SIM TRUTH"), "reflector") == "B"
   expect field(ask("PEG"), "warn") == "crowded"
-  expect says(ask("PEGS AT-B"), "peg=90.000,72.000,102.520 fill=0.000 warn=crowded")
+  expect says(ask("PEGS AT-B"), "peg=90.000,72.000,102.520 fill=0.000 pole=1.500 warn=crowded")
 
   // A second caller can only watch.
   for line in ["POINT X 1 1 1", "DROP P1", "POLE 2", "STAKE P1", "STAKE", "PEG"] {
@@ -617,8 +619,8 @@ fn revise_pegged_point() {
   expect ask("REVISE p1 62 47 102.15") == "OK setup=valid"
   expect says(
     ask("PEGS P1"),
-    "OK stake=P1 design=62.000,47.000,102.150 peg=62.000,47.000,101.710 fill=0.440 warn=none"
-      + " setup=valid",
+    "OK stake=P1 design=62.000,47.000,102.150 peg=62.000,47.000,101.710 fill=0.440 pole=2.000"
+      + " warn=none setup=valid",
   )
 
   expect ask("REVISE P1 62 47 101.5") == "OK setup=valid"
@@ -654,7 +656,7 @@ fn revise_current_point() {
   }
 
   send_all(["REVISE P2 62 47 101.6"])
-  expect says(ask("PEG"), "stake=P2 away=0.000 right=0.000 fill=-0.110 warn=none")
+  expect says(ask("PEG"), "stake=P2 away=0.000 right=0.000 fill=-0.110 pole=2.000 warn=none")
   expect ask("PEGS") == "OK pegged=P1,P2 left=NEAR setup=valid"
 }
 

@@ -2,7 +2,7 @@
 import ./angles { Angle, Reading, degree }
 import ./marks { Mark, Point }
 import ./resection { BadFit, Fit }
-import ./stakeout { DesignPoint, Directions, Name }
+import ./stakeout { DesignPoint, Directions, Name, PoleLength }
 import ./station { Aim, Measurement, Refusal, Setup, Warning }
 import ./world { Reflector, Tilt, Tripod }
 
@@ -19,6 +19,7 @@ pub type Answer =
   | tilt(seconds: Tilt, is_level: Bool)
   | fitted(fit: Fit, marks: List<Mark>)
   | bad_fit(BadFit)
+  | pole(PoleLength)
   | progress(pegged: List<Name>, left: List<Name>)
   | record(Name, DesignPoint)
   | truth(Truth)
@@ -65,6 +66,7 @@ fn Answer.words(self) -> Text {
     :bad_fit(:marks_in_line) => "ERR marks_in_line"
     :bad_fit(:narrow_view) => "ERR narrow_view"
     :bad_fit(:misfit(mark, residual)) => "ERR misfit {worst_fields(mark, residual)}"
+    :pole(length) => "OK pole={meters(length)}"
     :progress(pegged, left) => "OK pegged={name_list(pegged)} left={name_list(left)}"
     :record(name, point) => "OK {record_fields(name, point)}"
     :truth(truth) => "OK {truth_fields(truth)}"
@@ -89,8 +91,8 @@ fn name_list(names: [Name]) -> Text {
 fn record_fields(name: Name, point: DesignPoint) -> Text {
   design = "stake={name} design={triple(point.position)}"
   peg = point.peg else return "{design} peg=none"
-  fill = meters(point.fill_over(peg.foot))
-  "{design} peg={triple(peg.foot)} fill={fill} {warning_field(peg.warnings)}"
+  fill = fill_fields(point.fill_over(peg.foot), peg.pole)
+  "{design} peg={triple(peg.foot)} {fill} {warning_field(peg.warnings)}"
 }
 
 fn truth_fields(truth: Truth) -> Text {
@@ -123,9 +125,11 @@ fn measurement_fields(measurement: Measurement) -> Text {
 }
 
 fn direction_fields(directions: Directions) -> Text {
-  Directions { stake, away, right, fill } = directions
-  "stake={stake} away={meters(away)} right={meters(right)} fill={meters(fill)}"
+  Directions { stake, away, right, fill, pole } = directions
+  "stake={stake} away={meters(away)} right={meters(right)} {fill_fields(fill, pole)}"
 }
+
+fn fill_fields(fill: F64, pole: PoleLength) -> Text { "fill={meters(fill)} pole={meters(pole)}" }
 
 fn circles(reading: Reading) -> Text {
   "hz={degrees(reading.horizontal)} v={degrees(reading.vertical)}"

@@ -19,12 +19,13 @@ test "a measurement is worded in full, with coordinates only if it has them" {
 }
 
 test "directions follow the coordinates, and are never worded without them" {
-  directions = Directions { stake: "P1", away: 2.9712, right: -0.0004, fill: -0.21 }
+  directions = Directions { stake: "P1", away: 2.9712, right: -0.0004, fill: -0.21, pole: 1.5 }
   shot = Measurement { reading, distance: 9.0, faces: :both, point: none, directions, warnings: [] }
   expect line_of(:measured(shot)).ends_with(" face=both warn=none setup=unset")
   expect line_of(:measured(Measurement { ..shot, point: vec3(1.0, 2.0, 3.0) }), :valid(pose))
     .ends_with(
-      " point=1.000,2.000,3.000 stake=P1 away=2.971 right=0.000 fill=-0.210 warn=none setup=valid"
+      " point=1.000,2.000,3.000 stake=P1 away=2.971 right=0.000 fill=-0.210 pole=1.500"
+        + " warn=none setup=valid"
     )
 }
 
@@ -44,8 +45,8 @@ test "a fit is worded in full, and so is each reason to refuse one" {
 }
 
 test "a peg's record has its fill, and every warning of its shot" {
-  peg = Peg { foot: vec3(62.004, 46.999, 102.25), warnings: [:crowded, :relocked] }
+  peg = Peg { foot: vec3(62.004, 46.999, 102.25), pole: 0.0, warnings: [:crowded, :relocked] }
   expect line_of(:record("P1", DesignPoint { position: vec3(62.0, 47.0, 102.0), peg }), :invalid)
     == "OK stake=P1 design=62.000,47.000,102.000 peg=62.004,46.999,102.250 fill=-0.250"
-      + " warn=crowded,relocked setup=invalid"
+      + " pole=0.000 warn=crowded,relocked setup=invalid"
 }

@@ -30,6 +30,7 @@ pub type Request =
   | revise(Name, Point)
   | drop(Name)
   | pole(PoleLength)
+  | present_pole
   | stake(Name)
   | stake_none
   | peg
@@ -72,6 +73,7 @@ pub fn parse(line: Str) -> Request fails BadLine {
     "point" => parse_point(arguments).map(((name, position)) => Request.point(name, position))
     "revise" => parse_point(arguments).map(((name, position)) => Request.revise(name, position))
     "drop" => parse_name(arguments).map(name => Request.drop(name))
+    "pole" if arguments.is_empty() => :present_pole
     "pole" => parse_pole(arguments)
     "stake" if arguments.is_empty() => :stake_none
     "stake" => parse_name(arguments).map(name => Request.stake(name))

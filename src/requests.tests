@@ -51,7 +51,8 @@ test "a point has three numbers, from -10000 to 10000" {
 
 test "a pole is from 0 to 5 m long" {
   expect parse("POLE 0") == :pole(0.0) and parse("pole 5") == :pole(5.0)
-  expect parse("POLE {each("", "-0.001", "5.001", "nan", "1 2")}") fails :bad_argument
+  expect parse("POLE") == :present_pole
+  expect parse("POLE {each("-0.001", "5.001", "nan", "1 2")}") fails :bad_argument
 }
 
 test "a step is two numbers" {

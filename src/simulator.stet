@@ -208,6 +208,13 @@ pub fn Simulator.run(edit self, caller: CallerId, request: Request) -> Reply {
     identical(@stakeout.pole, length)
   }
 
+  // Any caller can read the pole's length, and that takes no turn.
+  claim if request is :present_pole {
+    result.answer is :pole(length)
+      and identical(length, @stakeout.pole)
+      and @operator == old @operator
+  }
+
   claim if request is :stake(name) and result.answer is not (:busy | :refused(_)) {
     @stakeout.current == name
   }
@@ -296,7 +303,7 @@ fn operates(request: Request) -> Bool {
     :sight(_) | :forget(_) | :forget_all | :fit => true
     :point(_, _) | :revise(_, _) | :drop(_) => true
     :pole(_) | :stake(_) | :stake_none | :peg => true
-    :pegs | :peg_of(_) => false
+    :present_pole | :pegs | :peg_of(_) => false
     :marks | :angles | :measure(:current) | :track(_) | :tilt | :release | :sim(_) => false
   }
 }

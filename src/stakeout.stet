@@ -15,8 +15,8 @@ pub type Name = Text where 1 <= it.size <= 16 and it.bytes.all(c => name_letters
 // How far below the reflector the pole's foot is, in meters.
 pub type PoleLength = F64 where 0.0 <= it <= 5.0
 
-// Where the pole's foot was measured to be, and the warnings of that shot.
-pub data Peg { foot: Point, warnings: List<Warning> }
+// Where the pole's foot was measured to be, with the pole's length and the warnings of that shot.
+pub data Peg { foot: Point, pole: PoleLength, warnings: List<Warning> }
 
 // `position` is at finished ground level.
 pub data DesignPoint { position: Point, peg: Peg? = none }
@@ -30,7 +30,7 @@ fn DesignPoint.allows_peg_at(self, foot: Point) -> Bool {
 }
 
 // How to move the pole's foot onto the design point `stake`, as seen from the instrument.
-pub data Directions { stake: Name, away: F64, right: F64, fill: F64 }
+pub data Directions { stake: Name, away: F64, right: F64, fill: F64, pole: PoleLength }
 
 pub type Stakeout {
   // In the order that they were added. They're frozen, or every request and tick would copy them.
@@ -145,7 +145,7 @@ pub fn Stakeout.peg(edit self, edit station: Station) -> Measurement {
 
   point = @points.value[name]
   if not point.allows_peg_at(foot) { fail Refusal.off_point }
-  pegged = DesignPoint { ..point, peg: Peg { foot, warnings: shot.warnings } }
+  pegged = DesignPoint { ..point, peg: Peg { foot, pole: @pole, warnings: shot.warnings } }
   @points.edit_value(points => points[name] = pegged)
   shot
 }
@@ -163,6 +163,7 @@ fn Stakeout.directions_to(self, name: Name, reflector: Point, instrument: Point)
     away: move.dot(outward),
     right: move.cross(outward),
     fill: point.fill_over(foot),
+    pole: @pole,
   }
 }
 
@@ -176,6 +177,7 @@ pub spec fn Stakeout.records(self, name: Name, shot: Measurement) -> Bool {
   reflector = shot.point else return false
   shot.faces is :both
     and identical(peg.foot, vec3(reflector.x, reflector.y, reflector.z - @pole))
+    and identical(peg.pole, @pole)
     and peg.warnings == shot.warnings
 }
 
@@ -190,4 +192,5 @@ pub spec fn Stakeout.directs(self, shot: Measurement, instrument: Point) -> Bool
     and identical(directions.away, move.dot(outward))
     and identical(directions.right, move.cross(outward))
     and identical(directions.fill, design.z - (reflector.z - @pole))
+    and identical(directions.pole, @pole)
 }

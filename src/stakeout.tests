@@ -143,7 +143,8 @@ test "a peg may be 10 mm off in any direction on the plan, and any height" (turn
   stakeout.choose("P", edit station)
   if is_kept {
     expect stakeout.peg(edit station).point == reflector
-    expect stakeout.point("P").peg == Peg { foot: reflector - vec3(0.0, 0.0, 2.0), warnings: [] }
+    expect stakeout.point("P").peg
+      == Peg { foot: reflector - vec3(0.0, 0.0, 2.0), pole: 2.0, warnings: [] }
   } else {
     expect stakeout.peg(edit station) fails :off_point
     expect stakeout.point("P").peg is none
