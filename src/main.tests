@@ -881,6 +881,20 @@ fn check_fill(reply: Str, design: F64, pole: F64) {
   expect number(reply, "fill").is_near(design - (103.64 - pole), 0.010)
 }
 
+test "directions and pegs that come from a mark's reflector say so" with scenarios {
+  with_server(() => {
+    first_setup()
+    lock_at("281 91")
+    send_all(["POINT P1 62 47 102", "STAKE P1"])
+    expect says(ask("MEASURE BOTH"), "away=-55.400 right=12.800 fill=1.600 pole=2.000 warn=on_mark")
+    events = listen("watcher", "TRACK ON\n", 1s)[1..]
+    expect events.size >= 4 and events.all(event => field(event, "warn") == "on_mark")
+
+    send_all(["POINT A 10 70 100.9", "STAKE A"])
+    for line in ["PEG", "PEGS A"] { expect field(ask(line), "warn") == "on_mark" }
+  })
+}
+
 test "a shutdown doesn't wait for an idle caller, or a tracking one" with scenarios {
   with_server(() => {
     expect ask("MARKS").starts_with("OK")
