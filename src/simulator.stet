@@ -2,6 +2,7 @@
 // caller could swing the telescope between another's search and measurement.
 import ./angles
 import ./commands
+import ./marks { Mark }
 import ./replies { Reply }
 import ./requests { Request }
 import ./resection { Sight }
@@ -161,7 +162,17 @@ pub fn Simulator.run(edit self, caller: CallerId, request: Request) -> Reply {
         and any sight in @station.sights { pose.residual(sight) > 0.02 })
   }
 
-  claim if result.answer is :aim(aim) { not aim.warnings.has(:setup_disputed) }
+  // Nor do directions, from within 20 cm of a mark.
+  claim if result.answer is :measured(shot) {
+    shot.warnings.has(:on_mark)
+      == (shot.directions is not none
+        and shot.point is some(point)
+        and any mark in Mark.all { (point - mark.published()).length() <= 0.20 })
+  }
+
+  claim if result.answer is :aim(aim) {
+    not aim.warnings.has(:setup_disputed) and not aim.warnings.has(:on_mark)
+  }
 
   // Whatever shifts a valid setup's station by over 2 cm says how far, and nothing else does.
   claim if old @station.setup is :valid(was) and @station.setup is :valid(now) {

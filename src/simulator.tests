@@ -2,7 +2,6 @@
 import random
 import vectors { Vec3, vec2 }
 import ./lot { Spot }
-import ./marks { Mark }
 import ./station { Faces, Measurement }
 import ./world { Reflector }
 import ./site_plan
@@ -45,13 +44,16 @@ fn Simulator.check_against_truth(self, measurement: Measurement) {
   }
 }
 
+fn Simulator.set_up_anywhere(edit self, edit rng: random.Rng) {
+  loop {
+    _ = @ask(:sim(:place(any_spot(edit rng))))
+    if @set_up(edit rng) { return }
+  }
+}
+
 test "any fit that's accepted puts every reflector where it is, in either face" (seed: u32) {
   var rng = random.new(seed), simulator = Simulator(seed)
-  loop {
-    _ = simulator.ask(:sim(:place(any_spot(edit rng))))
-    if simulator.set_up(edit rng) { break }
-  }
-
+  simulator.set_up_anywhere(edit rng)
   for _ in 0..13 {
     _ = simulator.ask(:search(angles.full_turn))
     for _ in 0..2 {
@@ -61,6 +63,21 @@ test "any fit that's accepted puts every reflector where it is, in either face" 
         expect measurement.point is not none
         simulator.check_against_truth(measurement)
       }
+    }
+  }
+}
+
+test "from anywhere, directions say just when they're from a mark's reflector" (seed: u32) {
+  var rng = random.new(seed), simulator = Simulator(seed)
+  simulator.set_up_anywhere(edit rng)
+  _ = simulator.ask(:point("P", Vec3.of(vec2(-5.0, -5.0), 100.0)))
+  _ = simulator.ask(:stake("P"))
+  for _ in 0..13 {
+    _ = simulator.ask(:search(angles.full_turn))
+    if rng.chance(0.5) { _ = simulator.ask(:flip) }
+    for faces in Faces.all {
+      :measured(shot) = simulator.ask(:measure(faces)).answer else panic("it's in sight")
+      expect shot.warnings.has(:on_mark) == (simulator.target() is some(:mark(_)))
     }
   }
 }

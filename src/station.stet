@@ -31,7 +31,7 @@ pub type Refusal =
   | off_point
 
 // A reason to doubt what's reported.
-pub type Warning = crowded | relocked | mark_mismatch | out_of_level | setup_disputed
+pub type Warning = crowded | relocked | mark_mismatch | out_of_level | setup_disputed | on_mark
 
 pub type LockState = unlocked | locked | coasting
 
