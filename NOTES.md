@@ -24,7 +24,7 @@
 - A measurement after a bump doesn't fail. It gives angles and distances, which are still true, and leaves out coordinates and directions.
 - All callers share one instrument, so a setup outlives a dropped connection, and a second caller can bump the tripod.
 - The motors take no time. Only the assistant's walk and the tracker run in real time.
-- A warning knows only what a real instrument could. A lone wrong reflector gets none until it's sighted as a mark, and disagrees with the setup or another sight.
+- A warning knows only what a real instrument could. A lone wrong reflector gets none until it's sighted as a mark and disagrees with the setup or another sight, or gives directions from a mark's place. `on_mark` goes by the shot's coordinates, so a wrong setup can hide it.
 - A setup doesn't keep its sights' warnings, since the fit judges the sights. So three wrong reflectors that agree are accepted, and later shots say nothing of it until a sight disputes the setup.
 - `setup_disputed` is judged afresh at each shot, from the sights kept then. So forgetting or replacing the sight ends it, even if the setup was what's wrong.
 - `moved` compares a fit with just the setup before it, and just by the station. So it doesn't tell of a change in heading, of small shifts that add up, or of anything across a bump or a move.
@@ -46,7 +46,7 @@
 - `REVISE` never changes which point is current, even if it puts that point too close for `STAKE`. Nor does it turn the telescope or change its lock.
 - `STAKE` alone replies with just `OK` and the setup, as `DROP` does. It needs no setup and no current point.
 - `STAKE` aims by the fit alone, so the alignment errors aren't allowed for, and it doesn't lock. `too_close` is judged from the fitted station, even while the telescope is locked, and only at the time of the `STAKE`.
-- Directions and pegs take whichever reflector is locked to be on the pole, even a mark's.
+- Directions and pegs take whichever reflector is locked to be on the pole, even one that's warned of as `on_mark`.
 - A point stays current once it's pegged.
 - A request that takes the instrument does so even if it's then refused.
 - A caller that's silent for 10 minutes is hung up on, unless it's tracking. So is any that stops for a minute in the middle of a line.

@@ -128,6 +128,7 @@ A request is a line of up to 1,024 bytes, in either case. Its reply is a line: `
 - `mark_mismatch`: a sight disagrees by over 2 cm with the setup, or with another sight about the distance and height between their marks.
 - `out_of_level`: the angles are off by the instrument's lean.
 - `setup_disputed`: under the valid setup, a kept sight lands over 2 cm from its mark. It comes with every `MEASURE`, `MEASURE BOTH`, event and `PEG`, but never with a `SIGHT` or with just angles.
+- `on_mark`: a shot has directions, and its `point` is within 20 cm in space of a mark's published coordinates. So the telescope is likely still on that mark, and not on the pole. The other fixed reflectors, on the post, the shed, the sign and the vest, can't be told from the pole.
 
 A malformed request gets `ERR bad_argument`. After `ERR unknown_command`, `ERR line_too_long` or `ERR server_full`, the server hangs up.
 
@@ -165,8 +166,8 @@ The numbers are those of the rules in NOTES.md. Three gaps apply to all of them:
 | 5. Two faces | `MEASURE BOTH`, `SIGHT` and `PEG` give the true direction to 0.0003° on each circle, for any alignment errors and noise that the instrument can have. | Working out that direction from where things stand, and how large the errors are in one face. |
 | 6. Wrong reflectors | A new lock gets `crowded` just when a second reflector is found within 2° of where the telescope stops, as under Warnings. It gets `relocked` whenever the tracker changes reflectors, or picks one up after coasting. Both warnings stay on angles and measurements, and in their reply's line, until a new lock or letting go. A sight gets `mark_mismatch` just when it's worked out to be over 2 cm from the setup or another sight. | Finding the reflectors in sight, choosing one and centering on it, starting to coast when it's hidden, and the arithmetic behind the 2 cm. A wrong reflector that stands alone gets no warning when it's locked. |
 | 7. Coordinates | A measurement's coordinates are worked out from the accepted fit, and from the angles and distance in the same reply. | That the formula and the distance are right, and so the 5 mm and the other limits under Accuracy. |
-| 8. Pegs | Every peg's measured place is within 10 mm of its design point on the plan. A peg only comes from a `PEG` of the current point, in both faces and under a valid setup. It's the pole's length below that shot's coordinates, and has its warnings. Until a point is dropped or revised it doesn't move, and only another `PEG` of it changes its peg. A revision keeps the peg unchanged if it's within 10 mm of the new coordinates on the plan, and otherwise erases it. | That `DROP` removes the point and its peg, and which points `PEGS` lists as pegged. Nothing checks that the locked reflector is the one on the pole. |
-| 9. Directions | A measurement has directions just when it has coordinates, a point is current and it isn't a `SIGHT`. They're worked out from those coordinates, the current point, the pole and the fitted station. | That `away`, `right` and `fill` mean what Staking out says. |
+| 8. Pegs | Every peg's measured place is within 10 mm of its design point on the plan. A peg only comes from a `PEG` of the current point, in both faces and under a valid setup. It's the pole's length below that shot's coordinates, and has its warnings. Until a point is dropped or revised it doesn't move, and only another `PEG` of it changes its peg. A revision keeps the peg unchanged if it's within 10 mm of the new coordinates on the plan, and otherwise erases it. | That `DROP` removes the point and its peg, and which points `PEGS` lists as pegged. Apart from `on_mark`, nothing checks that the locked reflector is the one on the pole. |
+| 9. Directions | A measurement has directions just when it has coordinates, a point is current and it isn't a `SIGHT`. They're worked out from those coordinates, the current point, the pole and the fitted station. A measurement has `on_mark` just when it has directions and those coordinates are within 20 cm of a mark's, and angles never have it. | That `away`, `right` and `fill` mean what Staking out says, and that after a good setup 20 cm takes in every shot of a mark's reflector. |
 | 10. Following directions | Nothing beyond rules 7 and 9. | That they lead to within 10 mm of the point. Also `SIM STEP`, and where `STAKE` turns to. |
 | 11. Revised coordinates | Unless another caller is operating, `REVISE` of a point that exists is accepted, and the point then has exactly those coordinates. Directions and `PEGS name` use the point as it now stands. | Working out the `fill` that `PEGS name` gives. |
 | 12. Other points | A revision changes no other point or peg, nor the points' order, the current point, the pole or the instrument. An unknown name is refused, and a refused revision changes no point or peg. | Just the gaps above. |

@@ -580,8 +580,11 @@ fn stake_out_drawing() {
   // A peg keeps its shot's warning.
   send_all(["POINT at-b 90 72 102.52", "POLE 1.5", "TURN 25.75 88.87", "LOCK", "STAKE AT-B"])
   expect field(ask("SIM TRUTH"), "reflector") == "B"
-  expect field(ask("PEG"), "warn") == "crowded"
-  expect says(ask("PEGS AT-B"), "peg=90.000,72.000,102.520 fill=0.000 pole=1.500 warn=crowded")
+  expect field(ask("PEG"), "warn") == "crowded,on_mark"
+  expect says(
+    ask("PEGS AT-B"),
+    "peg=90.000,72.000,102.520 fill=0.000 pole=1.500 warn=crowded,on_mark",
+  )
 
   // A second caller can only watch.
   for line in ["POINT X 1 1 1", "DROP P1", "POLE 2", "STAKE P1", "STAKE", "PEG"] {

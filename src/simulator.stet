@@ -2,7 +2,6 @@
 // caller could swing the telescope between another's search and measurement.
 import ./angles
 import ./commands
-import ./marks { Mark }
 import ./replies { Reply }
 import ./requests { Request }
 import ./resection { Sight }
@@ -167,7 +166,7 @@ pub fn Simulator.run(edit self, caller: CallerId, request: Request) -> Reply {
     shot.warnings.has(:on_mark)
       == (shot.directions is not none
         and shot.point is some(point)
-        and any mark in Mark.all { (point - mark.published()).length() <= 0.20 })
+        and stakeout.is_near_a_mark(point))
   }
 
   claim if result.answer is :aim(aim) {

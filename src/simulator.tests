@@ -2,6 +2,7 @@
 import random
 import vectors { Vec3, vec2 }
 import ./lot { Spot }
+import ./marks { Mark }
 import ./station { Faces, Measurement }
 import ./world { Reflector }
 import ./site_plan

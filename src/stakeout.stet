@@ -2,12 +2,13 @@
 // instrument stands, so it outlasts every setup.
 import vectors { Vec3, vec3 }
 import ./angles { Reading }
-import ./marks { Point }
+import ./marks { Mark, Point }
 import ./station { Faces, Measurement, Refusal, Station, Warning }
 import ./world { min_range }
 
 const max_points = 500
 const peg_tolerance = 0.010
+const mark_radius = 0.20  // A reflector this near a mark's is more likely that one than the pole's.
 const name_letters = ascii_set_where(c => c is 'A'..='Z' | '0'..='9' | '-')
 
 pub type Name = Text where 1 <= it.size <= 16 and it.bytes.all(c => name_letters.has(c))
@@ -117,12 +118,24 @@ pub fn Stakeout.measure(self, faces: Faces, edit station: Station) -> Measuremen
     @directs(result, pose.position)
   }
 
+  claim if succeeds {
+    result.warnings.has(:on_mark)
+      == (result.directions is not none and result.point is some(point) and is_near_a_mark(point))
+  }
+
   var shot = station.measure(faces)
   if @current is some(name) and shot.point is some(reflector) and station.setup is :valid(pose) {
     shot.directions = @directions_to(name, reflector, pose.position)
+    if is_on_mark(reflector) { shot.warnings.push(:on_mark) }
   }
 
   shot
+}
+
+fn is_on_mark(reflector: Point) -> Bool {
+  claim result == is_near_a_mark(reflector)
+
+  Mark.all.any(mark => (reflector - mark.published()).length() <= mark_radius)
 }
 
 // Measures in both faces, and records the pole's foot as the current point's peg.
@@ -169,6 +182,10 @@ fn Stakeout.directions_to(self, name: Name, reflector: Point, instrument: Point)
 
 fn Stakeout.foot_below(self, reflector: Point) -> Point {
   Vec3.of(reflector.xy(), reflector.z - @pole)
+}
+
+pub spec fn is_near_a_mark(point: Point) -> Bool {
+  any mark in Mark.all { (point - mark.published()).length() <= 0.20 }
 }
 
 // The point's peg is the foot of the pole below a both-face shot, and has that shot's warnings.

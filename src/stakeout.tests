@@ -1,5 +1,4 @@
 import vectors { vec2, vec3 }
-import ./marks { Mark }
 import ./world { Reflector }
 
 const somewhere: Point = vec3(62.0, 47.0, 102.0)
@@ -130,6 +129,26 @@ test "directions are as seen from the instrument, in either face and whatever it
   }
 }
 
+test "directions are warned of within 20 cm of a mark in space, and no further" {
+  direction = each(vec3(1.0, 0.0, 0.0), vec3(0.0, 0.0, -1.0), vec3(-0.48, 0.64, 0.6))
+  mark = each(Mark.all)
+  expect is_on_mark(mark.published() + direction.scale(0.1999))
+  expect not is_on_mark(mark.published() + direction.scale(0.2001))
+}
+
+test "a shot of a mark is only warned of if it has directions, and last of all" {
+  var station = set_up(), stakeout = with_point(somewhere)
+  expect stakeout.measure(:both, edit station).warnings == []
+  stakeout.choose("P", edit station)
+  find(edit station, :mark(:h))
+  expect station.sight(:h).warnings == [:mark_mismatch]
+
+  find(edit station, :mark(:b))
+  expect stakeout.measure(:both, edit station).warnings == [:crowded, :setup_disputed, :on_mark]
+  station.bump(0)
+  expect stakeout.measure(:both, edit station).warnings == [:crowded]
+}
+
 test "a peg may be 10 mm off in any direction on the plan, and any height" (turn: u16, z: i8) {
   var station = set_up()
   find(edit station, :assistant)
@@ -226,7 +245,7 @@ fn with_peg() -> Stakeout {
 test "a revision keeps a peg that's within 10 mm of it on the plan" (turn: u16, z: i8) {
   var stakeout = with_peg()
   peg = stakeout.point("P").peg else panic("it's pegged")
-  expect peg.warnings == [:crowded]
+  expect peg.warnings == [:crowded, :on_mark]
 
   (gap, is_kept) = each((0.0, true), (0.00999, true), (0.01001, false), (5000.0, false))
   position = Vec3.of(peg.foot.xy() + angles.rotate(vec2(gap, 0.0), F64(turn)), F64(z))

@@ -176,6 +176,10 @@ pub fn Station.search(edit self, sweep: Sweep) {
 
 // Measures the target, and warns if any kept sight says that the setup may be wrong.
 pub fn Station.measure(edit self, faces: Faces) -> Measurement {
+  claim succeeds == @is_ready_for(faces)
+  claim if succeeds { (result.point is not none) == (@setup is :valid(_)) }
+  claim if succeeds { not result.warnings.has(:on_mark) }
+
   var measurement = @observe(faces)
   if @sights.any(sight => @misplaces(sight)) { measurement.warnings.push(:setup_disputed) }
   measurement
