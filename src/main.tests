@@ -898,6 +898,17 @@ test "directions and pegs that come from a mark's reflector say so" with scenari
   })
 }
 
+test "a mistyped revision that erases a peg says where it was" with scenarios {
+  with_server(() => {
+    first_setup()
+    send_all(["POINT P1 60 44 102", "STAKE P1", "PEG"])
+    peg = field(ask("PEGS P1"), "peg")
+    expect ask("REVISE P1 60.02 44 102") == "OK erased={peg} setup=valid"
+    expect ask("REVISE P1 60 44 102") == "OK setup=valid"
+    expect field(ask("PEGS P1"), "peg") == "none"
+  })
+}
+
 test "a shutdown doesn't wait for an idle caller, or a tracking one" with scenarios {
   with_server(() => {
     expect ask("MARKS").starts_with("OK")
