@@ -19,6 +19,7 @@ pub type Answer =
   | tilt(seconds: Tilt, is_level: Bool)
   | fitted(fit: Fit, marks: List<Mark>)
   | bad_fit(BadFit)
+  | erased(foot: Point)
   | pole(PoleLength)
   | progress(pegged: List<Name>, left: List<Name>)
   | record(Name, DesignPoint)
@@ -66,6 +67,7 @@ fn Answer.words(self) -> Text {
     :bad_fit(:marks_in_line) => "ERR marks_in_line"
     :bad_fit(:narrow_view) => "ERR narrow_view"
     :bad_fit(:misfit(mark, residual)) => "ERR misfit {worst_fields(mark, residual)}"
+    :erased(foot) => "OK erased={triple(foot)}"
     :pole(length) => "OK pole={meters(length)}"
     :progress(pegged, left) => "OK pegged={name_list(pegged)} left={name_list(left)}"
     :record(name, point) => "OK {record_fields(name, point)}"

@@ -279,6 +279,14 @@ pub fn Simulator.run(edit self, caller: CallerId, request: Request) -> Reply {
         and (identical(now.peg, was.peg) or (request is :peg and @stakeout.current == name)))
   }
 
+  // Unless its point is dropped, no peg goes off the record without the reply saying where it was.
+  claim every name, was in (old @stakeout).points.value {
+    if was.peg is some(peg) and @stakeout.points.value.get(name)?.peg is none {
+      (request is :drop(dropped) and dropped == name)
+        or (result.answer is :erased(foot) and identical(foot, peg.foot))
+    }
+  }
+
   // While a point is current, any shot with coordinates but a sight has directions. No other does.
   claim if result.answer is :measured(shot) {
     if result.setup is :valid(pose) and @stakeout.current is not none and request is not :sight(_) {
