@@ -1,8 +1,5 @@
 # Notes
 
-## Open questions about the spec
-- **What becomes of a peg when `REVISE` moves its point away from it?** The ticket says that a revised point keeps its peg, and rule 8 says that a peg on record is within 10 mm of its point. Both can't hold once the new coordinates are over 10 mm from the peg on the plan, so there rule 8 wins: the revision is accepted, the peg goes off the record, and the point is `left` again. The reply is still just `OK`, so only `PEGS` shows it. Would you rather have the reply say so, have the revision refused, or change rule 8?
-
 ## Rules that must always hold
 1. I never get a distance through a tree or a fence.
 2. I never get a distance while the instrument is out of level.
@@ -18,6 +15,7 @@
 12. A revision changes no other point or peg, and a refused one changes none at all.
 13. I never get coordinates from a `MEASURE`, event or `PEG` without a warning while a kept sight is over 2 cm from where the setup puts its mark.
 14. Every fill comes with the pole length behind it.
+15. `REVISE` never takes a peg off the record without telling me where it was.
 
 ## Other rules
 - Marks are badly placed if they're bunched, nearly in a line or all in a narrow view, and also if one isn't where its published coordinates say.
@@ -42,7 +40,7 @@
 - A bump or a move before any fit also gives `setup=invalid`.
 - The tripod and the assistant stay on the lot, and 25 cm from trees and fences. A refused walk or step leaves the last one going.
 - A design point may be off the lot, or where nobody can stand. One that's dropped and added again goes last, and has no peg.
-- A revised point keeps its place in the order. It keeps its peg if that peg's measured place is within 10 mm of the new coordinates on the plan, whatever the height. Otherwise the peg is gone, and revising the point back doesn't restore it.
+- A revised point keeps its place in the order. It keeps its peg if that peg's measured place is within 10 mm of the new coordinates on the plan, whatever the height. Otherwise the peg is gone for good, and revising the point back doesn't restore it.
 - `REVISE` never changes which point is current, even if it puts that point too close for `STAKE`. Nor does it turn the telescope or change its lock.
 - `STAKE` alone replies with just `OK` and the setup, as `DROP` does. It needs no setup and no current point.
 - `STAKE` aims by the fit alone, so the alignment errors aren't allowed for, and it doesn't lock. `too_close` is judged from the fitted station, even while the telescope is locked, and only at the time of the `STAKE`.

@@ -67,19 +67,19 @@ This goes on from the first setup's `MEASURE BOTH`, in place of the bump. The as
     > PEGS
     OK pegged=P1 left=none setup=valid
 
-If the drawing is reissued, a new level keeps the peg. A shift that leaves the peg over 10 mm from its point takes it off the record, so check `PEGS` afterward.
+If the drawing is reissued, a new level keeps the peg. A shift that leaves the peg over 10 mm from its point takes it off the record for good, and the reply says where it was.
 
     > REVISE P1 62 47 102.15
     OK setup=valid
     > PEGS P1
     OK stake=P1 design=62.000,47.000,102.150 peg=62.001,47.000,101.710 fill=0.440 pole=2.000 warn=none setup=valid
     > REVISE P1 62.5 47 102.15
-    OK setup=valid
+    OK erased=62.001,47.000,101.710 setup=valid
     > PEGS
     OK pegged=none left=P1 setup=valid
 
 ## The protocol
-A request is a line of up to 1,024 bytes, in either case. Its reply is a line: `OK` or `ERR reason`, then `name=value` fields. Lengths are in meters and angles in degrees, and coordinates are `east,north,height` of a reflector's center or of the telescope's, or for `design` and `peg`, of the ground. `hz` runs clockwise from the circle's zero, whose bearing is `heading`. `v` runs from straight up, and is over 180 in face two. `sd` is the slope distance.
+A request is a line of up to 1,024 bytes, in either case. Its reply is a line: `OK` or `ERR reason`, then `name=value` fields. Lengths are in meters and angles in degrees, and coordinates are `east,north,height` of a reflector's center or of the telescope's, or for `design`, `peg` and `erased`, of the ground. `hz` runs clockwise from the circle's zero, whose bearing is `heading`. `v` runs from straight up, and is over 180 in face two. `sd` is the slope distance.
 
 | Request | What it does | Refusals |
 |-|-|-|
@@ -98,7 +98,7 @@ A request is a line of up to 1,024 bytes, in either case. Its reply is a line: `
 | `FORGET [mark]` * | Drops one sight, or all | |
 | `FIT` * | Fits the position and heading to the sights, and makes that the setup. If that shifts a valid setup's station by over 2 cm in space, the distance is given as `moved` | `too_few_marks`, `marks_in_line`, `narrow_view`, `misfit` |
 | `POINT name east north height` * | Keeps a design point, at finished ground level. Each number is from -10000 to 10000, and there's room for 500 points | `name_taken`, `too_many_points` |
-| `REVISE name east north height` * | Gives a point new coordinates, within `POINT`'s limits. It keeps its place in `PEGS`, and stays current if it was. It keeps its peg too, unless that's now over 10 mm from it on the plan, when the point is `left` again. The telescope doesn't move | `no_such_point` |
+| `REVISE name east north height` * | Gives a point new coordinates, within `POINT`'s limits. It keeps its place in `PEGS`, and stays current if it was. It keeps its peg too, unless that's now over 10 mm from it on the plan, when the point is `left` again, and the reply gives the old `peg` as `erased`. The telescope doesn't move | `no_such_point` |
 | `DROP name` * | Removes a point and its peg. If it was current, none is | `no_such_point` |
 | `POLE meters` * | Says how far below the reflector the pole's foot is, from 0 to 5 and at first 2. It changes neither `point`, the assistant nor any peg | |
 | `POLE` | Gives the present length, as `pole` | |
@@ -173,6 +173,7 @@ The numbers are those of the rules in NOTES.md. Three gaps apply to all of them:
 | 12. Other points | A revision changes no other point or peg, nor the points' order, the current point, the pole or the instrument. An unknown name is refused, and a refused revision changes no point or peg. | Just the gaps above. |
 | 13. Disputed setups | A measurement has `setup_disputed` just when it isn't a `SIGHT`, the setup is valid, and a kept sight is worked out to land over 2 cm from its mark. Angles never have it. Only a fit replaces one valid setup with another, and it has `moved`, with the distance, just when that shifts the station by over 2 cm. | Working out where a sight lands, and the order of the warnings. |
 | 14. Poles | Directions and pegs hold the pole's length that their fill and foot were worked out with. `POLE` alone gives the present length to any caller, and takes no turn. | That each line with `fill` has that length after it. |
+| 15. Erased pegs | Apart from a `DROP` of its point, any request that leaves a pegged point with no peg answers with that peg's place. A revision only does so when it erases one. | Just the gaps above. |
 
 These are proved too:
 - `MEASURE` does give a measurement if the instrument is level and locked onto a target that's found to be in sight and in range. So do `MEASURE BOTH` and `SIGHT`, if the target is still and no other caller is operating.

@@ -55,8 +55,8 @@ fn carry_out(edit station: Station, edit stakeout: Stakeout, request: Request) -
       :done
     }
     :revise(name, position) => {
-      stakeout.revise(name, position)
-      :done
+      erased = stakeout.revise(name, position)
+      if erased is some(peg) { :erased(peg.foot) } else { :done }
     }
     :drop(name) => {
       stakeout.drop(name)

@@ -232,13 +232,12 @@ pub fn Simulator.run(edit self, caller: CallerId, request: Request) -> Reply {
   // A point that exists can always be revised. It keeps its peg just when that's still on it.
   claim if request is :revise(name, position) and result.answer is not :busy {
     if (old @stakeout).points.value.get(name) is some(was) {
-      result.answer is :done
-        and @stakeout.points.value.get(name) is some(now)
+      @stakeout.points.value.get(name) is some(now)
         and identical(now.position, position)
-        and if was.peg is some(peg) and now.is_met_by(peg.foot) {
-          identical(now.peg, was.peg)
+        and if was.peg is some(peg) and not now.is_met_by(peg.foot) {
+          now.peg is none and result.answer is :erased(_)
         } else {
-          now.peg is none
+          identical(now.peg, was.peg) and result.answer is :done
         }
     } else {
       result.answer is :refused(:no_such_point)

@@ -64,10 +64,13 @@ pub fn Stakeout.add(edit self, name: Name, position: Point) {
 }
 
 // Gives a point new coordinates. It keeps its peg, unless that would no longer be on the point.
-pub fn Stakeout.revise(edit self, name: Name, position: Point) {
+// Returns the peg that it erased, if any.
+pub fn Stakeout.revise(edit self, name: Name, position: Point) -> Peg? {
   var revised = DesignPoint { ..@point(name), position }
-  if revised.peg is some(peg) and not revised.allows_peg_at(peg.foot) { revised.peg = none }
+  is_off = revised.peg is some(peg) and not revised.allows_peg_at(peg.foot)
+  erased = if is_off { revised.peg.take() } else { none }
   @points.edit_value(points => points[name] = revised)
+  erased
 }
 
 pub fn Stakeout.drop(edit self, name: Name) {

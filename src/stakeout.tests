@@ -225,7 +225,7 @@ test "a revised point keeps its place in the order, and the current point stays 
 
   // This is where the instrument stands, which is too close to choose.
   (revised, position) = (each(names), vec3(50.0, 40.0, 101.0))
-  stakeout.revise(revised, position)
+  expect stakeout.revise(revised, position) is none
   expect stakeout.revise("Q", position) fails :no_such_point
   expect stakeout.names(is_pegged: false) == names and stakeout.current == current
   for name in names {
@@ -249,7 +249,7 @@ test "a revision keeps a peg that's within 10 mm of it on the plan" (turn: u16, 
 
   (gap, is_kept) = each((0.0, true), (0.00999, true), (0.01001, false), (5000.0, false))
   position = Vec3.of(peg.foot.xy() + angles.rotate(vec2(gap, 0.0), F64(turn)), F64(z))
-  stakeout.revise("P", position)
+  expect stakeout.revise("P", position) == if is_kept { none } else { some(peg) }
   expect stakeout.point("P") == DesignPoint { position, peg: if is_kept { peg } else { none } }
   expect stakeout.current == "P"
 }
@@ -264,7 +264,7 @@ test "small revisions can't walk a point away from its peg, and going back doesn
     (-0.02, false),
     (0.0, false),
   ] {
-    stakeout.revise("P", design + vec3(shift, 0.0, 0.0))
+    _ = stakeout.revise("P", design + vec3(shift, 0.0, 0.0))
     expect stakeout.names(is_pegged) == ["P"]
   }
 }

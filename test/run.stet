@@ -70,7 +70,7 @@ fn revise_full_drawing(edit surveyor: Connection) {
 
   (shifted, kept) = (names[..250], names[250..])
   for name in shifted {
-    ask(edit surveyor, "REVISE {name} -10000 10000 0", "OK setup=valid")
+    ask(edit surveyor, "REVISE {name} -10000 10000 0", "OK erased=")
   }
 
   ask(edit surveyor, "PEGS", "OK pegged={kept.join(",")} left={shifted.join(",")} setup=valid")
