@@ -909,6 +909,20 @@ test "a mistyped revision that erases a peg says where it was" with scenarios {
   })
 }
 
+test "a shot's directions lead to a corner of the lot, where it can be pegged" with scenarios {
+  with_server(() => {
+    first_setup()
+    send_all(["POINT K 100 0 102", "STAKE K"])
+    for _ in 0..5 {
+      walk("SIM WALK 99 1")
+      lock_at("102.9 89.1")
+      shot = ask("MEASURE BOTH")
+      walk("SIM STEP {field(shot, "away")} {field(shot, "right")}")
+      expect says(ask("PEG"), "point=100.000,0.000,104.000")
+    }
+  })
+}
+
 test "a shutdown doesn't wait for an idle caller, or a tracking one" with scenarios {
   with_server(() => {
     expect ask("MARKS").starts_with("OK")
