@@ -196,6 +196,28 @@ test "after any fit, one shot's directions lead to within 10 mm of any point" (s
   check_steering(seed, reach: each(2.0, 100.0))
 }
 
+test "after any fit, directions lead to any point on the boundary, with no refusal" (seed: u32) {
+  var rng = random.new(seed), simulator = Simulator(seed)
+  inner = any_spot(edit rng)
+  spot = vec2(each(0.0, inner.x, 100.0), each(0.0, inner.y, 80.0))
+  if spot == inner { return }
+
+  // No tree or fence is within 13 m of the boundary, so nothing can be in the way from here.
+  start = spot + angles.rotate(vec2(13.0 * rng.float(), 0.0), 7.0 * rng.float())
+  on_lot = start.max(vec2(0.0, 0.0)).min(vec2(100.0, 80.0))
+  while simulator.ask(:sim(:walk([any_spot(edit rng), on_lot]))).answer is not :done {}
+  simulator.finish_walk()
+
+  _ = simulator.ask(:point("P", Vec3.of(spot, 100.0)))
+  loop {
+    simulator.set_up_anywhere(edit rng)
+    simulator.find_assistant()
+    if simulator.target() == :assistant and simulator.ask(:stake("P")).answer is :aim(_) { break }
+  }
+
+  expect simulator.follow_directions(spot) is some(miss) and miss <= 0.010
+}
+
 // This seed can strand the assistant behind the tall fence, where the marks in sight are in a line.
 test "steering goes on from a spot where no fit is accepted" { check_steering(92_000, reach: 2.0) }
 
