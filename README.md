@@ -140,7 +140,7 @@ Any caller may send these at any time.
 | `SIM BUMP [seconds]` | Bumps the tripod, and leaves it leaning by 0 to 3600 seconds of arc (600 by default) | |
 | `SIM PLACE east north` | Moves the tripod, which then needs leveling | `no_room` |
 | `SIM WALK east north …` | Sends the assistant through those spots at 1.4 m/s | `no_room` |
-| `SIM STEP away right` | Walks the assistant by that move, as seen from where the instrument really is, in place of any walk under way. It can't start under 1.5 m from the instrument on the plan | `no_room` |
+| `SIM STEP away right` | Walks the assistant by that move, as seen from where the instrument really is, in place of any walk under way. A step that would end up to 10 cm off the lot goes to the nearest spot on it. It can't start under 1.5 m from the instrument on the plan | `no_room` |
 | `SIM HALT` | Stops the assistant | |
 | `SIM TRUTH` | Says where the instrument and the assistant really are, and which reflector is locked | |
 
@@ -168,7 +168,7 @@ The numbers are those of the rules in NOTES.md. Three gaps apply to all of them:
 | 7. Coordinates | A measurement's coordinates are worked out from the accepted fit, and from the angles and distance in the same reply. | That the formula and the distance are right, and so the 5 mm and the other limits under Accuracy. |
 | 8. Pegs | Every peg's measured place is within 10 mm of its design point on the plan. A peg only comes from a `PEG` of the current point, in both faces and under a valid setup. It's the pole's length below that shot's coordinates, and has its warnings. Until a point is dropped or revised it doesn't move, and only another `PEG` of it changes its peg. A revision keeps the peg unchanged if it's within 10 mm of the new coordinates on the plan, and otherwise erases it. | That `DROP` removes the point and its peg, and which points `PEGS` lists as pegged. Apart from `on_mark`, nothing checks that the locked reflector is the one on the pole. |
 | 9. Directions | A measurement has directions just when it has coordinates, a point is current and it isn't a `SIGHT`. They're worked out from those coordinates, the current point, the pole and the fitted station. A measurement has `on_mark` just when it has directions and those coordinates are within 20 cm of a mark's, and angles never have it. | That `away`, `right` and `fill` mean what Staking out says, and that after a good setup 20 cm takes in every shot of a mark's reflector. |
-| 10. Following directions | Nothing beyond rules 7 and 9. | That they lead to within 10 mm of the point. Also `SIM STEP`, and where `STAKE` turns to. |
+| 10. Following directions | Nothing beyond rules 7 and 9. | That they lead to within 10 mm of the point, even on the boundary. Also `SIM STEP`, and where `STAKE` turns to. |
 | 11. Revised coordinates | Unless another caller is operating, `REVISE` of a point that exists is accepted, and the point then has exactly those coordinates. Directions and `PEGS name` use the point as it now stands. | Working out the `fill` that `PEGS name` gives. |
 | 12. Other points | A revision changes no other point or peg, nor the points' order, the current point, the pole or the instrument. An unknown name is refused, and a refused revision changes no point or peg. | Just the gaps above. |
 | 13. Disputed setups | A measurement has `setup_disputed` just when it isn't a `SIGHT`, the setup is valid, and a kept sight is worked out to land over 2 cm from its mark. Angles never have it. Only a fit replaces one valid setup with another, and it has `moved`, with the distance, just when that shifts the station by over 2 cm. | Working out where a sight lands, and the order of the warnings. |

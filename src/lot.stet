@@ -44,6 +44,10 @@ pub fn has_room_between(from: Spot, to: Spot) -> Bool {
 
 pub fn has_room_at(spot: Spot) -> Bool { has_room_between(spot, spot) }
 
+pub fn nearest_inside(spot: Spot) -> Spot {
+  vec2(spot.x.clamp(0.0, width), spot.y.clamp(0.0, depth))
+}
+
 fn is_inside(spot: Spot) -> Bool { 0.0 <= spot.x <= width and 0.0 <= spot.y <= depth }
 
 // Whether the straight line between two points meets the obstacle, once that's widened by `margin`.
