@@ -508,8 +508,9 @@ fn is_like(ours: Str, theirs: Str) -> Bool {
   if ours.cut('=').0 != name { return false }
   match name {
     "hz" | "v" => number(ours, name).is_near(number(theirs, name), 0.01)
-    "away" | "right" | "fill" | "moved" => number(ours, name).is_near(number(theirs, name), 0.0031)
-    "station" | "point" | "peg" if value != "none" => agree(name, ours, theirs)
+    "away" | "right" | "fill" | "moved" | "residual" =>
+      number(ours, name).is_near(number(theirs, name), 0.0031)
+    "station" | "point" | "peg" | "erased" if value != "none" => agree(name, ours, theirs)
     else => ours == theirs
   }
 }
@@ -755,6 +756,23 @@ test "a peg that races a bump is on record just when it was measured first" with
   })
 }
 
+test "a shot that races a wrong sight and a new pole is all from before or after each"
+    with scenarios {
+  with_server(() => {
+    first_setup()
+    send_all(["POINT P1 60 44 102", "STAKE P1"])
+    steps = [("SIGHT E\nPOLE 1.5", "surveyor"), ("MEASURE", "bo"), ("POLE", "cy")]
+    replies = simulate(only: [], () => tasks.map(steps, ((line, caller)) => ask(line, caller)))
+    shot = replies[1]
+    check_fill(shot, 102.0, number(shot, "pole"))
+    expect [("2.000", "none"), ("2.000", "setup_disputed"), ("1.500", "setup_disputed")].any(
+      ((pole, warning)) => field(shot, "pole") == pole and field(shot, "warn") == warning
+    )
+    expect ["2.000", "1.500"].any(pole => replies[2] == "OK pole={pole} setup=valid")
+    expect says(ask("MEASURE", "bo"), "pole=1.500 warn=setup_disputed")
+  })
+}
+
 test "of callers that add the same point at once, just one does" with scenarios {
   with_server(() => {
     replies =
@@ -920,6 +938,116 @@ test "a shot's directions lead to a corner of the lot, where it can be pegged" w
       walk("SIM STEP {field(shot, "away")} {field(shot, "right")}")
       expect says(ask("PEG"), "point=100.000,0.000,104.000")
     }
+  })
+}
+
+// Pegs P1 with each of two poles, and then revises it off its peg.
+fn peg_and_erase() {
+  expect ask("POLE", "bo") == "OK pole=2.000 setup=valid"
+  send_all(["POLE 1.5", "POINT P1 60 44 102", "STAKE P1"])
+  expect says(ask("PEG"), "fill=-0.140 pole=1.500 warn=none setup=valid")
+  send_all(["POLE 2"])
+  expect says(
+    ask("PEGS P1"),
+    "OK stake=P1 design=60.000,44.000,102.000 peg=60.000,44.000,102.140 fill=-0.140 pole=1.500"
+      + " warn=none setup=valid",
+  )
+  for line in ["PEG", "PEGS P1"] { expect says(ask(line), "fill=0.360 pole=2.000") }
+
+  expect ask("REVISE P1 60 44 102.1") == "OK setup=valid"
+  expect says(ask("REVISE P1 60.02 44 102"), "OK erased=60.000,44.000,101.640 setup=valid")
+  expect ask("REVISE P1 60 44 102") == "OK setup=valid"
+  expect ask("PEGS P1") == "OK stake=P1 design=60.000,44.000,102.000 peg=none setup=valid"
+}
+
+// Pegs A on its mark's own reflector.
+fn peg_mark() {
+  send_all(["TURN 281 91"])
+  expect field(ask("LOCK"), "warn") == "none"
+  expect says(
+    ask("MEASURE BOTH"),
+    "point=10.000,70.000,102.400 stake=P1 away=-55.600 right=9.200 fill=1.600 pole=2.000"
+      + " warn=on_mark",
+  )
+  expect field(ask("MEASURE"), "warn") == "on_mark"
+  expect field(ask("SIGHT A"), "warn") == "none"
+
+  send_all(["POINT A 10 70 100.9", "STAKE A"])
+  for line in ["PEG", "PEGS A"] { expect says(ask(line), "fill=0.500 pole=2.000 warn=on_mark") }
+  send_all(["STAKE"])
+  expect field(ask("MEASURE BOTH"), "warn") == "none"
+}
+
+// Disputes a good setup with the knocked mark, and then forgets that.
+fn dispute_good_setup() {
+  lock_at("64.5 89")
+  expect field(ask("SIGHT H"), "warn") == "mark_mismatch"
+  expect says(ask("MEASURE BOTH"), "point=92.070,39.950,103.740 warn=setup_disputed")
+  expect says(ask("FIT"), "ERR misfit worst=H residual=0.064 setup=valid")
+  expect field(ask("STAKE P1"), "warn") == "none"
+  expect field(ask("MEASURE"), "warn") == "setup_disputed,on_mark"
+  events = listen("cy", "TRACK ON\n", 1s)[1..]
+  expect events.size >= 4 and events.all(event => field(event, "warn") == "setup_disputed,on_mark")
+  close("cy")
+
+  send_all(["FORGET H"])
+  expect field(ask("MEASURE"), "warn") == "on_mark"
+  fitted = ask("FIT")
+  expect fitted.starts_with("OK") and not fitted.contains("moved")
+}
+
+// Makes a setup that's 0.5 m low, disputes it with a true sight, and mends it.
+fn dispute_wrong_setup() {
+  send_all(["FORGET"])
+  walk("SIM WALK 50 71")
+  lock_at("334.4 88.7")
+  shot = ask("MEASURE BOTH")
+  expect says(shot, "point=50.000,71.000,103.710 stake=P1") and field(shot, "warn") == "crowded"
+  send_all(["STAKE"])
+  wrong = set_up_too_low()
+  expect says(wrong, "station=50.000,40.000,102.500") and says(wrong, "moved=0.500 setup=valid")
+
+  lock_at("281 91")
+  expect says(ask("MEASURE BOTH"), "point=10.000,70.000,101.900 warn=none")
+  expect field(ask("SIGHT A"), "warn") == "mark_mismatch"
+  expect says(ask("FIT"), "ERR misfit worst=A residual=0.375 setup=valid")
+  expect field(ask("MEASURE BOTH"), "warn") == "setup_disputed"
+
+  send_all(["FORGET E", "TURN 25.75 88.87", "LOCK", "SIGHT B", "TURN 105 89.64", "LOCK", "SIGHT C"])
+  mended = ask("FIT")
+  expect says(mended, "station=50.000,40.000,103.000") and says(mended, "moved=0.500 setup=valid")
+  lock_at("281 91")
+  expect says(ask("MEASURE BOTH"), "point=10.000,70.000,102.400 warn=none")
+}
+
+fn peg_corner() {
+  walk("SIM WALK 99 1")
+  send_all(["POINT K 100 0 102", "STAKE K"])
+  lock_at("102.9 89.1")
+  expect says(ask("MEASURE BOTH"), "away=1.405 right=0.160")
+  walk("SIM STEP 1.405 0.160")
+  shot = ask("PEG")
+  expect says(shot, "point=100.000,0.000,104.000") and says(shot, "fill=0.000 pole=2.000 warn=none")
+
+  walk("SIM WALK 100 0")
+  for line in ["SIM STEP 0.12 0", "SIM WALK 100.01 0"] {
+    expect ask(line) == "ERR no_room setup=valid"
+  }
+
+  walk("SIM STEP 0.09 0")
+  expect field(ask("SIM TRUTH"), "assistant") == "100.000,0.000,104.000"
+}
+
+test "a day's slips are each shown, from a wrong pole to a wrong setup" with scenarios {
+  with_server(() => {
+    first_setup()
+    peg_and_erase()
+    peg_mark()
+    record = ask("PEGS A")
+    dispute_good_setup()
+    dispute_wrong_setup()
+    expect ask("PEGS A") == record
+    peg_corner()
   })
 }
 
