@@ -39,7 +39,8 @@
 - A bump shifts the tripod by a few centimeters if there's room, twists it by up to 0.25°, and never lessens its lean. The lock survives it, but not `SIM PLACE`.
 - A bump or a move before any fit also gives `setup=invalid`.
 - The tripod and the assistant stay on the lot, and 25 cm from trees and fences. A refused walk or step leaves the last one going.
-- A design point may be off the lot, or where nobody can stand. Directions can't bring the pole there (rule 10), though a step to one that's up to 10 cm off the lot is accepted, and stops at the boundary. One that's dropped and added again goes last, and has no peg.
+- A design point may be off the lot, or where nobody can stand. Directions can't bring the pole there (rule 10), though a step to one that's up to 10 cm off the lot is accepted, and stops at the boundary.
+- A point that's dropped and added again goes last, and has no peg.
 - A revised point keeps its place in the order. It keeps its peg if that peg's measured place is within 10 mm of the new coordinates on the plan, whatever the height. Otherwise the peg is gone for good, and revising the point back doesn't restore it.
 - `REVISE` never changes which point is current, even if it puts that point too close for `STAKE`. Nor does it turn the telescope or change its lock.
 - `STAKE` alone replies with just `OK` and the setup, as `DROP` does. It needs no setup and no current point.

@@ -122,7 +122,7 @@ A request is a line of up to 1,024 bytes, in either case. Its reply is a line: `
 
 **Accuracy.** `MEASURE BOTH` gives coordinates to 5 mm. `MEASURE` and every `EVENT` use one face, so the alignment errors can add up to 0.42 mm for each meter of distance, or about 5 cm across the lot.
 
-**Warnings** come in `warn`, in this order with commas between them, or it's `none`. None refuses anything.
+**Warnings** come in `warn`, in this order with commas between them, or it's `none`. A shot isn't refused for having one, and a peg keeps its shot's.
 - `crowded`: another reflector was within 2° when the lock was made. For `LOCK` that's on both circles. `SEARCH` goes by bearing alone, so there it's 2° to either side, at any height.
 - `relocked`: the target was hidden, and what the telescope picked up may be another.
 - `mark_mismatch`: a sight disagrees by over 2 cm with the setup, or with another sight about the distance and height between their marks.

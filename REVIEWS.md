@@ -33,3 +33,6 @@ The seven gaps above still stand, since no code has changed. These are three mor
 8. **An earlier caller's `POLE` silently changes the next one's fills.** One caller sends `POLE 1.5` and hangs up. The next does README.md's first setup, locks onto the assistant, and sends `POINT P1 60 44 102`, `STAKE P1` and `PEG`. It gets `fill=-0.140 warn=none`, a cut, where the ground needs 0.360 of fill. No request reads the pole's length back, and `POLE 2` doesn't mend the peg.
 9. **A setup that a fourth mark has shown to be wrong stays valid, and so do its pegs.** After gap 2's fit, peg `P1` at 60 44 102, which gives `fill=0.860` for 0.360. A true `SIGHT A` then says `mark_mismatch`, and `FIT` gives `ERR misfit worst=A residual=0.375 setup=valid`. That blames the only right sight, though NOTES.md warns of wrong blame just for three marks. Later shots are still 0.5 m low, with `warn=none`. Even after a good fit has moved the station by 0.5 m, `PEGS P1` gives `fill=0.860 warn=none setup=valid`.
 10. **A restart loses the drawing and every peg.** After it, `PEGS` gives `pegged=none left=none`. Points can be sent again, but a peg can only be measured again.
+
+## Since those reviews
+Gaps 1, 3, 7, 8 and 9 have been dealt with, as the owner decided. Gaps 2, 4, 5, 6 and 10 stay, as README.md and NOTES.md give them.

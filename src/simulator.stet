@@ -161,7 +161,7 @@ pub fn Simulator.run(edit self, caller: CallerId, request: Request) -> Reply {
         and any sight in @station.sights { pose.residual(sight) > 0.02 })
   }
 
-  // Nor do directions, from within 20 cm of a mark.
+  // No directions come unwarned from within 20 cm of a mark.
   claim if result.answer is :measured(shot) {
     shot.warnings.has(:on_mark)
       == (shot.directions is not none
