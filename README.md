@@ -5,7 +5,7 @@ A TCP server that plays a total station on a made-up lot, so that field software
     stet build
     tmp/main --listen 127.0.0.1:7000 --seed 1
 
-The seed is optional. It chooses the hidden alignment errors, the noise and where the horizontal circle's zero lies. Nothing is saved, and there's no sign-in, so listen only where you trust the callers.
+The seed is optional. It chooses the hidden alignment errors, the noise and where the horizontal circle's zero lies. Nothing is saved, so a restart loses the drawing and every peg. There's no sign-in, so listen only where you trust the callers.
 
 ## A first setup
 Connect with any line client, and send the lines that are marked `>`.
@@ -79,7 +79,7 @@ If the drawing is reissued, a new level keeps the peg. A shift that leaves the p
     OK pegged=none left=P1 setup=valid
 
 ## The protocol
-A request is a line of up to 1,024 bytes, in either case. Its reply is a line: `OK` or `ERR reason`, then `name=value` fields. Lengths are in meters and angles in degrees, and coordinates are `east,north,height` of a reflector's center or of the telescope's, or for `design`, `peg` and `erased`, of the ground. `hz` runs clockwise from the circle's zero, whose bearing is `heading`. `v` runs from straight up, and is over 180 in face two. `sd` is the slope distance.
+A request is a line of up to 1,024 bytes, in either case, and a blank one is ignored. Its reply is a line: `OK` or `ERR reason`, then `name=value` fields. Lengths are in meters and angles in degrees, and coordinates are `east,north,height` of a reflector's center or of the telescope's, or for `design`, `peg` and `erased`, of the ground. `hz` runs clockwise from the circle's zero, whose bearing is `heading`. `v` runs from straight up, and is over 180 in face two. `sd` is the slope distance.
 
 | Request | What it does | Refusals |
 |-|-|-|
@@ -96,22 +96,22 @@ A request is a line of up to 1,024 bytes, in either case. Its reply is a line: `
 | `LEVEL` * | Levels the instrument | |
 | `SIGHT mark` * | Does `MEASURE BOTH`, and keeps it as that mark's sight | as `MEASURE BOTH` |
 | `FORGET [mark]` * | Drops one sight, or all | |
-| `FIT` * | Fits the position and heading to the sights, and makes that the setup. If that shifts a valid setup's station by over 2 cm in space, the distance is given as `moved` | `too_few_marks`, `marks_in_line`, `narrow_view`, `misfit` |
+| `FIT` * | Fits the position and heading to the sights, and makes that the setup. Its reply, and a `misfit`, name the mark whose sight lands furthest off as `worst`, and that distance as `residual`. If that shifts a valid setup's station by over 2 cm in space, the distance is given as `moved` | `too_few_marks`, `marks_in_line`, `narrow_view`, `misfit` |
 | `POINT name east north height` * | Keeps a design point, at finished ground level. Each number is from -10000 to 10000, and there's room for 500 points | `name_taken`, `too_many_points` |
 | `REVISE name east north height` * | Gives a point new coordinates, within `POINT`'s limits. It keeps its place in `PEGS`, and stays current if it was. It keeps its peg too, unless that's now over 10 mm from it on the plan, when the point is `left` again, and the reply gives the old `peg` as `erased`. The telescope doesn't move | `no_such_point` |
 | `DROP name` * | Removes a point and its peg. If it was current, none is | `no_such_point` |
 | `POLE meters` * | Says how far below the reflector the pole's foot is, from 0 to 5 and at first 2. It changes neither `point`, the assistant nor any peg | |
 | `POLE` | Gives the present length, as `pole` | |
 | `STAKE name` * | Makes that point current, and replies as `ANGLES` does. Unless it's locked or coasting, the telescope turns, in its present face, to where the reflector would be with the pole's foot on the point | `no_such_point`, `no_setup`, `too_close` |
-| `STAKE` * | Leaves no point current | |
-| `PEG` * | Does `MEASURE BOTH`, and records the pole's foot, its length and the shot's warnings as the current point's peg, in place of any earlier one | `no_stake`, `no_setup`, as `MEASURE BOTH`, `off_point` |
+| `STAKE` * | Leaves no point current, and replies with just `OK` | |
+| `PEG` * | Does `MEASURE BOTH`, and records the pole's foot, its length and the shot's warnings as the current point's peg, in place of any earlier one. The point stays current | `no_stake`, `no_setup`, as `MEASURE BOTH`, `off_point` |
 | `PEGS` | Lists the points that are `pegged` and those `left`, each in the order added, or `none`. The line can be 8.6 KB long | |
 | `PEGS name` | Gives that point's `design`, then its `peg`, `fill`, `pole` and `warn`, or just `peg=none` | `no_such_point` |
 | `RELEASE` | Lets another caller operate | |
 
-\* The first caller to send one of these operates the instrument until it sends `RELEASE` or hangs up. Until then, others get `ERR busy` for them.
+\* All callers share one instrument, and its setup outlasts their connections. The first caller to send one of these operates the instrument until it sends `RELEASE` or hangs up. Until then, others get `ERR busy` for them.
 
-**Setup.** Every reply to a well-formed request ends with `setup=unset`, `valid` or `invalid`, and a measurement has coordinates (`point`) only while it's valid. A fit needs three marks that each stand 10 m off the line through the other two, two sights that are 45° apart, and no sight more than 10 mm from its mark. Bumping or moving the tripod makes the setup invalid, and drops the sights.
+**Setup.** Every reply to a well-formed request ends with `setup=unset`, `valid` or `invalid`, and a measurement has coordinates (`point`) only while it's valid. A fit needs three marks that each stand 10 m off the line through the other two, two sights that are 45° apart, and no sight more than 10 mm from its mark. Bumping or moving the tripod makes the setup invalid, and drops the sights. A measurement still gives angles and a distance then.
 
 **Staking out.** A point's name is 1 to 16 ASCII letters, digits or hyphens, and is shown in capitals. While a point is current, any caller's `MEASURE`, `MEASURE BOTH` or event that has `point` follows it with `stake`, `away`, `right`, `fill` and `pole`. A `SIGHT` doesn't.
 - `away` and `right` are the level move from the pole's foot to the design point, along and square to the line from the instrument to the reflector, as seen from the instrument in either face.
@@ -129,6 +129,8 @@ A request is a line of up to 1,024 bytes, in either case. Its reply is a line: `
 - `out_of_level`: the angles are off by the instrument's lean.
 - `setup_disputed`: under the valid setup, a kept sight lands over 2 cm from its mark. It comes with every `MEASURE`, `MEASURE BOTH`, event and `PEG`, but never with a `SIGHT` or with just angles.
 - `on_mark`: a shot has directions, and its `point` is within 20 cm in space of a mark's published coordinates. So the telescope is likely still on that mark, and not on the pole. The other fixed reflectors, on the post, the shed, the sign and the vest, can't be told from the pole.
+
+`crowded` and `relocked` last until the next `LOCK`, `SEARCH` or `TURN`, or until the target is let go. So `LOCK` accepts the target and clears `relocked`, even if the lock was stolen.
 
 A malformed request gets `ERR bad_argument`. After `ERR unknown_command`, `ERR line_too_long` or `ERR server_full`, the server hangs up.
 
