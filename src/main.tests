@@ -1,27 +1,13 @@
 // These tests run the real main on a simulated network and clock.
-import tasks
-import server/scenarios { checkpoint, close, send_sigterm, wait, write_bytes, write_bytes_until }
+import server/scenarios { checkpoint, close, send_sigterm, wait, write_bytes }
+import ./scenes/client {
+  agree, ask, coordinate, events_after, field, lacks_directions, listen, number, race, says,
+  send_all, track,
+}
+import ./scenes/crew { find, first_setup, lock_at, set_up, set_up_too_low, walk }
 
-fn with_server(scenario: fn()) {
+pub fn with_server(scenario: fn()) {
   scenarios.run(main, settings: ["--listen", "127.0.0.1:8090"], scenario)
-}
-
-// Sends a line on the named connection, which stays open, and returns the reply.
-fn ask(line: Str, caller: Str = "surveyor") -> Text {
-  write_bytes(caller, "{line}\n", 1s).bytes().utf8_lossy().trim()
-}
-
-// The value of a reply's `name=value` field.
-fn field(reply: Str, name: Str) -> Text {
-  for word in reply.words() {
-    if word.strip_prefix("{name}=") is some(value) { return value }
-  }
-
-  panic("there's no {name} in {reply}")
-}
-
-fn number(reply: Str, name: Str) -> F64 {
-  field(reply, name).to_float() else panic("{name} isn't a number in {reply}")
 }
 
 test "MARKS lists the published coordinates" with scenarios {
@@ -113,35 +99,6 @@ test "the tripod can be put anywhere that has room, and then needs leveling" wit
   })
 }
 
-// Searches until it's on the named reflector, by what only the simulator knows.
-fn find(reflector: Str) {
-  for _ in 0..20 {
-    _ = ask("SEARCH")
-    if field(ask("SIM TRUTH"), "reflector") == reflector { return }
-  }
-
-  panic("{reflector} wasn't found")
-}
-
-fn set_up(marks: [Str]) -> Text {
-  for mark in marks {
-    find(mark)
-    expect ask("SIGHT {mark}").starts_with("OK")
-  }
-
-  ask("FIT")
-}
-
-// Whether two replies agree about a field's three coordinates, by default to 3 mm.
-fn agree(name: Str, reply: Str, truth: Str, tolerance: F64 = 0.0031) -> Bool {
-  (ours, theirs) = (field(reply, name), field(truth, name))
-  [0, 1, 2].all(axis => coordinate(ours, axis).is_near(coordinate(theirs, axis), tolerance))
-}
-
-fn coordinate(triple: Str, axis: Int) -> F64 {
-  triple.split(',').get(axis)?.to_float() else panic("{triple} isn't three numbers")
-}
-
 test "a fit gives coordinates, and a bump takes them away until it's redone" with scenarios {
   with_server(() => {
     find("shed")
@@ -174,7 +131,7 @@ test "a shot or an event in either face is off by no more than the misalignment"
     find("shed")
     truth = ask("SIM TRUTH")
     for face in ["one", "two"] {
-      for shot in [ask("MEASURE"), listen("watcher-{face}", "TRACK ON\n", 1s)[1]] {
+      for shot in [ask("MEASURE"), track("watcher-{face}")[0]] {
         expect field(shot, "face") == face
         expect agree("point", shot, truth, 0.005 + 0.00042 * number(shot, "sd"))
       }
@@ -251,12 +208,6 @@ test "the telescope follows the assistant in real time" with scenarios {
   })
 }
 
-// Sends text, and returns the lines that arrive in the next while.
-fn listen(caller: Str, text: Str, time: Duration) -> List<Text> {
-  heard = write_bytes_until(caller, text, time, _ => false).bytes().utf8_lossy()
-  heard.lines().map(line => "{line}")
-}
-
 test "a tracking caller hears of the walk, the tree and the relock" with scenarios {
   with_server(() => {
     find("assistant")
@@ -295,18 +246,18 @@ test "events keep coming while TRACK ON is repeated" with scenarios {
   })
 }
 
-type Line = Int where 0 <= it < 29
+const lines: List<Text> = [
+  "MARKS", "ANGLES", "TURN 1 90", "FLIP", "LOCK", "SEARCH", "MEASURE", "MEASURE BOTH", "TRACK ON",
+  "TILT", "LEVEL", "SIGHT A", "FORGET", "FIT", "RELEASE", "SIM BUMP", "SIM PLACE 5 5",
+  "SIM WALK 60 30", "TRACK", "", "POINT P 1 1 1", "DROP P", "POLE 1", "STAKE P", "PEG", "PEGS",
+  "SIM STEP 1 1", "REVISE P 2 2 2", "POLE",
+]
+
+type Line = Int where 0 <= it < lines.size
 type Lines = List<Line> where it.size <= 4
 
 test "whatever else a tracking caller sends, it gets five events a second" (picks: Lines)
     with scenarios {
-  lines = [
-    "MARKS", "ANGLES", "TURN 1 90", "FLIP", "LOCK", "SEARCH", "MEASURE", "MEASURE BOTH", "TRACK ON",
-    "TILT", "LEVEL", "SIGHT A", "FORGET", "FIT", "RELEASE", "SIM BUMP", "SIM PLACE 5 5",
-    "SIM WALK 60 30", "TRACK", "", "POINT P 1 1 1", "DROP P", "POLE 1", "STAKE P", "PEG", "PEGS",
-    "SIM STEP 1 1", "REVISE P 2 2 2", "POLE",
-  ]
-
   with_server(() => {
     _ = ask("TRACK ON")
     expect 19 <= events_while_sending(picks.map(pick => "{lines[pick]}\n").join("")) <= 21
@@ -325,7 +276,7 @@ test "a crowded lock that's lost and found has both warnings, in either face" wi
       expect field(ask(line), "warn") == "crowded,relocked"
     }
 
-    expect field(listen("watcher", "TRACK ON\n", 1s)[1], "warn") == "crowded,relocked"
+    expect field(track("watcher")[0], "warn") == "crowded,relocked"
     expect field(ask("LOCK"), "warn") == "none"
   })
 }
@@ -333,11 +284,9 @@ test "a crowded lock that's lost and found has both warnings, in either face" wi
 test "every event after a bump says so" with scenarios {
   with_server(() => {
     _ = set_up(["A", "C", "D"])
-    expect listen("surveyor", "TRACK ON\n", 1s)[1..].all(line => line.contains(" point="))
+    expect track("surveyor").all(line => line.contains(" point="))
 
-    heard = listen("surveyor", "SIM BUMP 0\n", 1s)
-    after = heard[(heard.find("OK setup=invalid") else panic("no reply")) + 1..]
-    expect after.size >= 4
+    after = events_after("SIM BUMP 0", reply: "OK setup=invalid")
     expect after.all(line => line.ends_with(" face=one warn=none setup=invalid"))
   })
 }
@@ -346,8 +295,7 @@ test "no event has a distance while the instrument is out of level" with scenari
   with_server(() => {
     find("shed")
     _ = ask("SIM BUMP 181", "trainer")
-    heard = listen("watcher", "TRACK ON\n", 1s)[1..]
-    expect heard.size >= 4 and heard.all(line => line == "EVENT ERR out_of_level setup=invalid")
+    expect track("watcher").all(line => line == "EVENT ERR out_of_level setup=invalid")
 
     _ = ask("LEVEL")
     expect listen("watcher", "", 1s).last()?.contains(" sd=") == true
@@ -410,7 +358,7 @@ test "the seed chooses where the circle's zero lies" with scenarios {
 
 test "of callers that turn the telescope at once, just one does" with scenarios {
   with_server(() => {
-    replies = simulate(only: [], () => tasks.map_index(3, i => ask("TURN {i} 90", "caller-{i}")))
+    replies = race([("TURN 0 90", "ann"), ("TURN 1 90", "bo"), ("TURN 2 90", "cy")])
     expect replies.count(reply => reply == "ERR busy setup=unset") == 2
     expect replies.has(ask("ANGLES"))
   })
@@ -419,8 +367,7 @@ test "of callers that turn the telescope at once, just one does" with scenarios 
 test "a bump that races a fit leaves the setup invalid, whichever comes first" with scenarios {
   with_server(() => {
     _ = set_up(["A", "C", "D"])
-    steps = [("FIT", "surveyor"), ("SIM BUMP 0", "trainer")]
-    replies = simulate(only: [], () => tasks.map(steps, ((line, caller)) => ask(line, caller)))
+    replies = race([("FIT", "surveyor"), ("SIM BUMP 0", "trainer")])
     expect replies[0].ends_with(" setup=valid") or replies[0] == "ERR too_few_marks setup=invalid"
     expect field(ask("MEASURE"), "setup") == "invalid"
   })
@@ -440,18 +387,6 @@ test "design points need no setup, and outlast the caller that added them" with 
     expect ask("PEGS") == "OK pegged=none left=P2,NONE setup=unset"
     expect ask("PEGS p2") == "OK stake=P2 design=-1.000,2.500,100.000 peg=none setup=unset"
   })
-}
-
-fn send_all(lines: [Str]) {
-  for line in lines { expect ask(line).starts_with("OK") }
-}
-
-// README.md's first setup, as far as its MEASURE BOTH. It leaves the lock on the assistant.
-fn first_setup() {
-  send_all([
-    "SEARCH", "SIGHT B", "TURN 105 90", "LOCK", "SIGHT C", "TURN 281 91", "LOCK", "SIGHT A", "FIT",
-    "TURN 42.5 87", "LOCK", "MEASURE BOTH",
-  ])
 }
 
 test "STAKE needs a setup, and replies as ANGLES does" with scenarios {
@@ -476,9 +411,7 @@ test "every caller's shots and events have directions while they have a point" w
     shots = [ask("MEASURE", "bo"), ask("MEASURE BOTH"), listen("surveyor", "", 1s)[0]]
     expect shots.all(shot => shot.contains(" point={field(shot, "point")} stake=P1 away=2.9"))
 
-    heard = listen("surveyor", "SIM BUMP 0\n", 1s)
-    after = heard[(heard.find("OK setup=invalid") else panic("no reply")) + 1..]
-    expect after.size >= 4
+    after = events_after("SIM BUMP 0", reply: "OK setup=invalid")
     expect after.all(line => line.ends_with(" face=one warn=none setup=invalid"))
   })
 }
@@ -487,32 +420,10 @@ test "a sight has no directions, and nor has any shot after STAKE alone" with sc
   with_server(() => {
     first_setup()
     send_all(["POINT P1 62 47 102", "STAKE P1"])
-    sight = ask("SIGHT E")
-    expect sight.contains(" point={field(sight, "point")} warn=")
+    expect lacks_directions(ask("SIGHT E"))
     expect ask("STAKE") == "OK setup=valid"
-    shot = ask("MEASURE BOTH")
-    expect shot.contains(" point={field(shot, "point")} warn=")
+    expect lacks_directions(ask("MEASURE BOTH"))
   })
-}
-
-// Whether a reply has these words in a row. Its lengths may differ by 3 mm, and its angles by 0.01.
-fn says(reply: Str, wanted: Str) -> Bool {
-  (ours, theirs) = (reply.words().list(), wanted.words().list())
-  any start in 0..=ours.size - theirs.size {
-    every at, word in theirs { is_like(ours[start + at], word) }
-  }
-}
-
-fn is_like(ours: Str, theirs: Str) -> Bool {
-  (name, value) = theirs.cut('=')
-  if ours.cut('=').0 != name { return false }
-  match name {
-    "hz" | "v" => number(ours, name).is_near(number(theirs, name), 0.01)
-    "away" | "right" | "fill" | "moved" | "residual" =>
-      number(ours, name).is_near(number(theirs, name), 0.0031)
-    "station" | "point" | "peg" | "erased" if value != "none" => agree(name, ours, theirs)
-    else => ours == theirs
-  }
 }
 
 // Steers the assistant to P1, and pegs it.
@@ -593,8 +504,7 @@ fn stake_out_drawing() {
   }
 
   expect ask("PEGS", "bo") == "OK pegged=P1,AT-B left=P2,NEAR setup=valid"
-  events = listen("bo", "TRACK ON\n", 1s)[1..]
-  expect events.size >= 4 and events.all(event => field(event, "stake") == "AT-B")
+  expect track("bo").all(event => field(event, "stake") == "AT-B")
 
   // A bump takes the directions away, and leaves the pegs.
   send_all(["SIM BUMP 0"])
@@ -608,8 +518,7 @@ fn stake_out_drawing() {
   find("B")
   expect says(ask("MEASURE BOTH"), "stake=AT-B away=0.000 right=0.000 fill=0.000")
   send_all(["DROP AT-B"])
-  shot = ask("MEASURE BOTH")
-  expect shot.contains(" point={field(shot, "point")} warn=")
+  expect lacks_directions(ask("MEASURE BOTH"))
   expect ask("PEGS") == "OK pegged=P1 left=P2,NEAR setup=valid"
 }
 
@@ -632,8 +541,7 @@ fn revise_pegged_point() {
   expect field(record, "peg") == peg and says(record, "fill=-0.210")
   expect ask("REVISE P1 62 47 101.5") == "OK setup=valid"
   expect ask("PEGS P1") == record
-  shot = ask("MEASURE")
-  expect shot.contains(" point={field(shot, "point")} warn=")
+  expect lacks_directions(ask("MEASURE"))
 }
 
 // Shifts P2 before and while it's current, and then pegs it.
@@ -653,8 +561,8 @@ fn revise_current_point() {
   expect says(ask("MEASURE BOTH"), "{point} stake=P2 away=0.724 right=2.734 fill=0.190")
   send_all(["REVISE P2 63 49 101.6"])
   expect says(ask("MEASURE BOTH"), "{point} stake=P2 away=1.869 right=-1.227 fill=-0.110")
-  events = listen("cy", "TRACK ON\n", 1s)[1..]
-  expect events.size >= 4 and events.all(event => field(event, "stake") == "P2")
+  events = track("cy")
+  expect events.all(event => field(event, "stake") == "P2")
   for (name, length) in [("away", 1.869), ("right", -1.227), ("fill", -0.11)] {
     expect events.all(event => number(event, name).is_near(length, 0.010))
   }
@@ -716,9 +624,7 @@ test "a caller that's already tracking gets new directions from its next event o
   with_server(() => {
     first_setup()
     send_all(["POINT P1 62 47 102", "STAKE P1", "TRACK ON"])
-    heard = listen("surveyor", "REVISE P1 60 44 101.64\n", 1s)
-    after = heard[(heard.find("OK setup=valid") else panic("no reply")) + 1..]
-    expect after.size >= 4
+    after = events_after("REVISE P1 60 44 101.64", reply: "OK setup=valid")
     for name in ["away", "right", "fill"] {
       expect after.all(event => number(event, name).is_near(0.0, 0.010))
     }
@@ -729,8 +635,8 @@ test "a shot that races two revisions has all its directions from one design" wi
   with_server(() => {
     first_setup()
     send_all(["POINT P1 62 47 102", "STAKE P1", "RELEASE"])
-    lines = ["REVISE P1 60 44 103", "REVISE P1 60 44 104", "MEASURE"]
-    replies = simulate(only: [], () => tasks.map_index(3, i => ask(lines[i], "caller-{i}")))
+    replies =
+      race([("REVISE P1 60 44 103", "ann"), ("REVISE P1 60 44 104", "bo"), ("MEASURE", "cy")])
     first = replies.find("OK setup=valid") else panic("nobody revised it")
     expect replies[1 - first] == "ERR busy setup=valid"
     expect field(ask("PEGS P1"), "design") == "60.000,44.000,{103 + first}.000"
@@ -745,8 +651,7 @@ test "a peg that races a bump is on record just when it was measured first" with
   with_server(() => {
     first_setup()
     send_all(["POINT P1 60 44 101", "STAKE P1"])
-    steps = [("PEG", "surveyor"), ("SIM BUMP 0", "trainer")]
-    replies = simulate(only: [], () => tasks.map(steps, ((line, caller)) => ask(line, caller)))
+    replies = race([("PEG", "surveyor"), ("SIM BUMP 0", "trainer")])
     if replies[0] == "ERR no_setup setup=invalid" {
       expect ask("PEGS") == "OK pegged=none left=P1 setup=invalid"
     } else {
@@ -761,8 +666,7 @@ test "a shot that races a wrong sight and a new pole is all from before or after
   with_server(() => {
     first_setup()
     send_all(["POINT P1 60 44 102", "STAKE P1"])
-    steps = [("SIGHT E\nPOLE 1.5", "surveyor"), ("MEASURE", "bo"), ("POLE", "cy")]
-    replies = simulate(only: [], () => tasks.map(steps, ((line, caller)) => ask(line, caller)))
+    replies = race([("SIGHT E\nPOLE 1.5", "surveyor"), ("MEASURE", "bo"), ("POLE", "cy")])
     shot = replies[1]
     check_fill(shot, 102.0, number(shot, "pole"))
     expect [("2.000", "none"), ("2.000", "setup_disputed"), ("1.500", "setup_disputed")].any(
@@ -775,36 +679,11 @@ test "a shot that races a wrong sight and a new pole is all from before or after
 
 test "of callers that add the same point at once, just one does" with scenarios {
   with_server(() => {
-    replies =
-      simulate(only: [], () => tasks.map_index(3, i => ask("POINT P {i} 0 0", "caller-{i}")))
+    replies = race([("POINT P 0 0 0", "ann"), ("POINT P 1 0 0", "bo"), ("POINT P 2 0 0", "cy")])
     expect replies.count(reply => reply == "ERR busy setup=unset") == 2
     first = replies.find("OK setup=unset") else panic("nobody added it")
     expect field(ask("PEGS P"), "design") == "{first}.000,0.000,0.000"
   })
-}
-
-// Sends the assistant off, and waits out any walk of up to 70 m.
-fn walk(line: Str) {
-  expect ask(line) == "OK setup=valid"
-  wait(50s)
-}
-
-fn lock_at(aim: Str) { send_all(["TURN {aim}", "LOCK"]) }
-
-// Sights the assistant's prism over a mark, which is 0.5 m above that mark's own.
-fn sight_assistant_as(mark: Str, spot: Str, aim: Str) {
-  walk("SIM WALK {spot}")
-  lock_at(aim)
-  expect field(ask("SIGHT {mark}"), "warn") == "crowded,mark_mismatch"
-}
-
-// Replaces the first setup with one that's 0.5 m low, and returns the reply to its FIT.
-fn set_up_too_low() -> Text {
-  send_all(["FORGET"])
-  sight_assistant_as("E", "50 71", "334.4 88.7")
-  sight_assistant_as("B", "90 72", "25.75 88.3")
-  sight_assistant_as("C", "85 10", "105 89")
-  ask("FIT")
 }
 
 test "once a true sight disputes the setup, every shot, event and peg says so" with scenarios {
@@ -818,8 +697,7 @@ test "once a true sight disputes the setup, every shot, event and peg says so" w
     walk("SIM WALK 70 30")
     find("assistant")
     send_all(["POINT P1 70 30 102", "STAKE P1"])
-    events = listen("watcher", "TRACK ON\n", 1s)[1..]
-    expect events.size >= 4 and events.all(event => field(event, "warn") == "setup_disputed")
+    expect track("watcher").all(event => field(event, "warn") == "setup_disputed")
     for line in ["MEASURE", "MEASURE BOTH", "PEG", "PEGS P1"] {
       expect field(ask(line), "warn") == "setup_disputed"
     }
@@ -908,8 +786,7 @@ test "directions and pegs that come from a mark's reflector say so" with scenari
     lock_at("281 91")
     send_all(["POINT P1 62 47 102", "STAKE P1"])
     expect says(ask("MEASURE BOTH"), "away=-55.400 right=12.800 fill=1.600 pole=2.000 warn=on_mark")
-    events = listen("watcher", "TRACK ON\n", 1s)[1..]
-    expect events.size >= 4 and events.all(event => field(event, "warn") == "on_mark")
+    expect track("watcher").all(event => field(event, "warn") == "on_mark")
 
     send_all(["POINT A 10 70 100.9", "STAKE A"])
     for line in ["PEG", "PEGS A"] { expect field(ask(line), "warn") == "on_mark" }
@@ -986,8 +863,7 @@ fn dispute_good_setup() {
   expect says(ask("FIT"), "ERR misfit worst=H residual=0.064 setup=valid")
   expect field(ask("STAKE P1"), "warn") == "none"
   expect field(ask("MEASURE"), "warn") == "setup_disputed,on_mark"
-  events = listen("cy", "TRACK ON\n", 1s)[1..]
-  expect events.size >= 4 and events.all(event => field(event, "warn") == "setup_disputed,on_mark")
+  expect track("cy").all(event => field(event, "warn") == "setup_disputed,on_mark")
   close("cy")
 
   send_all(["FORGET H"])
