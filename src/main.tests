@@ -1,14 +1,16 @@
-// These tests run the real main on a simulated network and clock.
+// These scenes run the real main on a simulated network and clock. Those in scenes/ do too, with a
+// file for each subject.
 import server/scenarios { checkpoint, close, send_sigterm, wait, write_bytes }
 import ./scenes/client {
-  agree, ask, coordinate, events_after, field, lacks_directions, listen, number, race, says,
-  send_all, track,
+  ask, events_after, field, lacks_directions, listen, number, race, says, send_all, track,
 }
 import ./scenes/crew { find, first_setup, lock_at, set_up, set_up_too_low, walk }
 
 pub fn with_server(scenario: fn()) {
   scenarios.run(main, settings: ["--listen", "127.0.0.1:8090"], scenario)
 }
+
+// ## Lines
 
 test "MARKS lists the published coordinates" with scenarios {
   with_server(() => {
@@ -30,346 +32,6 @@ test "a bad argument keeps the connection, and a line that's no command ends it"
     long = write_bytes("b", "MARKS{" ".repeat(1020)}\n", 1s)
     expect long.bytes() == "ERR line_too_long\n"
     expect long.is_closed()
-  })
-}
-
-test "the telescope turns and flips, and every caller sees the same one" with scenarios {
-  with_server(() => {
-    expect ask("TURN 270.5 85.0025").starts_with("OK hz=270.5000 v=85.0025 target=unlocked")
-    expect ask("FLIP").starts_with("OK hz=90.5000 v=274.9975 target=unlocked")
-    expect ask("ANGLES", "trainer").starts_with("OK hz=90.5000 v=274.9975 target=unlocked")
-    expect ask("LOCK").starts_with("ERR no_target")
-  })
-}
-
-test "searches go round the reflectors, and warn of the two that are close" with scenarios {
-  with_server(() => {
-    found = List.filled_by(12, _ => ask("SEARCH"))
-    expect Set.of(found).size == 12 and found.all(reply => field(reply, "target") == "locked")
-    expect found.count(reply => field(reply, "warn") == "crowded") == 2
-    expect ask("SEARCH") == found[0]
-    expect ask("SEARCH -360") == found[11]
-
-    // A rough aim is enough to lock onto one again.
-    _ = ask("TURN {number(found[0], "hz") + 0.3} {number(found[0], "v") - 0.3}")
-    expect ask("LOCK") == found[0]
-  })
-}
-
-test "the two faces disagree, and MEASURE BOTH gives their mean" with scenarios {
-  with_server(() => {
-    expect ask("MEASURE").starts_with("ERR no_target")
-    _ = ask("SEARCH")
-    one = ask("MEASURE")
-    _ = ask("FLIP")
-    two = ask("MEASURE")
-    both = ask("MEASURE BOTH")
-    expect [one, two, both].map(reply => field(reply, "face")) == ["one", "two", "both"]
-
-    (first_zenith, second_zenith) = (number(one, "v"), 360.0 - number(two, "v"))
-    expect (first_zenith - second_zenith).abs() > 0.01
-    expect number(both, "v").is_near((first_zenith + second_zenith) / 2.0, 0.0007)
-    expect number(both, "sd").is_near(number(one, "sd"), 0.0031)
-  })
-}
-
-test "a bumped instrument gives no distance until it's leveled" with scenarios {
-  with_server(() => {
-    expect field(ask("SEARCH -360"), "warn") == "none"
-    expect ask("SIM BUMP", "trainer").starts_with("OK")
-    expect ask("TILT").starts_with("OK tilt=600 level=no")
-    expect ask("MEASURE").starts_with("ERR out_of_level")
-    expect field(ask("ANGLES"), "warn") == "out_of_level"
-
-    expect ask("LEVEL").starts_with("OK")
-    expect ask("TILT").starts_with("OK tilt=0 level=yes")
-    expect number(ask("MEASURE"), "sd") > 1.5
-  })
-}
-
-test "the tripod can be put anywhere that has room, and then needs leveling" with scenarios {
-  with_server(() => {
-    expect ask("SIM PLACE 58 52").starts_with("ERR no_room")
-    expect ask("SIM PLACE 101 5").starts_with("ERR no_room")
-    expect field(ask("SIM TRUTH"), "station") == "50.000,40.000,103.000"
-
-    expect ask("SIM PLACE 10 20").starts_with("OK")
-    expect field(ask("SIM TRUTH"), "station") == "10.000,20.000,102.000"
-    expect field(ask("TILT"), "level") == "no"
-  })
-}
-
-test "a fit gives coordinates, and a bump takes them away until it's redone" with scenarios {
-  with_server(() => {
-    find("shed")
-    before = ask("MEASURE")
-    expect field(before, "setup") == "unset" and not before.contains("point=")
-
-    fitted = set_up(["A", "C", "D"])
-    expect field(fitted, "marks") == "A,C,D" and field(fitted, "setup") == "valid"
-    expect agree("station", fitted, ask("SIM TRUTH"))
-    find("shed")
-    expect agree("point", ask("MEASURE BOTH"), ask("SIM TRUTH"))
-
-    // This bump is too slight to show on the level.
-    expect ask("SIM BUMP 0", "trainer") == "OK setup=invalid"
-    for line in ["MEASURE", "MEASURE BOTH", "ANGLES", "LEVEL", "SIGHT A", "FORGET", "MEASURE"] {
-      reply = ask(line)
-      expect reply.starts_with("OK") and reply.ends_with(" setup=invalid")
-      expect not reply.contains("point=")
-    }
-
-    expect field(set_up(["B", "C", "F"]), "setup") == "valid"
-    find("shed")
-    expect agree("point", ask("MEASURE BOTH"), ask("SIM TRUTH"))
-  })
-}
-
-test "a shot or an event in either face is off by no more than the misalignment" with scenarios {
-  with_server(() => {
-    _ = set_up(["A", "C", "D"])
-    find("shed")
-    truth = ask("SIM TRUTH")
-    for face in ["one", "two"] {
-      for shot in [ask("MEASURE"), track("watcher-{face}")[0]] {
-        expect field(shot, "face") == face
-        expect agree("point", shot, truth, 0.005 + 0.00042 * number(shot, "sd"))
-      }
-
-      _ = ask("FLIP")
-    }
-  })
-}
-
-test "sights from before a bump don't count toward a fit" with scenarios {
-  with_server(() => {
-    expect set_up(["A", "C"]) == "ERR too_few_marks setup=unset"
-    _ = ask("SIM BUMP 0", "trainer")
-    expect set_up(["D"]) == "ERR too_few_marks setup=invalid"
-  })
-}
-
-test "a refused fit says why, and can be mended" with scenarios {
-  with_server(() => {
-    expect ask("SIGHT Z") == "ERR bad_argument"
-    expect set_up(["A", "E", "B"]) == "ERR marks_in_line setup=unset"
-    expect set_up(["C", "H"]).starts_with("ERR misfit worst=H residual=0.0")
-    expect ask("FORGET H") == "OK setup=unset"
-    expect field(ask("FIT"), "marks") == "A,E,B,C"
-  })
-}
-
-test "a caller hears of a mismatch on a crowded lock" with scenarios {
-  with_server(() => {
-    _ = set_up(["A", "C", "D"])
-    find("sign")
-    expect field(ask("SIGHT B"), "warn") == "crowded,mark_mismatch"
-  })
-}
-
-test "a caller hears of a mismatch that only shows in height" with scenarios {
-  with_server(() => {
-    // A is as far from E as B is, but it's downhill.
-    find("E")
-    expect field(ask("SIGHT E"), "warn") == "none"
-    find("A")
-    expect field(ask("SIGHT B"), "warn") == "mark_mismatch"
-  })
-}
-
-test "a search warns of a reflector on the same bearing, however much higher" with scenarios {
-  with_server(() => {
-    find("E")
-    aim = ask("ANGLES")
-
-    // The assistant stands 5 m away and 1 cm off the line to E, with the prism 5 degrees above it.
-    _ = ask("SIM WALK 49.99 45", "trainer")
-    wait(10s)
-    _ = ask("TURN {number(aim, "hz") - 1.0} {number(aim, "v")}")
-    found = ask("SEARCH 2")
-    expect field(ask("SIM TRUTH"), "reflector") == "assistant"
-    expect field(found, "warn") == "crowded"
-  })
-}
-
-test "the telescope follows the assistant in real time" with scenarios {
-  with_server(() => {
-    _ = set_up(["A", "C", "D"])
-    find("assistant")
-    expect ask("SIM WALK 60 10", "trainer") == "ERR no_room setup=valid"
-    expect ask("SIM WALK 60 30", "trainer") == "OK setup=valid"
-    wait(5s)
-    expect coordinate(field(ask("MEASURE"), "point"), 1).is_near(44.0 - 5.0 * 1.4, 0.3)
-    expect ask("MEASURE BOTH") == "ERR target_moving setup=valid"
-
-    _ = ask("SIM HALT", "trainer")
-    expect field(ask("SIM TRUTH"), "assistant") == field(ask("SIM TRUTH"), "point")
-    expect agree("point", ask("MEASURE BOTH"), ask("SIM TRUTH"))
-  })
-}
-
-test "a tracking caller hears of the walk, the tree and the relock" with scenarios {
-  with_server(() => {
-    find("assistant")
-    _ = ask("SIM WALK 66 52 64 56 58 58", "trainer")
-    heard = listen("surveyor", "TRACK ON\n", 16s)
-    expect heard[0] == "OK setup=unset" and 79 <= heard.size - 1 <= 80
-
-    var story = heard[1..].map(line => if line.starts_with("EVENT OK hz=") {
-      field(line, "warn")
-    } else {
-      line
-    })
-
-    story.dedup()
-    expect story == ["none", "EVENT ERR lost_sight setup=unset", "relocked"]
-
-    expect listen("surveyor", "TRACK OFF\n", 2s).last() == "OK setup=unset"
-  })
-}
-
-// Sends text over and over for 4 s, and counts the events that come back.
-fn events_while_sending(text: Str) -> Int {
-  end = checkpoint().at + 4000
-  var events = 0
-  while checkpoint().at < end {
-    events += listen("surveyor", text, 50ms).count(line => line.starts_with("EVENT "))
-  }
-
-  events
-}
-
-test "events keep coming while TRACK ON is repeated" with scenarios {
-  with_server(() => {
-    _ = ask("TRACK ON")
-    expect 19 <= events_while_sending("TRACK ON\n") <= 21
-  })
-}
-
-const lines: List<Text> = [
-  "MARKS", "ANGLES", "TURN 1 90", "FLIP", "LOCK", "SEARCH", "MEASURE", "MEASURE BOTH", "TRACK ON",
-  "TILT", "LEVEL", "SIGHT A", "FORGET", "FIT", "RELEASE", "SIM BUMP", "SIM PLACE 5 5",
-  "SIM WALK 60 30", "TRACK", "", "POINT P 1 1 1", "DROP P", "POLE 1", "STAKE P", "PEG", "PEGS",
-  "SIM STEP 1 1", "REVISE P 2 2 2", "POLE",
-]
-
-type Line = Int where 0 <= it < lines.size
-type Lines = List<Line> where it.size <= 4
-
-test "whatever else a tracking caller sends, it gets five events a second" (picks: Lines)
-    with scenarios {
-  with_server(() => {
-    _ = ask("TRACK ON")
-    expect 19 <= events_while_sending(picks.map(pick => "{lines[pick]}\n").join("")) <= 21
-  })
-}
-
-test "a crowded lock that's lost and found has both warnings, in either face" with scenarios {
-  with_server(() => {
-    // The assistant stands in front of mark E, and then goes behind a tree.
-    _ = ask("SIM WALK 50 70", "trainer")
-    wait(25s)
-    find("assistant")
-    _ = ask("SIM WALK 32 70", "trainer")
-    wait(15s)
-    for line in ["ANGLES", "MEASURE", "FLIP", "MEASURE", "MEASURE BOTH"] {
-      expect field(ask(line), "warn") == "crowded,relocked"
-    }
-
-    expect field(track("watcher")[0], "warn") == "crowded,relocked"
-    expect field(ask("LOCK"), "warn") == "none"
-  })
-}
-
-test "every event after a bump says so" with scenarios {
-  with_server(() => {
-    _ = set_up(["A", "C", "D"])
-    expect track("surveyor").all(line => line.contains(" point="))
-
-    after = events_after("SIM BUMP 0", reply: "OK setup=invalid")
-    expect after.all(line => line.ends_with(" face=one warn=none setup=invalid"))
-  })
-}
-
-test "no event has a distance while the instrument is out of level" with scenarios {
-  with_server(() => {
-    find("shed")
-    _ = ask("SIM BUMP 181", "trainer")
-    expect track("watcher").all(line => line == "EVENT ERR out_of_level setup=invalid")
-
-    _ = ask("LEVEL")
-    expect listen("watcher", "", 1s).last()?.contains(" sd=") == true
-  })
-}
-
-test "one caller operates at a time, until it lets go or hangs up" with scenarios {
-  with_server(() => {
-    _ = ask("SEARCH", "ann")
-    for line in ["TURN 0 90", "SEARCH", "MEASURE BOTH", "SIGHT A", "FORGET", "FIT"] {
-      expect ask(line, "bo") == "ERR busy setup=unset"
-    }
-
-    expect ask("MEASURE", "bo").starts_with("OK hz=")
-    _ = ask("RELEASE", "bo")
-    expect ask("FLIP", "bo") == "ERR busy setup=unset"
-
-    _ = ask("RELEASE", "ann")
-    expect ask("FLIP", "bo").starts_with("OK")
-    expect ask("FLIP", "ann") == "ERR busy setup=unset"
-
-    close("bo")
-    wait(1s)
-    expect ask("FLIP", "ann").starts_with("OK")
-  })
-}
-
-test "an operator that falls silent loses its turn, and the setup is kept" with scenarios {
-  with_server(() => {
-    _ = set_up(["A", "C", "D"])
-    _ = ask("TURN 0 90")
-    wait(10m)
-    expect ask("FLIP", "bo").ends_with(" target=unlocked warn=none setup=valid")
-  })
-}
-
-test "a silent operator keeps its turn for 10 minutes, or as long as it tracks" with scenarios {
-  set_time_limit(120s)
-  with_server(() => {
-    _ = ask("FLIP")
-    _ = ask("TRACK ON")
-    for _ in 0..11 { _ = listen("surveyor", "", 1m) }
-    expect ask("FLIP", "bo") == "ERR busy setup=unset"
-
-    _ = ask("TRACK OFF")
-    wait(9m + 50s)
-    expect ask("FLIP", "cy") == "ERR busy setup=unset"
-    wait(20s)
-    expect ask("FLIP", "cy").starts_with("OK")
-  })
-}
-
-test "the seed chooses where the circle's zero lies" with scenarios {
-  seed = each(1, 2)
-  scenarios.run(main, settings: ["--listen", "127.0.0.1:8090", "--seed", "{seed}"], () => {
-    // README.md's first setup fits this heading, with a seed of 1.
-    expect number(ask("SIM TRUTH"), "heading").is_near(25.5764, 0.0003) == (seed == 1)
-  })
-}
-
-test "of callers that turn the telescope at once, just one does" with scenarios {
-  with_server(() => {
-    replies = race([("TURN 0 90", "ann"), ("TURN 1 90", "bo"), ("TURN 2 90", "cy")])
-    expect replies.count(reply => reply == "ERR busy setup=unset") == 2
-    expect replies.has(ask("ANGLES"))
-  })
-}
-
-test "a bump that races a fit leaves the setup invalid, whichever comes first" with scenarios {
-  with_server(() => {
-    _ = set_up(["A", "C", "D"])
-    replies = race([("FIT", "surveyor"), ("SIM BUMP 0", "trainer")])
-    expect replies[0].ends_with(" setup=valid") or replies[0] == "ERR too_few_marks setup=invalid"
-    expect field(ask("MEASURE"), "setup") == "invalid"
   })
 }
 
@@ -677,45 +339,6 @@ test "a shot that races a wrong sight and a new pole is all from before or after
   })
 }
 
-test "of callers that add the same point at once, just one does" with scenarios {
-  with_server(() => {
-    replies = race([("POINT P 0 0 0", "ann"), ("POINT P 1 0 0", "bo"), ("POINT P 2 0 0", "cy")])
-    expect replies.count(reply => reply == "ERR busy setup=unset") == 2
-    first = replies.find("OK setup=unset") else panic("nobody added it")
-    expect field(ask("PEGS P"), "design") == "{first}.000,0.000,0.000"
-  })
-}
-
-test "once a true sight disputes the setup, every shot, event and peg says so" with scenarios {
-  with_server(() => {
-    first_setup()
-    _ = set_up_too_low()
-    lock_at("281 91")
-    expect field(ask("SIGHT A"), "warn") == "mark_mismatch"
-    expect says(ask("MEASURE BOTH"), "point=10.000,70.000,101.900 warn=setup_disputed setup=valid")
-
-    walk("SIM WALK 70 30")
-    find("assistant")
-    send_all(["POINT P1 70 30 102", "STAKE P1"])
-    expect track("watcher").all(event => field(event, "warn") == "setup_disputed")
-    for line in ["MEASURE", "MEASURE BOTH", "PEG", "PEGS P1"] {
-      expect field(ask(line), "warn") == "setup_disputed"
-    }
-
-    for line in ["ANGLES", "FLIP", "LOCK", "STAKE P1"] { expect field(ask(line), "warn") == "none" }
-  })
-}
-
-test "a fit that moves the station says how far, and leaves the pegs alone" with scenarios {
-  with_server(() => {
-    first_setup()
-    send_all(["POINT P1 60 44 102", "STAKE P1", "PEG"])
-    record = ask("PEGS P1")
-    expect says(set_up_too_low(), "moved=0.500 setup=valid")
-    expect ask("PEGS P1") == record
-  })
-}
-
 test "a pole that an earlier caller left shows beside the fill, and can be asked for"
     with scenarios {
   with_server(() => {
@@ -778,19 +401,6 @@ test "whoever set the pole, each fill follows from the length that comes with it
 fn check_fill(reply: Str, design: F64, pole: F64) {
   expect reply.contains(" fill={field(reply, "fill")} pole={pole.to_fixed(3)} warn=")
   expect number(reply, "fill").is_near(design - (103.64 - pole), 0.010)
-}
-
-test "directions and pegs that come from a mark's reflector say so" with scenarios {
-  with_server(() => {
-    first_setup()
-    lock_at("281 91")
-    send_all(["POINT P1 62 47 102", "STAKE P1"])
-    expect says(ask("MEASURE BOTH"), "away=-55.400 right=12.800 fill=1.600 pole=2.000 warn=on_mark")
-    expect track("watcher").all(event => field(event, "warn") == "on_mark")
-
-    send_all(["POINT A 10 70 100.9", "STAKE A"])
-    for line in ["PEG", "PEGS A"] { expect field(ask(line), "warn") == "on_mark" }
-  })
 }
 
 test "a mistyped revision that erases a peg says where it was" with scenarios {
@@ -924,6 +534,16 @@ test "a day's slips are each shown, from a wrong pole to a wrong setup" with sce
     dispute_wrong_setup()
     expect ask("PEGS A") == record
     peg_corner()
+  })
+}
+
+// ## Starting and stopping
+
+test "the seed chooses where the circle's zero lies" with scenarios {
+  seed = each(1, 2)
+  scenarios.run(main, settings: ["--listen", "127.0.0.1:8090", "--seed", "{seed}"], () => {
+    // README.md's first setup fits this heading, with a seed of 1.
+    expect number(ask("SIM TRUTH"), "heading").is_near(25.5764, 0.0003) == (seed == 1)
   })
 }
 
