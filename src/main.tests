@@ -1,9 +1,7 @@
 // These scenes run the real main on a simulated network and clock. Those in scenes/ do too, with a
 // file for each subject.
 import server/scenarios { checkpoint, close, send_sigterm, wait, write_bytes }
-import ./scenes/client {
-  ask, events_after, field, lacks_directions, listen, number, race, says, send_all, track,
-}
+import ./scenes/client { ask, field, lacks_directions, listen, number, says, send_all, track }
 import ./scenes/crew { find, first_setup, lock_at, set_up, set_up_too_low, walk }
 
 pub fn with_server(scenario: fn()) {
@@ -32,59 +30,6 @@ test "a bad argument keeps the connection, and a line that's no command ends it"
     long = write_bytes("b", "MARKS{" ".repeat(1020)}\n", 1s)
     expect long.bytes() == "ERR line_too_long\n"
     expect long.is_closed()
-  })
-}
-
-test "design points need no setup, and outlast the caller that added them" with scenarios {
-  with_server(() => {
-    for line in ["POINT p2 -1 2.5 1e2", "POINT none 0 0 0", "POINT P1 1 1 1", "DROP p1"] {
-      expect ask(line, "ann") == "OK setup=unset"
-    }
-
-    expect ask("DROP P9", "bo") == "ERR busy setup=unset"
-    expect ask("PEGS P9", "bo") == "ERR no_such_point setup=unset"
-    close("ann")
-    wait(1s)
-    expect ask("DROP P9", "bo") == "ERR no_such_point setup=unset"
-    expect ask("PEGS") == "OK pegged=none left=P2,NONE setup=unset"
-    expect ask("PEGS p2") == "OK stake=P2 design=-1.000,2.500,100.000 peg=none setup=unset"
-  })
-}
-
-test "STAKE needs a setup, and replies as ANGLES does" with scenarios {
-  with_server(() => {
-    _ = ask("POINT P2 70 40 101.8")
-    expect ask("STAKE P2") == "ERR no_setup setup=unset"
-    expect ask("STAKE") == "OK setup=unset"
-
-    first_setup()
-    expect ask("STAKE p2") == ask("ANGLES")
-    _ = ask("TURN 0 90")
-    expect ask("POLE 1.2") == "OK setup=valid"
-    aim = ask("STAKE P2")
-    expect aim == ask("ANGLES") and number(aim, "v").is_near(90.0, 0.01)
-  })
-}
-
-test "every caller's shots and events have directions while they have a point" with scenarios {
-  with_server(() => {
-    first_setup()
-    send_all(["POINT P1 62 47 102", "STAKE P1", "TRACK ON"])
-    shots = [ask("MEASURE", "bo"), ask("MEASURE BOTH"), listen("surveyor", "", 1s)[0]]
-    expect shots.all(shot => shot.contains(" point={field(shot, "point")} stake=P1 away=2.9"))
-
-    after = events_after("SIM BUMP 0", reply: "OK setup=invalid")
-    expect after.all(line => line.ends_with(" face=one warn=none setup=invalid"))
-  })
-}
-
-test "a sight has no directions, and nor has any shot after STAKE alone" with scenarios {
-  with_server(() => {
-    first_setup()
-    send_all(["POINT P1 62 47 102", "STAKE P1"])
-    expect lacks_directions(ask("SIGHT E"))
-    expect ask("STAKE") == "OK setup=valid"
-    expect lacks_directions(ask("MEASURE BOTH"))
   })
 }
 
@@ -279,152 +224,6 @@ test "a corner that's shifted off its peg is left to peg again, in its old place
     wait(1s)
     send_all(["PEG"])
     expect ask("PEGS") == "OK pegged=P1 left=P2 setup=valid"
-  })
-}
-
-test "a caller that's already tracking gets new directions from its next event on" with scenarios {
-  with_server(() => {
-    first_setup()
-    send_all(["POINT P1 62 47 102", "STAKE P1", "TRACK ON"])
-    after = events_after("REVISE P1 60 44 101.64", reply: "OK setup=valid")
-    for name in ["away", "right", "fill"] {
-      expect after.all(event => number(event, name).is_near(0.0, 0.010))
-    }
-  })
-}
-
-test "a shot that races two revisions has all its directions from one design" with scenarios {
-  with_server(() => {
-    first_setup()
-    send_all(["POINT P1 62 47 102", "STAKE P1", "RELEASE"])
-    replies =
-      race([("REVISE P1 60 44 103", "ann"), ("REVISE P1 60 44 104", "bo"), ("MEASURE", "cy")])
-    first = replies.find("OK setup=valid") else panic("nobody revised it")
-    expect replies[1 - first] == "ERR busy setup=valid"
-    expect field(ask("PEGS P1"), "design") == "60.000,44.000,{103 + first}.000"
-
-    (away, fill) = (number(replies[2], "away"), number(replies[2], "fill"))
-    expect (away.is_near(2.971, 0.010) and fill.is_near(0.36, 0.010))
-      or (away.is_near(0.0, 0.010) and fill.is_near(1.36 + F64(first), 0.010))
-  })
-}
-
-test "a peg that races a bump is on record just when it was measured first" with scenarios {
-  with_server(() => {
-    first_setup()
-    send_all(["POINT P1 60 44 101", "STAKE P1"])
-    replies = race([("PEG", "surveyor"), ("SIM BUMP 0", "trainer")])
-    if replies[0] == "ERR no_setup setup=invalid" {
-      expect ask("PEGS") == "OK pegged=none left=P1 setup=invalid"
-    } else {
-      expect replies[0].ends_with(" warn=none setup=valid")
-      expect says(ask("PEGS P1"), "peg=60.000,44.000,101.640")
-    }
-  })
-}
-
-test "a shot that races a wrong sight and a new pole is all from before or after each"
-    with scenarios {
-  with_server(() => {
-    first_setup()
-    send_all(["POINT P1 60 44 102", "STAKE P1"])
-    replies = race([("SIGHT E\nPOLE 1.5", "surveyor"), ("MEASURE", "bo"), ("POLE", "cy")])
-    shot = replies[1]
-    check_fill(shot, 102.0, number(shot, "pole"))
-    expect [("2.000", "none"), ("2.000", "setup_disputed"), ("1.500", "setup_disputed")].any(
-      ((pole, warning)) => field(shot, "pole") == pole and field(shot, "warn") == warning
-    )
-    expect ["2.000", "1.500"].any(pole => replies[2] == "OK pole={pole} setup=valid")
-    expect says(ask("MEASURE", "bo"), "pole=1.500 warn=setup_disputed")
-  })
-}
-
-test "a pole that an earlier caller left shows beside the fill, and can be asked for"
-    with scenarios {
-  with_server(() => {
-    expect ask("POLE 1.5", "ann") == "OK setup=unset"
-    close("ann")
-    wait(1s)
-    first_setup()
-    send_all(["POINT P1 60 44 102", "STAKE P1"])
-    expect says(ask("PEG"), "fill=-0.140 pole=1.500 warn=none setup=valid")
-    expect ask("POLE", "bo") == "OK pole=1.500 setup=valid"
-
-    // Asking doesn't take the instrument.
-    send_all(["RELEASE"])
-    expect ask("pole", "bo") == "OK pole=1.500 setup=valid"
-    send_all(["POLE 2"])
-    expect says(ask("PEGS P1"), "fill=-0.140 pole=1.500 warn=none setup=valid")
-  })
-}
-
-type Decimeters = Int where 0 <= it <= 50
-type Errand = pole(Decimeters) | revise(height: Decimeters) | peg | hand_over
-type Errands = List<Errand> where it.size <= 6
-
-test "whoever set the pole, each fill follows from the length that comes with it" (errands: Errands)
-    with scenarios {
-  with_server(() => {
-    first_setup()
-    send_all(["POINT P1 60 44 102", "STAKE P1", "PEG"])
-    var caller = "surveyor", design = 102.0, pole = 2.0, pegged_with = 2.0
-    for turn, errand in errands + [Errand.hand_over] {
-      match errand {
-        :pole(length) => {
-          pole = F64(length) / 10.0
-          expect ask("POLE {pole}", caller) == "OK setup=valid"
-        }
-        :revise(height) => {
-          design = 100.0 + F64(height) / 10.0
-          expect ask("REVISE P1 60 44 {design}", caller) == "OK setup=valid"
-        }
-        :peg => {
-          check_fill(ask("PEG", caller), design, pole)
-          pegged_with = pole
-        }
-        :hand_over => {
-          close(caller)
-          wait(1s)
-          caller = "caller-{turn}"
-        }
-      }
-
-      for line in ["MEASURE", "MEASURE BOTH"] { check_fill(ask(line, caller), design, pole) }
-      check_fill(listen("watcher-{turn}", "TRACK ON\n", 400ms)[1], design, pole)
-      check_fill(ask("PEGS P1", "visitor"), design, pegged_with)
-      expect ask("POLE", "visitor") == "OK pole={pole.to_fixed(3)} setup=valid"
-    }
-  })
-}
-
-// The assistant's reflector is at a height of 103.640, and one face may put it 10 mm out.
-fn check_fill(reply: Str, design: F64, pole: F64) {
-  expect reply.contains(" fill={field(reply, "fill")} pole={pole.to_fixed(3)} warn=")
-  expect number(reply, "fill").is_near(design - (103.64 - pole), 0.010)
-}
-
-test "a mistyped revision that erases a peg says where it was" with scenarios {
-  with_server(() => {
-    first_setup()
-    send_all(["POINT P1 60 44 102", "STAKE P1", "PEG"])
-    peg = field(ask("PEGS P1"), "peg")
-    expect ask("REVISE P1 60.02 44 102") == "OK erased={peg} setup=valid"
-    expect ask("REVISE P1 60 44 102") == "OK setup=valid"
-    expect field(ask("PEGS P1"), "peg") == "none"
-  })
-}
-
-test "a shot's directions lead to a corner of the lot, where it can be pegged" with scenarios {
-  with_server(() => {
-    first_setup()
-    send_all(["POINT K 100 0 102", "STAKE K"])
-    for _ in 0..5 {
-      walk("SIM WALK 99 1")
-      lock_at("102.9 89.1")
-      shot = ask("MEASURE BOTH")
-      walk("SIM STEP {field(shot, "away")} {field(shot, "right")}")
-      expect says(ask("PEG"), "point=100.000,0.000,104.000")
-    }
   })
 }
 

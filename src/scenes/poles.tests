@@ -1,0 +1,85 @@
+// The pole's length, and the fills that are worked out with it.
+import server/scenarios { close, wait }
+import /src/main { with_server }
+import ./client { ask, field, listen, number, race, says, send_all }
+import ./crew { first_setup }
+
+test "a pole that an earlier caller left shows beside the fill, and can be asked for"
+    with scenarios {
+  with_server(() => {
+    expect ask("POLE 1.5", "ann") == "OK setup=unset"
+    close("ann")
+    wait(1s)
+    first_setup()
+    send_all(["POINT P1 60 44 102", "STAKE P1"])
+    expect says(ask("PEG"), "fill=-0.140 pole=1.500 warn=none setup=valid")
+    expect ask("POLE", "bo") == "OK pole=1.500 setup=valid"
+
+    // Asking doesn't take the instrument.
+    send_all(["RELEASE"])
+    expect ask("pole", "bo") == "OK pole=1.500 setup=valid"
+    send_all(["POLE 2"])
+    expect says(ask("PEGS P1"), "fill=-0.140 pole=1.500 warn=none setup=valid")
+  })
+}
+
+// The assistant's reflector is at a height of 103.640, and one face may put it 10 mm out.
+fn check_fill(reply: Str, design: F64, pole: F64) {
+  expect reply.contains(" fill={field(reply, "fill")} pole={pole.to_fixed(3)} warn=")
+  expect number(reply, "fill").is_near(design - (103.64 - pole), 0.010)
+}
+
+type Decimeters = Int where 0 <= it <= 50
+type Errand = pole(Decimeters) | revise(height: Decimeters) | peg | hand_over
+type Errands = List<Errand> where it.size <= 6
+
+test "whoever set the pole, each fill follows from the length that comes with it" (errands: Errands)
+    with scenarios {
+  with_server(() => {
+    first_setup()
+    send_all(["POINT P1 60 44 102", "STAKE P1", "PEG"])
+    var caller = "surveyor", design = 102.0, pole = 2.0, pegged_with = 2.0
+    for turn, errand in errands + [Errand.hand_over] {
+      match errand {
+        :pole(length) => {
+          pole = F64(length) / 10.0
+          expect ask("POLE {pole}", caller) == "OK setup=valid"
+        }
+        :revise(height) => {
+          design = 100.0 + F64(height) / 10.0
+          expect ask("REVISE P1 60 44 {design}", caller) == "OK setup=valid"
+        }
+        :peg => {
+          check_fill(ask("PEG", caller), design, pole)
+          pegged_with = pole
+        }
+        :hand_over => {
+          close(caller)
+          wait(1s)
+          caller = "caller-{turn}"
+        }
+      }
+
+      for line in ["MEASURE", "MEASURE BOTH"] { check_fill(ask(line, caller), design, pole) }
+      check_fill(listen("watcher-{turn}", "TRACK ON\n", 400ms)[1], design, pole)
+      check_fill(ask("PEGS P1", "visitor"), design, pegged_with)
+      expect ask("POLE", "visitor") == "OK pole={pole.to_fixed(3)} setup=valid"
+    }
+  })
+}
+
+test "a shot that races a wrong sight and a new pole is all from before or after each"
+    with scenarios {
+  with_server(() => {
+    first_setup()
+    send_all(["POINT P1 60 44 102", "STAKE P1"])
+    replies = race([("SIGHT E\nPOLE 1.5", "surveyor"), ("MEASURE", "bo"), ("POLE", "cy")])
+    shot = replies[1]
+    check_fill(shot, 102.0, number(shot, "pole"))
+    expect [("2.000", "none"), ("2.000", "setup_disputed"), ("1.500", "setup_disputed")].any(
+      ((pole, warning)) => field(shot, "pole") == pole and field(shot, "warn") == warning
+    )
+    expect ["2.000", "1.500"].any(pole => replies[2] == "OK pole={pole} setup=valid")
+    expect says(ask("MEASURE", "bo"), "pole=1.500 warn=setup_disputed")
+  })
+}
