@@ -1,6 +1,6 @@
 // These scenes run the real main on a simulated network and clock. Those in scenes/ do too, with a
 // file for each subject.
-import server/scenarios { checkpoint, close, send_sigterm, wait, write_bytes }
+import server/scenarios { checkpoint, close, send_sigterm, write_bytes }
 import ./scenes/client { ask, field, lacks_directions, listen, number, says, send_all, track }
 import ./scenes/crew { find, first_setup, lock_at, set_up, set_up_too_low, walk }
 
@@ -131,100 +131,6 @@ fn stake_out_drawing() {
 
 test "a drawing is staked out, from the first point to a new setup" with scenarios {
   with_server(stake_out_drawing)
-}
-
-// Raises and lowers P1, which keeps its peg.
-fn revise_pegged_point() {
-  peg = field(ask("PEGS P1"), "peg")
-  expect ask("REVISE p1 62 47 102.15") == "OK setup=valid"
-  expect says(
-    ask("PEGS P1"),
-    "OK stake=P1 design=62.000,47.000,102.150 peg=62.000,47.000,101.710 fill=0.440 pole=2.000"
-      + " warn=none setup=valid",
-  )
-
-  expect ask("REVISE P1 62 47 101.5") == "OK setup=valid"
-  record = ask("PEGS P1")
-  expect field(record, "peg") == peg and says(record, "fill=-0.210")
-  expect ask("REVISE P1 62 47 101.5") == "OK setup=valid"
-  expect ask("PEGS P1") == record
-  expect lacks_directions(ask("MEASURE"))
-}
-
-// Shifts P2 before and while it's current, and then pegs it.
-fn revise_current_point() {
-  send_all(["REVISE P2 64 45 101.9"])
-  expect ask("PEGS P2") == "OK stake=P2 design=64.000,45.000,101.900 peg=none setup=valid"
-  expect ask("PEGS") == "OK pegged=P1 left=P2,NEAR setup=valid"
-  send_all(["POLE 2", "TURN 0 90"])
-  aim = ask("STAKE P2")
-  expect says(aim, "OK hz=44.8330 v=86.5353 target=unlocked warn=none setup=valid")
-  expect ask("REVISE P2 50.5 40 101.4") == "OK setup=valid"
-  expect ask("ANGLES") == aim
-  send_all(["REVISE P2 64 45 101.9"])
-
-  send_all(["TURN 34.2 87.1", "LOCK"])
-  point = "point=62.000,47.000,103.710"
-  expect says(ask("MEASURE BOTH"), "{point} stake=P2 away=0.724 right=2.734 fill=0.190")
-  send_all(["REVISE P2 63 49 101.6"])
-  expect says(ask("MEASURE BOTH"), "{point} stake=P2 away=1.869 right=-1.227 fill=-0.110")
-  events = track("cy")
-  expect events.all(event => field(event, "stake") == "P2")
-  for (name, length) in [("away", 1.869), ("right", -1.227), ("fill", -0.11)] {
-    expect events.all(event => number(event, name).is_near(length, 0.010))
-  }
-
-  send_all(["REVISE P2 62 47 101.6"])
-  expect says(ask("PEG"), "stake=P2 away=0.000 right=0.000 fill=-0.110 pole=2.000 warn=none")
-  expect ask("PEGS") == "OK pegged=P1,P2 left=NEAR setup=valid"
-}
-
-test "that drawing is revised, from a pegged point to a full drawing" with scenarios {
-  with_server(() => {
-    stake_out_drawing()
-    revise_pegged_point()
-    record = ask("PEGS P1")
-    revise_current_point()
-    expect ask("PEGS P1") == record
-
-    // None of these changes NEAR.
-    expect ask("REVISE P9 1 1 1") == "ERR no_such_point setup=valid"
-    for line in ["REVISE NEAR 10001 1 1", "REVISE NEAR 1 1", "REVISE a,b 1 1 1"] {
-      expect ask(line) == "ERR bad_argument"
-    }
-
-    expect ask("POINT NEAR 1 1 1") == "ERR name_taken setup=valid"
-    expect ask("REVISE NEAR 1 1 1", "di") == "ERR busy setup=valid"
-    expect ask("REVISE P9 1 1 1", "di") == "ERR busy setup=valid"
-    expect ask("PEGS NEAR") == "OK stake=NEAR design=51.000,40.000,101.400 peg=none setup=valid"
-
-    // It needs no setup, and no room.
-    send_all(["SIM BUMP 0"])
-    expect ask("REVISE NEAR -10000 10000 0") == "OK setup=invalid"
-    expect ask("PEGS NEAR")
-      == "OK stake=NEAR design=-10000.000,10000.000,0.000 peg=none setup=invalid"
-    for count in 1..=497 { send_all(["POINT MORE-{count} 1 1 1"]) }
-    expect ask("POINT LAST 1 1 1") == "ERR too_many_points setup=invalid"
-    expect ask("REVISE NEAR 55 40 101.5") == "OK setup=invalid"
-    expect ask("PEGS").starts_with("OK pegged=P1,P2 left=NEAR,")
-  })
-}
-
-test "a corner that's shifted off its peg is left to peg again, in its old place" with scenarios {
-  with_server(() => {
-    first_setup()
-    peg_first_point()
-    send_all(["POINT P2 2 2 2", "REVISE P1 62.5 47 102"])
-    expect ask("PEGS") == "OK pegged=none left=P1,P2 setup=valid"
-    expect ask("PEGS P1") == "OK stake=P1 design=62.500,47.000,102.000 peg=none setup=valid"
-    expect ask("PEG") == "ERR off_point setup=valid"
-
-    shot = ask("MEASURE BOTH")
-    send_all(["SIM STEP {field(shot, "away")} {field(shot, "right")}"])
-    wait(1s)
-    send_all(["PEG"])
-    expect ask("PEGS") == "OK pegged=P1 left=P2 setup=valid"
-  })
 }
 
 // Pegs P1 with each of two poles, and then revises it off its peg.

@@ -42,6 +42,12 @@ pub fn first_setup() {
   ])
 }
 
+// Bumps the tripod, which shifts and twists it a little, and sets up again there.
+pub fn bump_and_set_up() {
+  send_all(["SIM BUMP 0"])
+  expect field(set_up(["B", "C", "A"]), "setup") == "valid"
+}
+
 // Replaces the first setup with one that's 0.5 m low, and returns the reply to its FIT.
 pub fn set_up_too_low() -> Text {
   send_all(["FORGET"])
@@ -56,4 +62,15 @@ fn sight_assistant_as(mark: Str, spot: Str, aim: Str) {
   walk("SIM WALK {spot}")
   lock_at(aim)
   expect field(ask("SIGHT {mark}"), "warn") == "crowded,mark_mismatch"
+}
+
+// ## Staking
+
+// Makes the first setup, and pegs P1 as README.md does. P1 stays current, and the assistant stays
+// there.
+pub fn set_up_and_peg() {
+  first_setup()
+  send_all(["POINT P1 62 47 102", "STAKE P1", "SIM STEP 2.971 -2.043"])
+  wait(3s)
+  send_all(["PEG"])
 }
