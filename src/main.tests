@@ -1,8 +1,8 @@
 // These scenes run the real main on a simulated network and clock. Those in scenes/ do too, with a
 // file for each subject.
 import server/scenarios { checkpoint, close, send_sigterm, write_bytes }
-import ./scenes/client { ask, field, lacks_directions, listen, number, says, send_all, track }
-import ./scenes/crew { find, first_setup, lock_at, set_up, set_up_too_low, walk }
+import ./scenes/client { ask, field, number, says, send_all, track }
+import ./scenes/crew { first_setup, lock_at, set_up_too_low, walk }
 
 pub fn with_server(scenario: fn()) {
   scenarios.run(main, settings: ["--listen", "127.0.0.1:8090"], scenario)
@@ -31,106 +31,6 @@ test "a bad argument keeps the connection, and a line that's no command ends it"
     expect long.bytes() == "ERR line_too_long\n"
     expect long.is_closed()
   })
-}
-
-// Steers the assistant to P1, and pegs it.
-fn peg_first_point() {
-  expect ask("PEGS") == "OK pegged=none left=none setup=valid"
-  expect ask("PEG") == "ERR no_stake setup=valid"
-  expect ask("POINT p1 62 47 102") == "OK setup=valid"
-  expect field(ask("STAKE P1"), "target") == "locked"
-  expect field(ask("SIM TRUTH"), "reflector") == "assistant"
-  expect says(
-    ask("MEASURE BOTH"),
-    "point=60.000,44.000,103.640 stake=P1 away=2.971 right=-2.043 fill=0.360 pole=2.000 warn=none"
-      + " setup=valid",
-  )
-  expect ask("PEG") == "ERR off_point setup=valid"
-  expect ask("PEGS p1") == "OK stake=P1 design=62.000,47.000,102.000 peg=none setup=valid"
-
-  expect listen("surveyor", "SIM STEP 2.971 -2.043\nPEG\n", 3s)
-    == ["OK setup=valid", "ERR target_moving setup=valid"]
-  expect says(
-    ask("PEG"),
-    "face=both point=62.000,47.000,103.710 stake=P1 away=0.000 right=0.000 fill=0.290 pole=2.000"
-      + " warn=none",
-  )
-  expect says(
-    ask("PEGS P1"),
-    "OK stake=P1 design=62.000,47.000,102.000 peg=62.000,47.000,101.710 fill=0.290 pole=2.000"
-      + " warn=none setup=valid",
-  )
-}
-
-// It ends under a new setup and locked onto mark B, with P1 pegged and the assistant standing
-// there.
-fn stake_out_drawing() {
-  first_setup()
-  peg_first_point()
-  record = ask("PEGS P1")
-
-  // The pole changes the fill, and neither the coordinates nor the peg.
-  for (pole, fill) in [("2.5", "0.790"), ("1.5", "-0.210")] {
-    send_all(["POLE {pole}"])
-    shot = ask("MEASURE BOTH")
-    expect says(shot, "point=62.000,47.000,103.710") and says(shot, "fill={fill}")
-  }
-
-  expect ask("PEGS P1") == record
-  expect ask("POLE 5.001") == "ERR bad_argument"
-
-  // A free telescope turns to the point, in either face.
-  send_all(["POLE 2", "POINT P2 70 40 101.8", "TURN 0 90"])
-  expect says(ask("STAKE P2"), "OK hz=64.4236 v=87.7094 target=unlocked warn=none setup=valid")
-  send_all(["TURN 0 270"])
-  expect says(ask("STAKE P2"), "hz=244.4236 v=272.2906")
-
-  // After these refusals, P2 is still current.
-  expect ask("POINT p2 1 1 1") == "ERR name_taken setup=valid"
-  expect ask("POINT a,b 1 1 1") == "ERR bad_argument"
-  expect ask("POINT P9 10001 1 1") == "ERR bad_argument"
-  expect ask("STAKE P9") == "ERR no_such_point setup=valid"
-  send_all(["POINT near 51 40 101.4"])
-  expect ask("STAKE NEAR") == "ERR too_close setup=valid"
-  expect ask("PEGS") == "OK pegged=P1 left=P2,NEAR setup=valid"
-  find("shed")
-  expect field(ask("MEASURE"), "stake") == "P2"
-
-  // A peg keeps its shot's warning.
-  send_all(["POINT at-b 90 72 102.52", "POLE 1.5", "TURN 25.75 88.87", "LOCK", "STAKE AT-B"])
-  expect field(ask("SIM TRUTH"), "reflector") == "B"
-  expect field(ask("PEG"), "warn") == "crowded,on_mark"
-  expect says(
-    ask("PEGS AT-B"),
-    "peg=90.000,72.000,102.520 fill=0.000 pole=1.500 warn=crowded,on_mark",
-  )
-
-  // A second caller can only watch.
-  for line in ["POINT X 1 1 1", "DROP P1", "POLE 2", "STAKE P1", "STAKE", "PEG"] {
-    expect ask(line, "bo") == "ERR busy setup=valid"
-  }
-
-  expect ask("PEGS", "bo") == "OK pegged=P1,AT-B left=P2,NEAR setup=valid"
-  expect track("bo").all(event => field(event, "stake") == "AT-B")
-
-  // A bump takes the directions away, and leaves the pegs.
-  send_all(["SIM BUMP 0"])
-  expect ask("MEASURE").words().map(word => word.cut('=').0)
-    == ["OK", "hz", "v", "sd", "face", "warn", "setup"]
-  expect ask("STAKE P1") == "ERR no_setup setup=invalid"
-  expect ask("PEG") == "ERR no_setup setup=invalid"
-  expect ask("PEGS P1") == record.replace("setup=valid", "setup=invalid")
-
-  expect field(set_up(["B", "C", "A"]), "setup") == "valid"
-  find("B")
-  expect says(ask("MEASURE BOTH"), "stake=AT-B away=0.000 right=0.000 fill=0.000")
-  send_all(["DROP AT-B"])
-  expect lacks_directions(ask("MEASURE BOTH"))
-  expect ask("PEGS") == "OK pegged=P1 left=P2,NEAR setup=valid"
-}
-
-test "a drawing is staked out, from the first point to a new setup" with scenarios {
-  with_server(stake_out_drawing)
 }
 
 // Pegs P1 with each of two poles, and then revises it off its peg.

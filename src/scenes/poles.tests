@@ -2,7 +2,22 @@
 import server/scenarios { close, wait }
 import /src/main { with_server }
 import ./client { ask, field, listen, number, race, says, send_all }
-import ./crew { first_setup }
+import ./crew { first_setup, set_up_and_peg }
+
+test "the pole changes the fill, and neither the coordinates nor a peg" with scenarios {
+  with_server(() => {
+    set_up_and_peg()
+    record = ask("PEGS P1")
+    for (pole, fill) in [("2.5", "0.790"), ("1.5", "-0.210")] {
+      send_all(["POLE {pole}"])
+      shot = ask("MEASURE BOTH")
+      expect says(shot, "point=62.000,47.000,103.710") and says(shot, "fill={fill}")
+    }
+
+    expect ask("PEGS P1") == record
+    expect ask("POLE 5.001") == "ERR bad_argument"
+  })
+}
 
 test "a pole that an earlier caller left shows beside the fill, and can be asked for"
     with scenarios {

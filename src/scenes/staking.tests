@@ -2,7 +2,7 @@
 import server/scenarios { close, wait }
 import /src/main { with_server }
 import ./client { ask, events_after, field, lacks_directions, listen, number, says, send_all }
-import ./crew { first_setup, lock_at, walk }
+import ./crew { find, first_setup, lock_at, set_up, set_up_and_peg, walk }
 
 // ## Points
 
@@ -39,7 +39,47 @@ test "STAKE needs a setup, and replies as ANGLES does" with scenarios {
   })
 }
 
+test "STAKE turns a free telescope to the point, in either face" with scenarios {
+  with_server(() => {
+    first_setup()
+    send_all(["POINT P2 70 40 101.8", "TURN 0 90"])
+    expect says(ask("STAKE P2"), "OK hz=64.4236 v=87.7094 target=unlocked warn=none setup=valid")
+    send_all(["TURN 0 270"])
+    expect says(ask("STAKE P2"), "hz=244.4236 v=272.2906")
+  })
+}
+
+test "a refused POINT or STAKE says why, and the current point stays" with scenarios {
+  with_server(() => {
+    set_up_and_peg()
+    send_all(["POINT P2 70 40 101.8", "STAKE P2"])
+    expect ask("POINT p2 1 1 1") == "ERR name_taken setup=valid"
+    expect ask("POINT a,b 1 1 1") == "ERR bad_argument"
+    expect ask("POINT P9 10001 1 1") == "ERR bad_argument"
+    expect ask("STAKE P9") == "ERR no_such_point setup=valid"
+    send_all(["POINT near 51 40 101.4"])
+    expect ask("STAKE NEAR") == "ERR too_close setup=valid"
+    expect ask("PEGS") == "OK pegged=P1 left=P2,NEAR setup=valid"
+    find("shed")
+    expect field(ask("MEASURE"), "stake") == "P2"
+  })
+}
+
 // ## Directions
+
+test "STAKE keeps the lock, and the next shot says how to get to the point" with scenarios {
+  with_server(() => {
+    first_setup()
+    expect ask("POINT p1 62 47 102") == "OK setup=valid"
+    expect field(ask("STAKE P1"), "target") == "locked"
+    expect field(ask("SIM TRUTH"), "reflector") == "assistant"
+    expect says(
+      ask("MEASURE BOTH"),
+      "point=60.000,44.000,103.640 stake=P1 away=2.971 right=-2.043 fill=0.360 pole=2.000"
+        + " warn=none setup=valid",
+    )
+  })
+}
 
 test "every caller's shots and events have directions while they have a point" with scenarios {
   with_server(() => {
@@ -60,6 +100,37 @@ test "a sight has no directions, and nor has any shot after STAKE alone" with sc
     expect lacks_directions(ask("SIGHT E"))
     expect ask("STAKE") == "OK setup=valid"
     expect lacks_directions(ask("MEASURE BOTH"))
+  })
+}
+
+test "a bump stops the staking, and a new setup goes on with the same point and pole"
+    with scenarios {
+  with_server(() => {
+    first_setup()
+    send_all([
+      "POINT P1 62 47 102",
+      "POINT AT-B 90 72 102.52",
+      "POLE 1.5",
+      "STAKE AT-B",
+      "SIM BUMP 0",
+    ])
+    expect ask("MEASURE").words().map(word => word.cut('=').0)
+      == ["OK", "hz", "v", "sd", "face", "warn", "setup"]
+    expect ask("STAKE P1") == "ERR no_setup setup=invalid"
+    expect ask("PEG") == "ERR no_setup setup=invalid"
+
+    expect field(set_up(["B", "C", "A"]), "setup") == "valid"
+    find("B")
+    expect says(ask("MEASURE BOTH"), "stake=AT-B away=0.000 right=0.000 fill=0.000")
+  })
+}
+
+test "dropping the current point ends the directions, and takes just its own peg" with scenarios {
+  with_server(() => {
+    set_up_and_peg()
+    send_all(["POINT P2 70 40 101.8", "POINT P3 62 47 102", "STAKE P3", "PEG", "DROP P3"])
+    expect lacks_directions(ask("MEASURE BOTH"))
+    expect ask("PEGS") == "OK pegged=P1 left=P2 setup=valid"
   })
 }
 

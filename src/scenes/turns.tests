@@ -1,8 +1,8 @@
 // Whose turn it is to operate the instrument.
 import server/scenarios { close, wait }
 import /src/main { with_server }
-import ./client { ask, field, listen, race }
-import ./crew { set_up }
+import ./client { ask, field, listen, race, send_all, track }
+import ./crew { set_up, set_up_and_peg }
 
 // ## Taking turns
 
@@ -24,6 +24,19 @@ test "one caller operates at a time, until it lets go or hangs up" with scenario
     close("bo")
     wait(1s)
     expect ask("FLIP", "ann").starts_with("OK")
+  })
+}
+
+test "while one caller stakes out, another can only watch" with scenarios {
+  with_server(() => {
+    set_up_and_peg()
+    send_all(["POINT P2 70 40 101.8", "POINT P3 62 47 102", "POINT P4 1 1 1", "STAKE P3", "PEG"])
+    for line in ["POINT X 1 1 1", "DROP P1", "POLE 2", "STAKE P1", "STAKE", "PEG"] {
+      expect ask(line, "bo") == "ERR busy setup=valid"
+    }
+
+    expect ask("PEGS", "bo") == "OK pegged=P1,P3 left=P2,P4 setup=valid"
+    expect track("bo").all(event => field(event, "stake") == "P3")
   })
 }
 
