@@ -19,8 +19,7 @@ test "the pole changes the fill, and neither the coordinates nor a peg" with sce
   })
 }
 
-test "a pole that an earlier caller left shows beside the fill, and can be asked for"
-    with scenarios {
+test "a peg has the pole that an earlier caller left, until it's pegged again" with scenarios {
   with_server(() => {
     expect ask("POLE 1.5", "ann") == "OK setup=unset"
     close("ann")
@@ -28,13 +27,27 @@ test "a pole that an earlier caller left shows beside the fill, and can be asked
     first_setup()
     send_all(["POINT P1 60 44 102", "STAKE P1"])
     expect says(ask("PEG"), "fill=-0.140 pole=1.500 warn=none setup=valid")
+
+    send_all(["POLE 2"])
+    expect says(
+      ask("PEGS P1"),
+      "OK stake=P1 design=60.000,44.000,102.000 peg=60.000,44.000,102.140 fill=-0.140 pole=1.500"
+        + " warn=none setup=valid",
+    )
+    for line in ["PEG", "PEGS P1"] { expect says(ask(line), "fill=0.360 pole=2.000") }
+  })
+}
+
+test "any caller can ask for the pole's length, and that takes no turn" with scenarios {
+  with_server(() => {
+    first_setup()
+    expect ask("POLE", "bo") == "OK pole=2.000 setup=valid"
+    send_all(["POLE 1.5"])
     expect ask("POLE", "bo") == "OK pole=1.500 setup=valid"
 
-    // Asking doesn't take the instrument.
     send_all(["RELEASE"])
     expect ask("pole", "bo") == "OK pole=1.500 setup=valid"
     send_all(["POLE 2"])
-    expect says(ask("PEGS P1"), "fill=-0.140 pole=1.500 warn=none setup=valid")
   })
 }
 

@@ -124,9 +124,12 @@ test "a mistyped revision that erases a peg says where it was" with scenarios {
     first_setup()
     send_all(["POINT P1 60 44 102", "STAKE P1", "PEG"])
     peg = field(ask("PEGS P1"), "peg")
-    expect ask("REVISE P1 60.02 44 102") == "OK erased={peg} setup=valid"
+    expect ask("REVISE P1 60 44 102.1") == "OK setup=valid"
+    reply = ask("REVISE P1 60.02 44 102")
+    expect reply == "OK erased={peg} setup=valid" and says(reply, "erased=60.000,44.000,101.640")
+
     expect ask("REVISE P1 60 44 102") == "OK setup=valid"
-    expect field(ask("PEGS P1"), "peg") == "none"
+    expect ask("PEGS P1") == "OK stake=P1 design=60.000,44.000,102.000 peg=none setup=valid"
   })
 }
 

@@ -21,7 +21,14 @@ test "a fit that moves the station says how far, and leaves the pegs alone" with
     first_setup()
     send_all(["POINT P1 60 44 102", "STAKE P1", "PEG"])
     record = ask("PEGS P1")
-    expect says(set_up_too_low(), "moved=0.500 setup=valid")
+    wrong = set_up_too_low()
+    expect says(wrong, "station=50.000,40.000,102.500") and says(wrong, "moved=0.500 setup=valid")
+    expect ask("PEGS P1") == record
+
+    // They also outlast a sight that disputes the setup, a refused fit and the fit that mends it.
+    expect set_up(["A"]).starts_with("ERR misfit")
+    send_all(["FORGET E"])
+    expect says(set_up(["B", "C"]), "moved=0.500 setup=valid")
     expect ask("PEGS P1") == record
   })
 }

@@ -144,8 +144,24 @@ test "a shot's directions lead to a corner of the lot, where it can be pegged" w
       walk("SIM WALK 99 1")
       lock_at("102.9 89.1")
       shot = ask("MEASURE BOTH")
+      expect says(shot, "away=1.405 right=0.160")
       walk("SIM STEP {field(shot, "away")} {field(shot, "right")}")
-      expect says(ask("PEG"), "point=100.000,0.000,104.000")
+      peg = ask("PEG")
+      expect says(peg, "point=100.000,0.000,104.000")
+        and says(peg, "fill=0.000 pole=2.000 warn=none")
     }
+  })
+}
+
+test "a step may aim 10 cm past a corner and stop there, and a walk may not" with scenarios {
+  with_server(() => {
+    first_setup()
+    walk("SIM WALK 100 0")
+    for line in ["SIM STEP 0.12 0", "SIM WALK 100.01 0"] {
+      expect ask(line) == "ERR no_room setup=valid"
+    }
+
+    walk("SIM STEP 0.09 0")
+    expect field(ask("SIM TRUTH"), "assistant") == "100.000,0.000,104.000"
   })
 }

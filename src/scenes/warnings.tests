@@ -65,6 +65,7 @@ test "once a true sight disputes the setup, every shot, event and peg says so" w
     first_setup()
     _ = set_up_too_low()
     lock_at("281 91")
+    expect says(ask("MEASURE BOTH"), "point=10.000,70.000,101.900 warn=none")
     expect field(ask("SIGHT A"), "warn") == "mark_mismatch"
     expect says(ask("MEASURE BOTH"), "point=10.000,70.000,101.900 warn=setup_disputed setup=valid")
 
@@ -80,17 +81,87 @@ test "once a true sight disputes the setup, every shot, event and peg says so" w
   })
 }
 
+test "a wrong setup stays disputed until it's mended, though misfit blames the true sight"
+    with scenarios {
+  with_server(() => {
+    first_setup()
+    _ = set_up_too_low()
+    send_all(["TURN 281 91", "LOCK", "SIGHT A"])
+    expect says(ask("FIT"), "ERR misfit worst=A residual=0.375 setup=valid")
+    expect field(ask("MEASURE BOTH"), "warn") == "setup_disputed"
+
+    send_all([
+      "FORGET E", "TURN 25.75 88.87", "LOCK", "SIGHT B", "TURN 105 89.64", "LOCK", "SIGHT C",
+    ])
+    mended = ask("FIT")
+    expect says(mended, "station=50.000,40.000,103.000") and says(mended, "moved=0.500 setup=valid")
+    lock_at("281 91")
+    expect says(ask("MEASURE BOTH"), "point=10.000,70.000,102.400 warn=none")
+  })
+}
+
+test "a sight of the knocked mark disputes a good setup, until it's forgotten" with scenarios {
+  with_server(() => {
+    first_setup()
+    lock_at("64.5 89")
+    expect field(ask("SIGHT H"), "warn") == "mark_mismatch"
+    expect says(ask("MEASURE BOTH"), "point=92.070,39.950,103.740 warn=setup_disputed")
+    expect says(ask("FIT"), "ERR misfit worst=H residual=0.064 setup=valid")
+
+    send_all(["POINT P1 60 44 102"])
+    expect field(ask("STAKE P1"), "warn") == "none"
+    expect field(ask("MEASURE"), "warn") == "setup_disputed,on_mark"
+    expect track("watcher").all(event => field(event, "warn") == "setup_disputed,on_mark")
+
+    send_all(["FORGET H"])
+    expect field(ask("MEASURE"), "warn") == "on_mark"
+    fitted = ask("FIT")
+    expect fitted.starts_with("OK") and not fitted.contains("moved")
+  })
+}
+
 // ## on_mark
 
 test "directions and pegs that come from a mark's reflector say so" with scenarios {
   with_server(() => {
     first_setup()
     lock_at("281 91")
-    send_all(["POINT P1 62 47 102", "STAKE P1"])
-    expect says(ask("MEASURE BOTH"), "away=-55.400 right=12.800 fill=1.600 pole=2.000 warn=on_mark")
+    for (name, design, move) in [
+      ("P1", "62 47 102", "away=-55.400 right=12.800"),
+      ("P2", "60 44 102", "away=-55.600 right=9.200"),
+    ] {
+      send_all(["POINT {name} {design}", "STAKE {name}"])
+      expect says(
+        ask("MEASURE BOTH"),
+        "point=10.000,70.000,102.400 stake={name} {move} fill=1.600 pole=2.000 warn=on_mark",
+      )
+    }
+
+    expect field(ask("MEASURE"), "warn") == "on_mark"
     expect track("watcher").all(event => field(event, "warn") == "on_mark")
 
     send_all(["POINT A 10 70 100.9", "STAKE A"])
-    for line in ["PEG", "PEGS A"] { expect field(ask(line), "warn") == "on_mark" }
+    for line in ["PEG", "PEGS A"] { expect says(ask(line), "fill=0.500 pole=2.000 warn=on_mark") }
+  })
+}
+
+test "a mark's reflector isn't warned of where there are no directions" with scenarios {
+  with_server(() => {
+    first_setup()
+    send_all(["POINT P1 60 44 102", "STAKE P1", "TURN 281 91"])
+    for line in ["LOCK", "SIGHT A"] { expect field(ask(line), "warn") == "none" }
+    send_all(["STAKE"])
+    expect field(ask("MEASURE BOTH"), "warn") == "none"
+  })
+}
+
+test "the pole's reflector isn't taken for the mark that's 0.5 m below it" with scenarios {
+  with_server(() => {
+    first_setup()
+    send_all(["POINT P1 60 44 102", "STAKE P1"])
+    walk("SIM WALK 50 71")
+    lock_at("334.4 88.7")
+    shot = ask("MEASURE BOTH")
+    expect says(shot, "point=50.000,71.000,103.710 stake=P1") and field(shot, "warn") == "crowded"
   })
 }
