@@ -1,8 +1,8 @@
 // Aiming the telescope, and measuring with it.
 import server/scenarios
 import /src/main { with_server }
-import ./client { agree, ask, field, listen, number, track }
-import ./crew { find, set_up }
+import ./client { agree, ask, field, listen, number, send_all, track }
+import ./crew { find, first_setup, lock_at, set_up }
 
 // ## Aiming
 
@@ -26,6 +26,16 @@ test "searches go round the reflectors, and warn of the two that are close" with
     // A rough aim is enough to lock onto one again.
     _ = ask("TURN {number(found[0], "hz") + 0.3} {number(found[0], "v") - 0.3}")
     expect ask("LOCK") == found[0]
+  })
+}
+
+test "a search that finds nothing lets go, and stops at the end of its sweep" with scenarios {
+  with_server(() => {
+    first_setup()
+    lock_at("25.75 88.87")
+    expect ask("SEARCH -5") == "ERR no_target setup=valid"
+    expect ask("ANGLES") == "OK hz=20.7507 v=88.8726 target=unlocked warn=none setup=valid"
+    expect ask("MEASURE") == "ERR no_target setup=valid"
   })
 }
 
@@ -77,6 +87,13 @@ test "a bumped instrument gives no distance until it's leveled" with scenarios {
     expect ask("LEVEL").starts_with("OK")
     expect ask("TILT").starts_with("OK tilt=0 level=yes")
     expect number(ask("MEASURE"), "sd") > 1.5
+  })
+}
+
+test "a slighter bump doesn't lessen the lean" with scenarios {
+  with_server(() => {
+    send_all(["SIM BUMP 900", "SIM BUMP 100"])
+    expect ask("TILT") == "OK tilt=900 level=no setup=invalid"
   })
 }
 

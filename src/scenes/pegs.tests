@@ -51,6 +51,17 @@ test "a peg keeps its shot's warnings" with scenarios {
   })
 }
 
+test "DROP takes a peg away with its point, and doesn't say erased" with scenarios {
+  with_server(() => {
+    first_setup()
+    send_all(["POLE 0", "POINT Z 60 44 103.64", "STAKE Z"])
+    expect says(ask("PEG"), "fill=0.000 pole=0.000 warn=none")
+    expect says(ask("PEGS Z"), "peg=60.000,44.000,103.640")
+    expect ask("DROP Z") == "OK setup=valid"
+    expect ask("PEGS") == "OK pegged=none left=none setup=valid"
+  })
+}
+
 // ## Bumps
 
 test "a peg outlasts a bump" with scenarios {

@@ -133,6 +133,17 @@ test "a mistyped revision that erases a peg says where it was" with scenarios {
   })
 }
 
+test "a revision erases a peg even while none could be measured again" with scenarios {
+  with_server(() => {
+    first_setup()
+    lock_at("25.75 88.87")
+    send_all(["POINT Q 90 72 102", "STAKE Q", "PEG", "SIM BUMP 900"])
+    expect ask("PEG") == "ERR no_setup setup=invalid"
+    expect says(ask("REVISE Q 91 72 102"), "OK erased=90.000,72.000,102.020 setup=invalid")
+    expect ask("PEGS") == "OK pegged=none left=Q setup=invalid"
+  })
+}
+
 // ## Directions
 
 test "a revision doesn't make its point current" with scenarios {

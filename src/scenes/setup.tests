@@ -2,7 +2,7 @@
 import server/scenarios
 import /src/main { with_server }
 import ./client { agree, ask, events_after, field, race, says, send_all, track }
-import ./crew { find, first_setup, set_up, set_up_too_low }
+import ./crew { find, first_setup, lock_at, set_up, set_up_too_low }
 
 // ## Fits
 
@@ -13,6 +13,18 @@ test "a refused fit says why, and can be mended" with scenarios {
     expect set_up(["C", "H"]).starts_with("ERR misfit worst=H residual=0.0")
     expect ask("FORGET H") == "OK setup=unset"
     expect field(ask("FIT"), "marks") == "A,E,B,C"
+  })
+}
+
+test "a mark that's sighted again goes last, and one with no sight can be forgotten"
+    with scenarios {
+  with_server(() => {
+    first_setup()
+    expect ask("FORGET G") == "OK setup=valid"
+    lock_at("25.75 88.87")
+    send_all(["SIGHT B"])
+    fitted = ask("FIT")
+    expect field(fitted, "marks") == "C,A,B" and not fitted.contains("moved")
   })
 }
 

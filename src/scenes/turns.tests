@@ -2,7 +2,7 @@
 import server/scenarios { close, wait }
 import /src/main { with_server }
 import ./client { ask, field, listen, race, send_all, track }
-import ./crew { set_up, set_up_and_peg }
+import ./crew { first_setup, set_up, set_up_and_peg }
 
 // ## Taking turns
 
@@ -24,6 +24,19 @@ test "one caller operates at a time, until it lets go or hangs up" with scenario
     close("bo")
     wait(1s)
     expect ask("FLIP", "ann").starts_with("OK")
+  })
+}
+
+test "a refused request takes the turn, and a malformed one doesn't" with scenarios {
+  with_server(() => {
+    first_setup()
+    send_all(["RELEASE"])
+    expect ask("POLE 9", "bo") == "ERR bad_argument"
+    send_all(["FLIP", "RELEASE"])
+
+    expect ask("STAKE NOPE", "bo") == "ERR no_such_point setup=valid"
+    expect ask("FLIP") == "ERR busy setup=valid"
+    expect ask("POLE") == "OK pole=2.000 setup=valid"
   })
 }
 

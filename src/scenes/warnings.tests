@@ -165,3 +165,20 @@ test "the pole's reflector isn't taken for the mark that's 0.5 m below it" with 
     expect says(shot, "point=50.000,71.000,103.710 stake=P1") and field(shot, "warn") == "crowded"
   })
 }
+
+// ## Several at once
+
+test "warnings come in order, and a peg keeps one that later shots have lost" with scenarios {
+  with_server(() => {
+    first_setup()
+    lock_at("64.5 89")
+    send_all(["SIGHT H"])
+    lock_at("25.75 88.87")
+    send_all(["POINT Q 90 72 102", "STAKE Q"])
+    expect says(ask("PEG"), "fill=-0.020 pole=2.000 warn=crowded,setup_disputed,on_mark")
+
+    send_all(["FORGET H"])
+    expect field(ask("MEASURE BOTH"), "warn") == "crowded,on_mark"
+    expect field(ask("PEGS Q"), "warn") == "crowded,setup_disputed,on_mark"
+  })
+}
