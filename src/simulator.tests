@@ -1,6 +1,7 @@
 // Whole days in the field, played at random and checked against the simulation's own truth.
 import random
 import vectors { Vec3, vec2 }
+import ./fieldwork { finish_walk }
 import ./lot { Spot }
 import ./marks { Mark }
 import ./station { Faces, Measurement }
@@ -143,9 +144,9 @@ test "shots are disputed just while a wrong sight is kept under a setup" (
   }
 }
 
-fn Simulator.finish_walk(edit self) {
+fn Simulator.let_go_and_finish_walk(edit self) {
   _ = @ask(:turn(@station.telescope.pointing))  // The ticks are quicker with no lock.
-  while @station.world.assistant.is_walking() { @tick() }
+  finish_walk(edit @station)
 }
 
 // Stakes a point at `spot`, and follows the directions. Returns none if it can't be staked, or if
@@ -167,7 +168,7 @@ fn Simulator.follow_directions(edit self, spot: Spot) -> F64? {
   step = @ask(:sim(:step(directions.away.round_to(3), directions.right.round_to(3))))
   if step.answer is :refused(:no_room) { return none }
 
-  @finish_walk()
+  @let_go_and_finish_walk()
   (@station.world.position_of(:assistant).xy() - spot).length()
 }
 
@@ -181,7 +182,7 @@ fn check_steering(seed: Int, reach: F64) {
     if not simulator.set_up(edit rng) {
       // There may be no fit from anywhere near here.
       _ = simulator.ask(:sim(:walk([any_spot(edit rng)])))
-      simulator.finish_walk()
+      simulator.let_go_and_finish_walk()
       continue
     }
 
@@ -206,7 +207,7 @@ test "after any fit, directions lead to any point on the boundary, with no refus
   start = spot + angles.rotate(vec2(13.0 * rng.float(), 0.0), 7.0 * rng.float())
   on_lot = start.max(vec2(0.0, 0.0)).min(vec2(100.0, 80.0))
   while simulator.ask(:sim(:walk([any_spot(edit rng), on_lot]))).answer is not :done {}
-  simulator.finish_walk()
+  simulator.let_go_and_finish_walk()
 
   _ = simulator.ask(:point("P", Vec3.of(spot, 100.0)))
   loop {

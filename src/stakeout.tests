@@ -1,5 +1,5 @@
 import vectors { vec2, vec3 }
-import ./world { Reflector }
+import ./fieldwork { find, finish_walk, sight_all }
 
 const somewhere: Point = vec3(62.0, 47.0, 102.0)
 
@@ -23,21 +23,10 @@ test "a full drawing refuses a name that's taken first, and has room again after
   expect stakeout.add("P501", somewhere) succeeds
 }
 
-// Locks onto a reflector, by an aim that only a test could know.
-fn find(edit station: Station, reflector: Reflector) {
-  echo = station.world.echo(reflector) else panic("{reflector} is hidden")
-  station.turn_to(echo.face_one)
-  station.lock_nearest()
-}
-
 // A station at 50,40,103 that has a valid setup, and is locked onto mark D.
 fn set_up(seed: Int = 1) -> Station {
   var station = Station(seed)
-  for mark in [Mark.a, :c, :d] {
-    find(edit station, :mark(mark))
-    _ = station.sight(mark)
-  }
-
+  _ = sight_all(edit station, [:a, :c, :d])
   _ = station.fit()
   station
 }
@@ -201,7 +190,7 @@ test "a new peg replaces the last, with its warnings, and goes when its point do
 
   // The assistant goes behind a tree, and comes back.
   station.send_assistant([vec2(66.0, 52.0), vec2(64.0, 56.0), vec2(58.0, 58.0), vec2(60.0, 44.0)])
-  while station.world.assistant.is_walking() { station.tick() }
+  finish_walk(edit station)
   _ = stakeout.peg(edit station)
   expect stakeout.point("P").peg is some(first) and first.warnings == [:relocked]
 

@@ -1,17 +1,11 @@
 import vectors { Vec3, vec2, vec3 }
+import ./fieldwork { find, finish_walk, sight_all }
 import ./site_plan
-import ./world { Reflector, Tripod }
-
-// Locks onto a reflector, by an aim that only a test could know.
-fn Station.find(edit self, reflector: Reflector) {
-  echo = @world.echo(reflector) else panic("{reflector} is hidden")
-  @turn_to(echo.face_one)
-  @lock_nearest()
-}
+import ./world { Tripod }
 
 test "one face is off by the alignment errors, and both only by noise" (seed: u32) {
   var station = Station(seed)
-  station.find(:mark(:e))
+  find(edit station, :mark(:e))
 
   // E is due north.
   truth = angles.from_radians(-station.world.tripod.heading)
@@ -25,7 +19,7 @@ test "one face is off by the alignment errors, and both only by noise" (seed: u3
 
 test "noise fills its limits, and a mean of two faces has none of its own" {
   var station = Station(1)
-  station.find(:mark(:e))
+  find(edit station, :mark(:e))
   echo = station.world.echo(:mark(:e)) else panic("E is in sight")
   shots = List.filled_by(500, _ => station.measure(:current))
   steps = Set.of([-3, -2, -1, 0, 1, 2, 3])
@@ -42,7 +36,7 @@ test "noise fills its limits, and a mean of two faces has none of its own" {
 
 test "a lean within the compensator's range doesn't show, and one beyond it does" {
   var station = Station(1)
-  station.find(:mark(:e))
+  find(edit station, :mark(:e))
   station.bump(180)
   compensated = station.aim()
   expect station.measure(:both) succeeds
@@ -61,7 +55,7 @@ test "a lean within the compensator's range doesn't show, and one beyond it does
 
 test "a lock survives a bump, with both warnings, and doesn't survive a move" {
   var station = Station(1)
-  station.find(:mark(:b))
+  find(edit station, :mark(:b))
   station.bump(600)
   expect station.aim().lock is :locked and station.aim().warnings == [:crowded, :out_of_level]
 
@@ -69,31 +63,24 @@ test "a lock survives a bump, with both warnings, and doesn't survive a move" {
   expect station.aim().lock is :unlocked and station.aim().warnings == [:out_of_level]
 }
 
-fn Station.sight_all(edit self, marks: [Mark]) -> List<Warning> {
-  marks.flat_map(mark => {
-    @find(:mark(mark))
-    @sight(mark).warnings
-  })
-}
-
 test "a sight of the sign in place of mark B is warned of, and spoils the fit" {
   var station = Station(1)
-  expect station.sight_all([:a, :c]) == []
-  station.find(:sign)
+  expect sight_all(edit station, [:a, :c]) == []
+  find(edit station, :sign)
   expect station.sight(:b).warnings == [:crowded, :mark_mismatch]
   expect station.fit() fails :misfit(_, _)
 
   // A new sight of a mark replaces the old one.
-  expect station.sight_all([:b]) == [:crowded]
+  expect sight_all(edit station, [:b]) == [:crowded]
   expect station.fit() succeeds
 }
 
 test "with a valid setup, even a lone sight is checked, and a refused fit changes nothing" {
   var station = Station(1)
-  _ = station.sight_all([:a, :c, :d])
+  _ = sight_all(edit station, [:a, :c, :d])
   pose = station.fit().pose
   station.forget_all()
-  expect station.sight_all([:h]) == [:mark_mismatch]
+  expect sight_all(edit station, [:h]) == [:mark_mismatch]
   expect station.sights.map(sight => sight.mark) == [:h]
   expect station.fit() fails :too_few_marks
   expect station.setup == :valid(pose)
@@ -106,23 +93,23 @@ test "a sight is warned of once it's 2 cm from where the setup puts its mark" {
 
   // Noise moves a sight by less than 1.5 mm.
   station.setup = :valid(Pose { position: position + direction.scale(0.0185), heading })
-  expect station.sight_all([:e]) == []
+  expect sight_all(edit station, [:e]) == []
   station.setup = :valid(Pose { position: position + direction.scale(0.0215), heading })
-  expect station.sight_all([:e]) == [:mark_mismatch]
+  expect sight_all(edit station, [:e]) == [:mark_mismatch]
 }
 
 test "shots are disputed once any kept sight is 2 cm from where the setup puts its mark" {
   var station = Station(each(0..3))
   direction = each(vec3(1.0, 0.0, 0.0), vec3(0.0, -1.0, 0.0), vec3(0.0, 0.0, 1.0))
   Tripod { position, heading, .. } = copy station.world.tripod
-  _ = station.sight_all([:b])
+  _ = sight_all(edit station, [:b])
 
   station.setup = :valid(Pose { position: position + direction.scale(0.0185), heading })
   expect station.measure(:both).warnings == [:crowded]
   station.setup = :valid(Pose { position: position + direction.scale(0.0215), heading })
   expect station.measure(each(Faces.all)).warnings == [:crowded, :setup_disputed]
   expect station.aim().warnings == [:crowded]
-  expect station.sight_all([:e]) == [:mark_mismatch]
+  expect sight_all(edit station, [:e]) == [:mark_mismatch]
 
   station.forget_all()
   expect station.measure(:both).warnings == []
@@ -130,7 +117,7 @@ test "shots are disputed once any kept sight is 2 cm from where the setup puts i
 
 test "a fit tells of a shift of over 2 cm in space, from a valid setup only" {
   var station = Station(1)
-  _ = station.sight_all([:a, :c, :d])
+  _ = sight_all(edit station, [:a, :c, :d])
   first = station.fit()
   expect first.moved is none
 
@@ -143,7 +130,7 @@ test "a fit tells of a shift of over 2 cm in space, from a valid setup only" {
 
   station.place(vec2(52.0, 40.0))
   station.level()
-  _ = station.sight_all([:a, :c, :d])
+  _ = sight_all(edit station, [:a, :c, :d])
   expect station.fit().moved is none
 }
 
@@ -154,9 +141,9 @@ test "with no setup, a sight is warned of once it's 2 cm at odds with any other"
   // The instrument is nearly on the line from A to C, so the error in A's distance all shows.
   for (error, is_warned) in [(0.0175, false), (0.0225, true)] {
     station.forget_all()
-    expect station.sight_all([:d, :a, :f]) == []
+    expect sight_all(edit station, [:d, :a, :f]) == []
     station.sights[1].distance += farther * error
-    expect station.sight_all([:c]).has(:mark_mismatch) == is_warned
+    expect sight_all(edit station, [:c]).has(:mark_mismatch) == is_warned
   }
 }
 
@@ -174,7 +161,7 @@ test "two sights may be 2 cm at odds in any mix of length and height" (seed: u32
     offset = first.published() + direction.scale(shift) - position
     reading = Reading.toward(offset).plus(-angles.from_radians(heading), 0)
     station.sights = [Sight { mark: first, reading, distance: offset.length() }]
-    expect station.sight_all([second]).has(:mark_mismatch) == is_warned
+    expect sight_all(edit station, [second]).has(:mark_mismatch) == is_warned
   }
 }
 
@@ -184,8 +171,8 @@ test "after one right sight, any other reflector that's taken for a mark is warn
   for echo in station.world.echoes() {
     for mark in Mark.all.filter(mark => mark != first) {
       station.forget_all()
-      _ = station.sight_all([first])
-      station.find(echo.source)
+      _ = sight_all(edit station, [first])
+      find(edit station, echo.source)
       is_right = echo.source == :mark(mark) and mark is not :h
       expect station.sight(mark).warnings.has(:mark_mismatch) == not is_right
     }
@@ -197,7 +184,7 @@ test "no fit that includes the damaged mark is accepted" {
   sound = [Mark.a, :b, :c, :d, :e, :f]
   for chosen in 0..1 << sound.size {
     station.forget_all()
-    _ = station.sight_all(sound.filter(mark => ((chosen >> Int(mark)) & 1) == 1) + [Mark.h])
+    _ = sight_all(edit station, sound.filter(mark => ((chosen >> Int(mark)) & 1) == 1) + [Mark.h])
     expect station.fit() fails _
   }
 }
@@ -210,9 +197,9 @@ test "nor is one that has mark G too, from where that can be seen" {
   expect sound.size >= 5
   for chosen in 0..1 << sound.size {
     station.forget_all()
-    _ = station.sight_all([Mark.g, :h])
+    _ = sight_all(edit station, [Mark.g, :h])
     for at, mark in sound {
-      if ((chosen >> at) & 1) == 1 { _ = station.sight_all([mark]) }
+      if ((chosen >> at) & 1) == 1 { _ = sight_all(edit station, [mark]) }
     }
 
     expect station.fit() fails _
@@ -234,7 +221,7 @@ fn Station.watch(edit self, route: [Spot]) -> List<Text> {
 
 test "the telescope coasts past a tree in either face, and says that it has relocked" {
   var station = Station(each(0..3))
-  station.find(:assistant)
+  find(edit station, :assistant)
   if each(true, false) { station.flip() }
   expect station.watch([vec2(66.0, 52.0), vec2(64.0, 56.0)]) == ["[]"]
   expect station.watch([vec2(58.0, 58.0)]) == ["[]", "lost_sight", "[relocked]"]
@@ -252,7 +239,7 @@ test "no distance comes from behind any tree" {
   station.level()
   (west, east) = (vec2(tree.east - 2.5, tree.north - 2.0), vec2(tree.east + 2.5, tree.north - 2.0))
   _ = station.watch([west])
-  station.find(:assistant)
+  find(edit station, :assistant)
   expect station.watch([east]) == ["[]", "lost_sight", "[relocked]"]
 }
 
@@ -262,7 +249,7 @@ test "a bump that hides the target stops the distances before the tracker has no
   // From here, the line to E just clears the tree at 58,52.
   station.place(vec2(63.34, 41.0))
   station.level()
-  station.find(:mark(:e))
+  find(edit station, :mark(:e))
   for _ in 0..100 {
     if station.world.is_in_sight(:mark(:e)) { station.bump(0) }
   }
@@ -273,7 +260,7 @@ test "a bump that hides the target stops the distances before the tracker has no
 
 test "behind the tall fence, the vest steals the lock" {
   var station = Station(1)
-  station.find(:assistant)
+  find(edit station, :assistant)
   _ = station.watch([vec2(72.0, 18.0)])
   station.lock_nearest()
   expect station.watch([vec2(60.0, 18.0)]) == ["[]", "lost_sight", "[relocked]"]
@@ -285,7 +272,7 @@ test "a lock's warnings outlast all that doesn't choose a new target" {
 
   // The assistant stands in front of mark E, and then goes behind a tree.
   _ = station.watch([vec2(50.0, 70.0)])
-  station.find(:assistant)
+  find(edit station, :assistant)
   _ = station.watch([vec2(38.0, 70.0), vec2(32.0, 70.0)])
   expect station.aim().warnings == [:crowded, :relocked]
 
@@ -298,7 +285,7 @@ test "a lock's warnings outlast all that doesn't choose a new target" {
 
 test "a target that stays hidden is given up" {
   var station = Station(1)
-  station.find(:assistant)
+  find(edit station, :assistant)
   _ = station.watch([vec2(36.0, 30.0), vec2(32.0, 18.0)])
   station.lock_nearest()
   expect station.watch([vec2(50.0, 18.0)]) == ["[]", "lost_sight", "no_target"]
@@ -306,7 +293,7 @@ test "a target that stays hidden is given up" {
 
 test "the assistant can walk right through the instrument" {
   var station = Station(1)
-  station.find(:assistant)
+  find(edit station, :assistant)
   expect station.watch([vec2(50.0, 40.0)]) == ["[]", "lost_sight"]
   expect station.aim().lock is :coasting
   expect station.world.echo(:assistant) is none
@@ -314,7 +301,7 @@ test "the assistant can walk right through the instrument" {
 
 // Lets the walk end, and returns how far that leaves the assistant from a spot.
 fn Station.ends_from(edit self, spot: Spot) -> F64 {
-  while @world.assistant.is_walking() { @tick() }
+  finish_walk(edit self)
   (@world.position_of(:assistant).xy() - spot).length()
 }
 
@@ -323,13 +310,14 @@ test "three wrong reflectors that agree pass a fit, and a fourth mark shows it" 
   var station = Station(1)
   for mark in [Mark.e, :b, :c] {
     station.send_assistant([mark.published().xy()])
-    expect station.ends_from(mark.published().xy()) == 0.0
-    station.find(:assistant)
+    finish_walk(edit station)
+    expect station.world.position_of(:assistant).xy() == mark.published().xy()
+    find(edit station, :assistant)
     expect station.sight(mark).warnings == [:crowded]
   }
 
   expect station.fit().pose.position.z.is_near(102.5, 0.005)
-  expect station.sight_all([:a]) == [:mark_mismatch]
+  expect sight_all(edit station, [:a]) == [:mark_mismatch]
   expect station.fit() fails :misfit(_, _)
 }
 
