@@ -53,6 +53,8 @@ fn Simulator.set_up_anywhere(edit self, edit rng: random.Rng) {
   }
 }
 
+// ## Accuracy
+
 test "any fit that's accepted puts every reflector where it is, in either face" (seed: u32) {
   var rng = random.new(seed), simulator = Simulator(seed)
   simulator.set_up_anywhere(edit rng)
@@ -65,21 +67,6 @@ test "any fit that's accepted puts every reflector where it is, in either face" 
         expect measurement.point is not none
         simulator.check_against_truth(measurement)
       }
-    }
-  }
-}
-
-test "from anywhere, directions say just when they're from a mark's reflector" (seed: u32) {
-  var rng = random.new(seed), simulator = Simulator(seed)
-  simulator.set_up_anywhere(edit rng)
-  _ = simulator.ask(:point("P", Vec3.of(vec2(-5.0, -5.0), 100.0)))
-  _ = simulator.ask(:stake("P"))
-  for _ in 0..13 {
-    _ = simulator.ask(:search(angles.full_turn))
-    if rng.chance(0.5) { _ = simulator.ask(:flip) }
-    for faces in Faces.all {
-      :measured(shot) = simulator.ask(:measure(faces)).answer else panic("it's in sight")
-      expect shot.warnings.has(:on_mark) == (simulator.target() is some(:mark(_)))
     }
   }
 }
@@ -100,6 +87,23 @@ test "the worst alignment errors keep to the limit over the lot's longest line" 
     point = measurement.point else panic("it's set up")
     error = (point - simulator.station.world.position_of(:assistant)).length()
     if faces is :current { expect 0.05 < error < 0.06 }
+  }
+}
+
+// ## Warnings
+
+test "from anywhere, directions say just when they're from a mark's reflector" (seed: u32) {
+  var rng = random.new(seed), simulator = Simulator(seed)
+  simulator.set_up_anywhere(edit rng)
+  _ = simulator.ask(:point("P", Vec3.of(vec2(-5.0, -5.0), 100.0)))
+  _ = simulator.ask(:stake("P"))
+  for _ in 0..13 {
+    _ = simulator.ask(:search(angles.full_turn))
+    if rng.chance(0.5) { _ = simulator.ask(:flip) }
+    for faces in Faces.all {
+      :measured(shot) = simulator.ask(:measure(faces)).answer else panic("it's in sight")
+      expect shot.warnings.has(:on_mark) == (simulator.target() is some(:mark(_)))
+    }
   }
 }
 
@@ -143,6 +147,8 @@ test "shots are disputed just while a wrong sight is kept under a setup" (
     }
   }
 }
+
+// ## Following directions
 
 fn Simulator.let_go_and_finish_walk(edit self) {
   _ = @ask(:turn(@station.telescope.pointing))  // The ticks are quicker with no lock.
@@ -233,6 +239,8 @@ test "directions lead to a revised point, even one that's too close to stake" (s
   expect simulator.ask(:revise("P", Vec3.of(spot, 100.0))).answer is :done
   expect simulator.follow_directions(spot) is some(miss) and miss <= 0.010
 }
+
+// ## A whole day
 
 type Step = set_up | bump(is_hard: Bool) | place | level | search | find_assistant | walk | flip
 type Steps = List<Step> where it.size <= 20

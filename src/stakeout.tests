@@ -3,6 +3,22 @@ import ./fieldwork { find, finish_walk, sight_all }
 
 const somewhere: Point = vec3(62.0, 47.0, 102.0)
 
+// A station at 50,40,103 that has a valid setup, and is locked onto mark D.
+fn set_up(seed: Int = 1) -> Station {
+  var station = Station(seed)
+  _ = sight_all(edit station, [:a, :c, :d])
+  _ = station.fit()
+  station
+}
+
+fn with_point(position: Point) -> Stakeout {
+  var stakeout = Stakeout()
+  stakeout.add("P", position)
+  stakeout
+}
+
+// ## The drawing
+
 test "points keep the order that they were added in, whichever is dropped" {
   var stakeout = Stakeout()
   for name in ["Z", "A", "M", "B"] { stakeout.add(name, somewhere) }
@@ -23,19 +39,7 @@ test "a full drawing refuses a name that's taken first, and has room again after
   expect stakeout.add("P501", somewhere) succeeds
 }
 
-// A station at 50,40,103 that has a valid setup, and is locked onto mark D.
-fn set_up(seed: Int = 1) -> Station {
-  var station = Station(seed)
-  _ = sight_all(edit station, [:a, :c, :d])
-  _ = station.fit()
-  station
-}
-
-fn with_point(position: Point) -> Stakeout {
-  var stakeout = Stakeout()
-  stakeout.add("P", position)
-  stakeout
-}
+// ## Choosing a point
 
 test "a free telescope turns to the top of the pole, and keeps its face" (seed: u32) {
   var station = set_up(seed)
@@ -100,6 +104,8 @@ test "dropping the current point leaves none current, and dropping another doesn
   expect stakeout.current is none
 }
 
+// ## Directions
+
 test "directions are as seen from the instrument, in either face and whatever its heading" {
   // E is due north, so east is to the right. In one face, a shot of it can be 18 mm out.
   var station = set_up(each(0..4)), stakeout = with_point(vec3(53.0, 69.0, 101.0))
@@ -137,6 +143,8 @@ test "a shot of a mark is only warned of if it has directions, and last of all" 
   station.bump(0)
   expect stakeout.measure(:both, edit station).warnings == [:crowded]
 }
+
+// ## Pegs
 
 test "a peg may be 10 mm off in any direction on the plan, and any height" (turn: u16, z: i8) {
   var station = set_up()
@@ -204,6 +212,8 @@ test "a new peg replaces the last, with its warnings, and goes when its point do
   stakeout.add("P", somewhere)
   expect stakeout.point("P").peg is none
 }
+
+// ## Revisions
 
 test "a revised point keeps its place in the order, and the current point stays as it was" {
   var station = set_up(), stakeout = Stakeout()

@@ -3,6 +3,8 @@ import ./fieldwork { find, finish_walk, sight_all }
 import ./site_plan
 import ./world { Tripod }
 
+// ## Measuring
+
 test "one face is off by the alignment errors, and both only by noise" (seed: u32) {
   var station = Station(seed)
   find(edit station, :mark(:e))
@@ -34,6 +36,17 @@ test "noise fills its limits, and a mean of two faces has none of its own" {
   expect 200 <= means.count(distance => distance > echo.distance) <= 300
 }
 
+test "the tallest reflector isn't too steep from close by, however the instrument leans" {
+  var station = Station(1)
+  for degrees in 0..360 {
+    station.place(vec2(72.0, 30.0) + angles.rotate(vec2(1.55, 0.0), F64(degrees).to_radians()))
+    station.bump(3600)
+    expect station.world.echo(:shed) is not none
+  }
+}
+
+// ## Bumps
+
 test "a lean within the compensator's range doesn't show, and one beyond it does" {
   var station = Station(1)
   find(edit station, :mark(:e))
@@ -62,6 +75,103 @@ test "a lock survives a bump, with both warnings, and doesn't survive a move" {
   station.place(vec2(50.0, 41.0))
   expect station.aim().lock is :unlocked and station.aim().warnings == [:out_of_level]
 }
+
+test "a bump that hides the target stops the distances before the tracker has noticed" {
+  var station = Station(1)
+
+  // From here, the line to E just clears the tree at 58,52.
+  station.place(vec2(63.34, 41.0))
+  station.level()
+  find(edit station, :mark(:e))
+  for _ in 0..100 {
+    if station.world.is_in_sight(:mark(:e)) { station.bump(0) }
+  }
+
+  expect station.aim().lock is :locked
+  expect station.measure(each(Faces.all)) fails :lost_sight
+}
+
+// ## Following a walk
+
+// Follows the assistant along a route, and returns each change in what a measurement says.
+fn Station.watch(edit self, route: [Spot]) -> List<Text> {
+  @send_assistant(route)
+  var said = List<Text>()
+  while @world.assistant.is_walking() {
+    @tick()
+    said.push("{@measure(:current).warnings}" catch refusal { refusal.name })
+  }
+
+  said.dedup()
+  said
+}
+
+test "the telescope coasts past a tree in either face, and says that it has relocked" {
+  var station = Station(each(0..3))
+  find(edit station, :assistant)
+  if each(true, false) { station.flip() }
+  expect station.watch([vec2(66.0, 52.0), vec2(64.0, 56.0)]) == ["[]"]
+  expect station.watch([vec2(58.0, 58.0)]) == ["[]", "lost_sight", "[relocked]"]
+  expect station.telescope.lock?.target == :assistant
+
+  // The warning lasts until the caller locks on again.
+  station.lock_nearest()
+  expect station.measure(:both).warnings == []
+}
+
+test "no distance comes from behind any tree" {
+  tree = each(site_plan.trees)
+  var station = Station(1)
+  station.place(vec2(tree.east, tree.north + 9.0))
+  station.level()
+  (west, east) = (vec2(tree.east - 2.5, tree.north - 2.0), vec2(tree.east + 2.5, tree.north - 2.0))
+  _ = station.watch([west])
+  find(edit station, :assistant)
+  expect station.watch([east]) == ["[]", "lost_sight", "[relocked]"]
+}
+
+test "behind the tall fence, the vest steals the lock" {
+  var station = Station(1)
+  find(edit station, :assistant)
+  _ = station.watch([vec2(72.0, 18.0)])
+  station.lock_nearest()
+  expect station.watch([vec2(60.0, 18.0)]) == ["[]", "lost_sight", "[relocked]"]
+  expect station.telescope.lock?.target == :vest
+}
+
+test "a lock's warnings outlast all that doesn't choose a new target" {
+  var station = Station(1)
+
+  // The assistant stands in front of mark E, and then goes behind a tree.
+  _ = station.watch([vec2(50.0, 70.0)])
+  find(edit station, :assistant)
+  _ = station.watch([vec2(38.0, 70.0), vec2(32.0, 70.0)])
+  expect station.aim().warnings == [:crowded, :relocked]
+
+  for _ in 0..2 {
+    each(station.flip(), station.level(), station.bump(0), station.tick(), station.forget_all())
+    expect station.aim().warnings == [:crowded, :relocked]
+    expect station.measure(each(Faces.all)).warnings == [:crowded, :relocked]
+  }
+}
+
+test "a target that stays hidden is given up" {
+  var station = Station(1)
+  find(edit station, :assistant)
+  _ = station.watch([vec2(36.0, 30.0), vec2(32.0, 18.0)])
+  station.lock_nearest()
+  expect station.watch([vec2(50.0, 18.0)]) == ["[]", "lost_sight", "no_target"]
+}
+
+test "the assistant can walk right through the instrument" {
+  var station = Station(1)
+  find(edit station, :assistant)
+  expect station.watch([vec2(50.0, 40.0)]) == ["[]", "lost_sight"]
+  expect station.aim().lock is :coasting
+  expect station.world.echo(:assistant) is none
+}
+
+// ## Sights that disagree
 
 test "a sight of the sign in place of mark B is warned of, and spoils the fit" {
   var station = Station(1)
@@ -96,42 +206,6 @@ test "a sight is warned of once it's 2 cm from where the setup puts its mark" {
   expect sight_all(edit station, [:e]) == []
   station.setup = :valid(Pose { position: position + direction.scale(0.0215), heading })
   expect sight_all(edit station, [:e]) == [:mark_mismatch]
-}
-
-test "shots are disputed once any kept sight is 2 cm from where the setup puts its mark" {
-  var station = Station(each(0..3))
-  direction = each(vec3(1.0, 0.0, 0.0), vec3(0.0, -1.0, 0.0), vec3(0.0, 0.0, 1.0))
-  Tripod { position, heading, .. } = copy station.world.tripod
-  _ = sight_all(edit station, [:b])
-
-  station.setup = :valid(Pose { position: position + direction.scale(0.0185), heading })
-  expect station.measure(:both).warnings == [:crowded]
-  station.setup = :valid(Pose { position: position + direction.scale(0.0215), heading })
-  expect station.measure(each(Faces.all)).warnings == [:crowded, :setup_disputed]
-  expect station.aim().warnings == [:crowded]
-  expect sight_all(edit station, [:e]) == [:mark_mismatch]
-
-  station.forget_all()
-  expect station.measure(:both).warnings == []
-}
-
-test "a fit tells of a shift of over 2 cm in space, from a valid setup only" {
-  var station = Station(1)
-  _ = sight_all(edit station, [:a, :c, :d])
-  first = station.fit()
-  expect first.moved is none
-
-  direction = each(vec3(1.0, 0.0, 0.0), vec3(0.0, 0.0, -1.0), vec3(0.48, -0.64, 0.6))
-  for (shift, moved) in [(0.0199, none), (0.0201, some(0.0201))] {
-    station.setup =
-      :valid(Pose { ..first.pose, position: first.pose.position + direction.scale(shift) })
-    expect station.fit().moved?.round_to(6) == moved
-  }
-
-  station.place(vec2(52.0, 40.0))
-  station.level()
-  _ = sight_all(edit station, [:a, :c, :d])
-  expect station.fit().moved is none
 }
 
 test "with no setup, a sight is warned of once it's 2 cm at odds with any other" {
@@ -179,6 +253,44 @@ test "after one right sight, any other reflector that's taken for a mark is warn
   }
 }
 
+test "shots are disputed once any kept sight is 2 cm from where the setup puts its mark" {
+  var station = Station(each(0..3))
+  direction = each(vec3(1.0, 0.0, 0.0), vec3(0.0, -1.0, 0.0), vec3(0.0, 0.0, 1.0))
+  Tripod { position, heading, .. } = copy station.world.tripod
+  _ = sight_all(edit station, [:b])
+
+  station.setup = :valid(Pose { position: position + direction.scale(0.0185), heading })
+  expect station.measure(:both).warnings == [:crowded]
+  station.setup = :valid(Pose { position: position + direction.scale(0.0215), heading })
+  expect station.measure(each(Faces.all)).warnings == [:crowded, :setup_disputed]
+  expect station.aim().warnings == [:crowded]
+  expect sight_all(edit station, [:e]) == [:mark_mismatch]
+
+  station.forget_all()
+  expect station.measure(:both).warnings == []
+}
+
+// ## Fits
+
+test "a fit tells of a shift of over 2 cm in space, from a valid setup only" {
+  var station = Station(1)
+  _ = sight_all(edit station, [:a, :c, :d])
+  first = station.fit()
+  expect first.moved is none
+
+  direction = each(vec3(1.0, 0.0, 0.0), vec3(0.0, 0.0, -1.0), vec3(0.48, -0.64, 0.6))
+  for (shift, moved) in [(0.0199, none), (0.0201, some(0.0201))] {
+    station.setup =
+      :valid(Pose { ..first.pose, position: first.pose.position + direction.scale(shift) })
+    expect station.fit().moved?.round_to(6) == moved
+  }
+
+  station.place(vec2(52.0, 40.0))
+  station.level()
+  _ = sight_all(edit station, [:a, :c, :d])
+  expect station.fit().moved is none
+}
+
 test "no fit that includes the damaged mark is accepted" {
   var station = Station(each(0..3))
   sound = [Mark.a, :b, :c, :d, :e, :f]
@@ -189,7 +301,7 @@ test "no fit that includes the damaged mark is accepted" {
   }
 }
 
-test "nor is one that has mark G too, from where that can be seen" {
+test "no fit with the damaged mark is accepted from where mark G can be seen either" {
   var station = Station(each(0..3))
   station.place(vec2(80.0, 20.0))
   station.level()
@@ -206,105 +318,6 @@ test "nor is one that has mark G too, from where that can be seen" {
   }
 }
 
-// Follows the assistant along a route, and returns each change in what a measurement says.
-fn Station.watch(edit self, route: [Spot]) -> List<Text> {
-  @send_assistant(route)
-  var said = List<Text>()
-  while @world.assistant.is_walking() {
-    @tick()
-    said.push("{@measure(:current).warnings}" catch refusal { refusal.name })
-  }
-
-  said.dedup()
-  said
-}
-
-test "the telescope coasts past a tree in either face, and says that it has relocked" {
-  var station = Station(each(0..3))
-  find(edit station, :assistant)
-  if each(true, false) { station.flip() }
-  expect station.watch([vec2(66.0, 52.0), vec2(64.0, 56.0)]) == ["[]"]
-  expect station.watch([vec2(58.0, 58.0)]) == ["[]", "lost_sight", "[relocked]"]
-  expect station.telescope.lock?.target == :assistant
-
-  // The warning lasts until the caller locks on again.
-  station.lock_nearest()
-  expect station.measure(:both).warnings == []
-}
-
-test "no distance comes from behind any tree" {
-  tree = each(site_plan.trees)
-  var station = Station(1)
-  station.place(vec2(tree.east, tree.north + 9.0))
-  station.level()
-  (west, east) = (vec2(tree.east - 2.5, tree.north - 2.0), vec2(tree.east + 2.5, tree.north - 2.0))
-  _ = station.watch([west])
-  find(edit station, :assistant)
-  expect station.watch([east]) == ["[]", "lost_sight", "[relocked]"]
-}
-
-test "a bump that hides the target stops the distances before the tracker has noticed" {
-  var station = Station(1)
-
-  // From here, the line to E just clears the tree at 58,52.
-  station.place(vec2(63.34, 41.0))
-  station.level()
-  find(edit station, :mark(:e))
-  for _ in 0..100 {
-    if station.world.is_in_sight(:mark(:e)) { station.bump(0) }
-  }
-
-  expect station.aim().lock is :locked
-  expect station.measure(each(Faces.all)) fails :lost_sight
-}
-
-test "behind the tall fence, the vest steals the lock" {
-  var station = Station(1)
-  find(edit station, :assistant)
-  _ = station.watch([vec2(72.0, 18.0)])
-  station.lock_nearest()
-  expect station.watch([vec2(60.0, 18.0)]) == ["[]", "lost_sight", "[relocked]"]
-  expect station.telescope.lock?.target == :vest
-}
-
-test "a lock's warnings outlast all that doesn't choose a new target" {
-  var station = Station(1)
-
-  // The assistant stands in front of mark E, and then goes behind a tree.
-  _ = station.watch([vec2(50.0, 70.0)])
-  find(edit station, :assistant)
-  _ = station.watch([vec2(38.0, 70.0), vec2(32.0, 70.0)])
-  expect station.aim().warnings == [:crowded, :relocked]
-
-  for _ in 0..2 {
-    each(station.flip(), station.level(), station.bump(0), station.tick(), station.forget_all())
-    expect station.aim().warnings == [:crowded, :relocked]
-    expect station.measure(each(Faces.all)).warnings == [:crowded, :relocked]
-  }
-}
-
-test "a target that stays hidden is given up" {
-  var station = Station(1)
-  find(edit station, :assistant)
-  _ = station.watch([vec2(36.0, 30.0), vec2(32.0, 18.0)])
-  station.lock_nearest()
-  expect station.watch([vec2(50.0, 18.0)]) == ["[]", "lost_sight", "no_target"]
-}
-
-test "the assistant can walk right through the instrument" {
-  var station = Station(1)
-  find(edit station, :assistant)
-  expect station.watch([vec2(50.0, 40.0)]) == ["[]", "lost_sight"]
-  expect station.aim().lock is :coasting
-  expect station.world.echo(:assistant) is none
-}
-
-// Lets the walk end, and returns how far that leaves the assistant from a spot.
-fn Station.ends_from(edit self, spot: Spot) -> F64 {
-  finish_walk(edit self)
-  (@world.position_of(:assistant).xy() - spot).length()
-}
-
 test "three wrong reflectors that agree pass a fit, and a fourth mark shows it" {
   // The assistant stands on each mark, with the prism 0.5 m above the mark's own.
   var station = Station(1)
@@ -319,6 +332,14 @@ test "three wrong reflectors that agree pass a fit, and a fourth mark shows it" 
   expect station.fit().pose.position.z.is_near(102.5, 0.005)
   expect sight_all(edit station, [:a]) == [:mark_mismatch]
   expect station.fit() fails :misfit(_, _)
+}
+
+// ## The trainer's steps
+
+// Lets the walk end, and returns how far that leaves the assistant from a spot.
+fn Station.ends_from(edit self, spot: Spot) -> F64 {
+  finish_walk(edit self)
+  (@world.position_of(:assistant).xy() - spot).length()
 }
 
 test "a step is as seen from where the instrument really is, and replaces a walk" {
@@ -383,13 +404,4 @@ test "a step can't start within 1.5 m of the instrument, though it can end there
   station.place(vec2(60.0, 42.5))
   station.step_assistant(-1.5, 0.0)
   expect station.ends_from(vec2(60.0, 42.5)) < 1e-9
-}
-
-test "the tallest reflector isn't too steep from close by, however the instrument leans" {
-  var station = Station(1)
-  for degrees in 0..360 {
-    station.place(vec2(72.0, 30.0) + angles.rotate(vec2(1.55, 0.0), F64(degrees).to_radians()))
-    station.bump(3600)
-    expect station.world.echo(:shed) is not none
-  }
 }
