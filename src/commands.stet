@@ -1,8 +1,9 @@
 // Carries out requests. Nothing here waits.
-import ./replies { Answer, Reply, Truth }
+import ./replies { Answer, Reply }
 import ./requests { Intervention, Request }
 import ./stakeout { Stakeout }
 import ./station { Refusal, Station }
+import ./trainer
 
 pub fn run(edit station: Station, edit stakeout: Stakeout, request: Request) -> Reply {
   answer = carry_out(edit station, edit stakeout, request) catch refusal { Answer.refused(refusal) }
@@ -87,14 +88,9 @@ fn intervene(edit station: Station, intervention: Intervention) -> Answer fails 
     :bump(tilt) => station.bump(tilt)
     :place(spot) => station.place(spot)
     :walk(route) => station.send_assistant(route)
-    :step(away, right) => station.step_assistant(away, right)
-    :truth => return :truth(truth_of(station))
+    :step(away, right) => trainer.step_assistant(edit station, away, right)
+    :truth => return :truth(trainer.truth_of(station))
   }
 
   :done
-}
-
-fn truth_of(station: Station) -> Truth {
-  target = station.telescope.lock.map(lock => (lock.target, station.world.position_of(lock.target)))
-  Truth { tripod: station.world.tripod, assistant: station.world.position_of(:assistant), target }
 }

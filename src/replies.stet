@@ -4,10 +4,8 @@ import ./marks { Mark, Point }
 import ./resection { BadFit, Fit }
 import ./stakeout { DesignPoint, Directions, Name, PoleLength }
 import ./station { Aim, Measurement, Refusal, Setup, Warning }
-import ./world { Reflector, Tilt, Tripod }
-
-// What's really so, for a trainer to check the field software against.
-pub data Truth { tripod: Tripod, assistant: Point, target: (Reflector, Point)? }
+import ./trainer { Truth }
+import ./world { Tilt }
 
 pub type Answer =
   | refused(Refusal)

@@ -15,9 +15,6 @@ const distance_noise = 0.001
 const mark_tolerance = 0.02   // A sight that's further than this from its mark gets a warning.
 const shift_tolerance = 0.02  // A fit that moves the station further than this says so.
 
-// Noise can put directions to the boundary just over it, so a step may aim this far off the lot.
-const max_overstep = 0.10
-
 // Why a command wasn't carried out.
 pub type Refusal =
   | no_target
@@ -89,21 +86,6 @@ pub fn Station.new(seed: Int) -> Station {
 
 pub fn Station.send_assistant(edit self, route: [Spot]) {
   if not @world.assistant.walk(route) { fail Refusal.no_room }
-}
-
-// Sends the assistant along and across the line from where the instrument really is.
-pub fn Station.step_assistant(edit self, away: F64, right: F64) {
-  start = @world.position_of(:assistant).xy()
-  line = start - @world.tripod.position.xy()
-  if line.length() < world.min_range { fail Refusal.no_room }
-
-  outward = line.scale(1.0 / line.length())
-  goal = start + outward.scale(away) - outward.perpendicular().scale(right)
-  end = lot.nearest_inside(goal)
-
-  // This is rounded to nanometers, or a float's last digit could refuse exactly 10 cm.
-  if not ((goal - end).length().round_to(9) <= max_overstep) { fail Refusal.no_room }
-  @send_assistant([end])
 }
 
 pub fn Station.tick(edit self) {
