@@ -1,17 +1,23 @@
 // Carries out requests. Nothing here waits.
 import ./replies { Answer, Reply }
 import ./requests { Intervention, Request }
-import ./stakeout { Stakeout }
-import ./station { Refusal, Station }
+import ./stakeout { Stakeout, StakeoutRefusal }
+import ./station { Station, StationRefusal }
 import ./trainer
 
 pub fn run(edit station: Station, edit stakeout: Stakeout, request: Request) -> Reply {
-  answer = carry_out(edit station, edit stakeout, request) catch refusal { Answer.refused(refusal) }
+  answer = carry_out(edit station, edit stakeout, request) catch refusal {
+    match refusal {
+      StationRefusal(reason) => Answer.refused(:station(reason))
+      StakeoutRefusal(reason) => Answer.refused(:stakeout(reason))
+    }
+  }
+
   Reply { answer, setup: station.setup }
 }
 
 fn carry_out(edit station: Station, edit stakeout: Stakeout, request: Request) -> Answer
-    fails Refusal {
+    fails StationRefusal | StakeoutRefusal {
   match request {
     :marks => :marks
     :angles => :aim(station.aim())
@@ -83,7 +89,7 @@ fn carry_out(edit station: Station, edit stakeout: Stakeout, request: Request) -
   }
 }
 
-fn intervene(edit station: Station, intervention: Intervention) -> Answer fails Refusal {
+fn intervene(edit station: Station, intervention: Intervention) -> Answer fails StationRefusal {
   match intervention {
     :bump(tilt) => station.bump(tilt)
     :place(spot) => station.place(spot)

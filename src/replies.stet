@@ -2,10 +2,19 @@
 import ./angles { Angle, Reading, degree }
 import ./marks { Mark, Point }
 import ./resection { BadFit, Fit }
-import ./stakeout { DesignPoint, Directions, Name, PoleLength }
-import ./station { Aim, Measurement, Refusal, Setup, Warning }
+import ./stakeout { DesignPoint, Directions, Name, PoleLength, StakeoutRefusal }
+import ./station { Aim, Measurement, Setup, StationRefusal, Warning }
 import ./trainer { Truth }
 import ./world { Tilt }
+
+pub type Refusal = station(StationRefusal) | stakeout(StakeoutRefusal)
+
+spec fn Refusal.reason(self) -> Str {
+  match self {
+    :station(reason) => reason.name
+    :stakeout(reason) => reason.name
+  }
+}
 
 pub type Answer =
   | refused(Refusal)
@@ -30,7 +39,7 @@ pub fn Reply.line(self) -> Text {
 
   // A refusal gives its reason and the setup, so no distance can come with it.
   claim if @answer is :refused(refusal) {
-    ["unset", "valid", "invalid"].any(setup => result == "ERR {refusal.name} setup={setup}")
+    ["unset", "valid", "invalid"].any(setup => result == "ERR {refusal.reason()} setup={setup}")
   }
 
   // Every warning is sent.
@@ -53,7 +62,8 @@ pub fn Reply.line(self) -> Text {
 
 fn Answer.words(self) -> Text {
   match self {
-    :refused(refusal) => "ERR {refusal.name}"
+    :refused(:station(reason)) => "ERR {reason.name}"
+    :refused(:stakeout(reason)) => "ERR {reason.name}"
     :busy => "ERR busy"
     :marks => "OK {Mark.all.map(mark => "{mark.label()}={triple(mark.published())}").join(" ")}"
     :aim(aim) => "OK {circles(aim.reading)} target={aim.lock.name} {warning_field(aim.warnings)}"

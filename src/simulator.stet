@@ -240,7 +240,7 @@ pub fn Simulator.run(edit self, caller: CallerId, request: Request) -> Reply {
           identical(now.peg, was.peg) and result.answer is :done
         }
     } else {
-      result.answer is :refused(:no_such_point)
+      result.answer is :refused(:stakeout(:no_such_point))
     }
   }
 

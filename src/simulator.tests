@@ -162,7 +162,7 @@ fn Simulator.steer_to(edit self, spot: Spot) -> F64? {
   if @target() != :assistant { return none }
   _ = @ask(:drop("P"))
   _ = @ask(:point("P", Vec3.of(spot, 100.0)))
-  if @ask(:stake("P")).answer is :refused(:too_close) { return none }
+  if @ask(:stake("P")).answer is :refused(:stakeout(:too_close)) { return none }
   @follow_directions(spot)
 }
 
@@ -172,7 +172,7 @@ fn Simulator.follow_directions(edit self, spot: Spot) -> F64? {
   :measured(shot) = @ask(:measure(:both)).answer else panic("the assistant is in sight")
   directions = shot.directions else panic("P is current")
   step = @ask(:sim(:step(directions.away.round_to(3), directions.right.round_to(3))))
-  if step.answer is :refused(:no_room) { return none }
+  if step.answer is :refused(:station(:no_room)) { return none }
 
   @let_go_and_finish_walk()
   (@station.world.position_of(:assistant).xy() - spot).length()
@@ -281,7 +281,7 @@ test "a day's measurements are true, or say why they may not be" (seed: u32, ste
       simulator.tick()
       reply = simulator.ask(:measure(if rng.chance(0.5) { Faces.both } else { :current }))
       expect (reply.setup is :invalid) == has_moved
-      expect (reply.answer is :refused(:out_of_level)) == not is_level
+      expect (reply.answer is :refused(:station(:out_of_level))) == not is_level
       :measured(measurement) = reply.answer else continue
       expect (measurement.point is not none) == (is_set_up and not has_moved)
       expect simulator.target() == chosen or measurement.warnings.has(:relocked)

@@ -3,13 +3,23 @@
 import vectors { Vec3, vec3 }
 import ./angles { Reading }
 import ./marks { Mark, Point }
-import ./station { Faces, Measurement, Refusal, Station, Warning }
+import ./station { Faces, Measurement, Station, Warning }
 import ./world { min_range }
 
 const max_points = 500
 const peg_tolerance = 0.010
 const mark_radius = 0.20  // A reflector this near a mark's is more likely that one than the pole's.
 const name_letters = ascii_set_where(c => c is 'A'..='Z' | '0'..='9' | '-')
+
+// Why a point wasn't kept, found, chosen or pegged.
+pub type StakeoutRefusal =
+  | name_taken
+  | too_many_points
+  | no_such_point
+  | no_setup
+  | too_close
+  | no_stake
+  | off_point
 
 pub type Name = Text where 1 <= it.size <= 16 and it.bytes.all(c => name_letters.has(c))
 
@@ -58,8 +68,8 @@ pub fn Stakeout.add(edit self, name: Name, position: Point) {
   claim (fails :name_taken) == (old @points).value.has(name)
   claim succeeds == (not (old @points).value.has(name) and (old @points).value.size < 500)
 
-  if @points.value.has(name) { fail Refusal.name_taken }
-  if @points.value.size >= max_points { fail Refusal.too_many_points }
+  if @points.value.has(name) { fail StakeoutRefusal.name_taken }
+  if @points.value.size >= max_points { fail StakeoutRefusal.too_many_points }
   @points.edit_value(points => points[name] = DesignPoint { position })
 }
 
@@ -74,13 +84,13 @@ pub fn Stakeout.revise(edit self, name: Name, position: Point) -> Peg? {
 }
 
 pub fn Stakeout.drop(edit self, name: Name) {
-  if not @points.value.has(name) { fail Refusal.no_such_point }
+  if not @points.value.has(name) { fail StakeoutRefusal.no_such_point }
   @points.edit_value(points => points.retain((other, _) => other != name))
   if @current == name { @current = none }
 }
 
 pub fn Stakeout.point(self, name: Name) -> DesignPoint {
-  @points.value.get(name) else fail Refusal.no_such_point
+  @points.value.get(name) else fail StakeoutRefusal.no_such_point
 }
 
 pub fn Stakeout.names(self, is_pegged: Bool) -> List<Name> {
@@ -103,8 +113,8 @@ pub fn Stakeout.choose(edit self, name: Name, edit station: Station) {
   }
 
   design = @point(name).position
-  :valid(pose) = station.setup else fail Refusal.no_setup
-  if (design - pose.position).xy().length() < min_range { fail Refusal.too_close }
+  :valid(pose) = station.setup else fail StakeoutRefusal.no_setup
+  if (design - pose.position).xy().length() < min_range { fail StakeoutRefusal.too_close }
 
   @current = name
   if station.telescope.lock is none {
@@ -154,13 +164,13 @@ pub fn Stakeout.peg(edit self, edit station: Station) -> Measurement {
       and if @points.value[name].is_met_by(reflector) { succeeds } else { fails :off_point }
   }
 
-  name = @current else fail Refusal.no_stake
-  if station.setup is not :valid(_) { fail Refusal.no_setup }
+  name = @current else fail StakeoutRefusal.no_stake
+  if station.setup is not :valid(_) { fail StakeoutRefusal.no_setup }
   shot = @measure(:both, edit station)
   foot = @foot_below(shot.point else panic("a valid setup gives coordinates"))
 
   point = @points.value[name]
-  if not point.allows_peg_at(foot) { fail Refusal.off_point }
+  if not point.allows_peg_at(foot) { fail StakeoutRefusal.off_point }
   pegged = DesignPoint { ..point, peg: Peg { foot, pole: @pole, warnings: shot.warnings } }
   @points.edit_value(points => points[name] = pegged)
   shot

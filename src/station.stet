@@ -15,20 +15,8 @@ const distance_noise = 0.001
 const mark_tolerance = 0.02   // A sight that's further than this from its mark gets a warning.
 const shift_tolerance = 0.02  // A fit that moves the station further than this says so.
 
-// Why a command wasn't carried out.
-pub type Refusal =
-  | no_target
-  | lost_sight
-  | target_moving
-  | out_of_level
-  | no_room
-  | name_taken
-  | too_many_points
-  | no_such_point
-  | no_setup
-  | too_close
-  | no_stake
-  | off_point
+// Why the instrument didn't do as it was told, or the tripod or the assistant couldn't be moved.
+pub type StationRefusal = no_target | lost_sight | target_moving | out_of_level | no_room
 
 // A reason to doubt what's reported.
 pub type Warning = crowded | relocked | mark_mismatch | out_of_level | setup_disputed | on_mark
@@ -85,7 +73,7 @@ pub fn Station.new(seed: Int) -> Station {
 // ## The assistant
 
 pub fn Station.send_assistant(edit self, route: [Spot]) {
-  if not @world.assistant.walk(route) { fail Refusal.no_room }
+  if not @world.assistant.walk(route) { fail StationRefusal.no_room }
 }
 
 pub fn Station.tick(edit self) {
@@ -115,7 +103,7 @@ pub fn Station.place(edit self, spot: Spot) {
     @setup is :invalid and @sights.is_empty() and @world.tripod.tilt > 180
   }
 
-  if not lot.has_room_at(spot) { fail Refusal.no_room }
+  if not lot.has_room_at(spot) { fail StationRefusal.no_room }
   @world.place_tripod(spot)
   @invalidate_setup()
   @telescope = Telescope()
@@ -154,12 +142,12 @@ pub fn Station.flip(edit self) { @telescope.flip(@world.echoes()) }
 
 pub fn Station.lock_nearest(edit self) {
   @telescope.lock_nearest(@world.echoes())
-  if @telescope.lock is none { fail Refusal.no_target }
+  if @telescope.lock is none { fail StationRefusal.no_target }
 }
 
 pub fn Station.search(edit self, sweep: Sweep) {
   @telescope.search(sweep, @world.echoes())
-  if @telescope.lock is none { fail Refusal.no_target }
+  if @telescope.lock is none { fail StationRefusal.no_target }
 }
 
 // ## Measuring
@@ -202,11 +190,11 @@ fn Station.observe(edit self, faces: Faces) -> Measurement {
       and result.warnings.has(:relocked) == held.was_relocked
   }
 
-  if not @world.tripod.is_level() { fail Refusal.out_of_level }
-  lock = @telescope.lock else fail Refusal.no_target
-  if lock.is_coasting() { fail Refusal.lost_sight }
-  echo = @world.echo(lock.target) else fail Refusal.lost_sight
-  if faces is :both and @world.is_moving(lock.target) { fail Refusal.target_moving }
+  if not @world.tripod.is_level() { fail StationRefusal.out_of_level }
+  lock = @telescope.lock else fail StationRefusal.no_target
+  if lock.is_coasting() { fail StationRefusal.lost_sight }
+  echo = @world.echo(lock.target) else fail StationRefusal.lost_sight
+  if faces is :both and @world.is_moving(lock.target) { fail StationRefusal.target_moving }
 
   (reading, distance) = match faces {
     :current => shoot(echo, @telescope.pointing.face(), edit @noise)

@@ -1,7 +1,7 @@
 // What a trainer works out from where things really are, which the instrument can't know.
 import ./lot
 import ./marks { Point }
-import ./station { Refusal, Station }
+import ./station { Station, StationRefusal }
 import ./world { Reflector, Tripod, min_range }
 
 // Noise can put directions to the boundary just over it, so a step may aim this far off the lot.
@@ -19,13 +19,13 @@ pub fn truth_of(station: Station) -> Truth {
 pub fn step_assistant(edit station: Station, away: F64, right: F64) {
   start = station.world.position_of(:assistant).xy()
   line = start - station.world.tripod.position.xy()
-  if line.length() < min_range { fail Refusal.no_room }
+  if line.length() < min_range { fail StationRefusal.no_room }
 
   outward = line.scale(1.0 / line.length())
   goal = start + outward.scale(away) - outward.perpendicular().scale(right)
   end = lot.nearest_inside(goal)
 
   // This is rounded to nanometers, or a float's last digit could refuse exactly 10 cm.
-  if not ((goal - end).length().round_to(9) <= max_overstep) { fail Refusal.no_room }
+  if not ((goal - end).length().round_to(9) <= max_overstep) { fail StationRefusal.no_room }
   station.send_assistant([end])
 }
