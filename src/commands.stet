@@ -1,7 +1,7 @@
 // Carries out requests. Nothing here waits.
 import ./replies { Answer, Reply }
 import ./requests { Intervention, Request }
-import ./stakeout { Stakeout, StakeoutRefusal }
+import ./stakeout { DirectedShot, Stakeout, StakeoutRefusal }
 import ./station { Station, StationRefusal }
 import ./trainer
 
@@ -37,14 +37,14 @@ fn carry_out(edit station: Station, edit stakeout: Stakeout, request: Request) -
       station.search(sweep)
       :aim(station.aim())
     }
-    :measure(faces) => :measured(stakeout.measure(faces, edit station))
+    :measure(faces) => measured(stakeout.measure(faces, edit station))
     :track(_) | :release => :done  // These concern the caller, and not the instrument.
     :tilt => :tilt(station.world.tripod.tilt, station.world.tripod.is_level())
     :level => {
       station.level()
       :done
     }
-    :sight(mark) => :measured(station.sight(mark))
+    :sight(mark) => :measured(station.sight(mark), none)
     :forget(mark) => {
       station.forget(mark)
       :done
@@ -82,12 +82,14 @@ fn carry_out(edit station: Station, edit stakeout: Stakeout, request: Request) -
       stakeout.choose_none()
       :done
     }
-    :peg => :measured(stakeout.peg(edit station))
+    :peg => measured(stakeout.peg(edit station))
     :pegs => :progress(stakeout.names(is_pegged: true), stakeout.names(is_pegged: false))
     :peg_of(name) => :record(name, stakeout.point(name))
     :sim(intervention) => intervene(edit station, intervention)
   }
 }
+
+fn measured(take directed: DirectedShot) -> Answer { :measured(directed.shot, directed.directions) }
 
 fn intervene(edit station: Station, intervention: Intervention) -> Answer fails StationRefusal {
   match intervention {

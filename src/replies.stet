@@ -21,7 +21,7 @@ pub type Answer =
   | busy
   | marks
   | aim(Aim)
-  | measured(Measurement)
+  | measured(Measurement, Directions?)
   | done
   | tilt(seconds: Tilt, is_level: Bool)
   | fitted(fit: Fit, marks: List<Mark>)
@@ -47,7 +47,7 @@ pub fn Reply.line(self) -> Text {
     every warning in aim.warnings { result.contains(warning.name) }
   }
 
-  claim if @answer is :measured(measurement) {
+  claim if @answer is :measured(measurement, _) {
     every warning in measurement.warnings { result.contains(warning.name) }
   }
 
@@ -67,7 +67,7 @@ fn Answer.words(self) -> Text {
     :busy => "ERR busy"
     :marks => "OK {Mark.all.map(mark => "{mark.label()}={triple(mark.published())}").join(" ")}"
     :aim(aim) => "OK {circles(aim.reading)} target={aim.lock.name} {warning_field(aim.warnings)}"
-    :measured(measurement) => "OK {measurement_fields(measurement)}"
+    :measured(measurement, directions) => "OK {measurement_fields(measurement, directions)}"
     :done => "OK"
     :tilt(tilt, is_level) => "OK tilt={tilt} level={if is_level { "yes" } else { "no" }}"
     :fitted(fit, marks) => "OK {fit_fields(fit, marks)}"
@@ -119,7 +119,7 @@ fn pose_fields(position: Point, heading: F64) -> Text {
   "station={triple(position)} heading={degrees(angles.from_radians(heading))}"
 }
 
-fn measurement_fields(measurement: Measurement) -> Text {
+fn measurement_fields(measurement: Measurement, directions: Directions?) -> Text {
   face = match measurement.faces {
     :current => measurement.reading.face().name
     :both => "both"
@@ -128,7 +128,7 @@ fn measurement_fields(measurement: Measurement) -> Text {
   var fields = "{circles(measurement.reading)} sd={meters(measurement.distance)} face={face}"
   if measurement.point is some(point) {
     fields.add(" point={triple(point)}")
-    if measurement.directions is some(directions) { fields.add(" {direction_fields(directions)}") }
+    if directions is some(given) { fields.add(" {direction_fields(given)}") }
   }
 
   "{fields} {warning_field(measurement.warnings)}"

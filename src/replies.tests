@@ -9,24 +9,25 @@ fn line_of(take answer: Answer, setup: Setup = :unset) -> Text { Reply { answer,
 
 test "a measurement is worded in full, with coordinates only if it has them" {
   shot = Measurement { reading, distance: 12.3456, faces: :current, point: none, warnings: [] }
-  expect line_of(:measured(shot), :invalid)
+  expect line_of(:measured(shot, none), :invalid)
     == "OK hz=359.9999 v=270.0050 sd=12.346 face=two warn=none setup=invalid"
 
   located = Measurement { ..shot, point: vec3(-1.0004, 2.0006, 103.5) }
-  expect line_of(:measured(located), :valid(pose))
+  expect line_of(:measured(located, none), :valid(pose))
     == "OK hz=359.9999 v=270.0050 sd=12.346 face=two point=-1.000,2.001,103.500"
       + " warn=none setup=valid"
 }
 
 test "directions follow the coordinates, and are never worded without them" {
   directions = Directions { stake: "P1", away: 2.9712, right: -0.0004, fill: -0.21, pole: 1.5 }
-  shot = Measurement { reading, distance: 9.0, faces: :both, point: none, directions, warnings: [] }
-  expect line_of(:measured(shot)).ends_with(" face=both warn=none setup=unset")
-  expect line_of(:measured(Measurement { ..shot, point: vec3(1.0, 2.0, 3.0) }), :valid(pose))
-    .ends_with(
-      " point=1.000,2.000,3.000 stake=P1 away=2.971 right=0.000 fill=-0.210 pole=1.500"
-        + " warn=none setup=valid"
-    )
+  shot = Measurement { reading, distance: 9.0, faces: :both, point: none, warnings: [] }
+  expect line_of(:measured(shot, directions)).ends_with(" face=both warn=none setup=unset")
+
+  located = Measurement { ..shot, point: vec3(1.0, 2.0, 3.0) }
+  expect line_of(:measured(located, directions), :valid(pose)).ends_with(
+    " point=1.000,2.000,3.000 stake=P1 away=2.971 right=0.000 fill=-0.210 pole=1.500"
+      + " warn=none setup=valid"
+  )
 }
 
 test "warnings have commas between them, and none hides another" {

@@ -74,16 +74,16 @@ pub fn Simulator.run(edit self, caller: CallerId, request: Request) -> Reply {
 
   // A good shot is never refused, unless it's another caller's turn.
   claim if request is :measure(faces) and (old @station).is_ready_for(faces) {
-    result.answer is :measured(_)
+    result.answer is :measured(_, _)
       or (faces is :both and old @operator is some(operator) and operator != caller)
   }
 
   claim if request is :sight(_) and (old @station).is_ready_for(:both) {
-    result.answer is (:measured(_) | :busy)
+    result.answer is (:measured(_, _) | :busy)
   }
 
   // A sight takes the place of that mark's last one, and of no other.
-  claim if request is :sight(mark) and result.answer is :measured(shot) {
+  claim if request is :sight(mark) and result.answer is :measured(shot, _) {
     identical(
       @station.sights,
       (old @station).sights.filter(sight => sight.mark != mark)
@@ -113,15 +113,15 @@ pub fn Simulator.run(edit self, caller: CallerId, request: Request) -> Reply {
     @station.setup is :invalid and result.setup is :invalid
   }
 
-  claim if result.answer is :measured(measurement) {
+  claim if result.answer is :measured(measurement, _) {
     @station.has_clear_shot() and (measurement.point is not none) == (result.setup is :valid(_))
   }
 
-  claim if result.answer is :measured(shot) and result.setup is :valid(pose) {
+  claim if result.answer is :measured(shot, _) and result.setup is :valid(pose) {
     identical(shot.point, some(pose.locate(shot.reading.offset(shot.distance))))
   }
 
-  claim if result.answer is :measured(measurement) and @station.telescope.lock is some(lock) {
+  claim if result.answer is :measured(measurement, _) and @station.telescope.lock is some(lock) {
     measurement.warnings.has(:crowded) == lock.is_crowded
       and measurement.warnings.has(:relocked) == lock.was_relocked
   }
@@ -144,17 +144,17 @@ pub fn Simulator.run(edit self, caller: CallerId, request: Request) -> Reply {
     aim.warnings.has(:out_of_level) == (@station.world.tripod.tilt > 180)
   }
 
-  claim if request is (:measure(:both) | :sight(_) | :peg) and result.answer is :measured(shot) {
+  claim if request is (:measure(:both) | :sight(_) | :peg) and result.answer is :measured(shot, _) {
     @station.telescope.lock is some(lock)
       and angles.are_within(3, @station.world.true_direction(lock.target), shot.reading)
   }
 
-  claim if request is :sight(mark) and result.answer is :measured(measurement) {
+  claim if request is :sight(mark) and result.answer is :measured(measurement, _) {
     measurement.warnings.has(:mark_mismatch) == (old @station).disputes(mark, measurement)
   }
 
   // No coordinates but a sight's come unwarned while a kept sight is over 2 cm from its mark.
-  claim if result.answer is :measured(shot) {
+  claim if result.answer is :measured(shot, _) {
     shot.warnings.has(:setup_disputed)
       == (request is not :sight(_)
         and result.setup is :valid(pose)
@@ -162,11 +162,9 @@ pub fn Simulator.run(edit self, caller: CallerId, request: Request) -> Reply {
   }
 
   // No directions come unwarned from within 20 cm of a mark.
-  claim if result.answer is :measured(shot) {
+  claim if result.answer is :measured(shot, directions) {
     shot.warnings.has(:on_mark)
-      == (shot.directions is not none
-        and shot.point is some(point)
-        and stakeout.is_near_a_mark(point))
+      == (directions is not none and shot.point is some(point) and stakeout.is_near_a_mark(point))
   }
 
   claim if result.answer is :aim(aim) {
@@ -259,13 +257,13 @@ pub fn Simulator.run(edit self, caller: CallerId, request: Request) -> Reply {
   claim every name, point in @stakeout.points.value {
     point.peg is none
       or identical((old @stakeout).points.value.get(name), some(point))
-      or (request is :peg and result.answer is :measured(_) and @stakeout.current == name)
+      or (request is :peg and result.answer is :measured(_, _) and @stakeout.current == name)
       or (request is :revise(revised, _)
         and revised == name
         and identical((old @stakeout).points.value.get(name)?.peg, point.peg))
   }
 
-  claim if request is :peg and result.answer is :measured(shot) {
+  claim if request is :peg and result.answer is :measured(shot, _) {
     result.setup is :valid(_) and @stakeout.current is some(name) and @stakeout.records(name, shot)
   }
 
@@ -287,11 +285,11 @@ pub fn Simulator.run(edit self, caller: CallerId, request: Request) -> Reply {
   }
 
   // While a point is current, any shot with coordinates but a sight has directions. No other does.
-  claim if result.answer is :measured(shot) {
+  claim if result.answer is :measured(shot, directions) {
     if result.setup is :valid(pose) and @stakeout.current is not none and request is not :sight(_) {
-      @stakeout.directs(shot, pose.position)
+      @stakeout.directs(shot, directions, pose.position)
     } else {
-      shot.directions is none
+      directions is none
     }
   }
 

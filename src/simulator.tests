@@ -63,7 +63,8 @@ test "any fit that's accepted puts every reflector where it is, in either face" 
     for _ in 0..2 {
       _ = simulator.ask(:flip)
       for faces in Faces.all {
-        :measured(measurement) = simulator.ask(:measure(faces)).answer else panic("it's in sight")
+        :measured(measurement, _) =
+          simulator.ask(:measure(faces)).answer else panic("it's in sight")
         expect measurement.point is not none
         simulator.check_against_truth(measurement)
       }
@@ -82,7 +83,7 @@ test "the worst alignment errors keep to the limit over the lot's longest line" 
   if each(true, false) { _ = simulator.ask(:flip) }
 
   for faces in Faces.all {
-    :measured(measurement) = simulator.ask(:measure(faces)).answer else panic("it's in sight")
+    :measured(measurement, _) = simulator.ask(:measure(faces)).answer else panic("it's in sight")
     simulator.check_against_truth(measurement)
     point = measurement.point else panic("it's set up")
     error = (point - simulator.station.world.position_of(:assistant)).length()
@@ -101,7 +102,7 @@ test "from anywhere, directions say just when they're from a mark's reflector" (
     _ = simulator.ask(:search(angles.full_turn))
     if rng.chance(0.5) { _ = simulator.ask(:flip) }
     for faces in Faces.all {
-      :measured(shot) = simulator.ask(:measure(faces)).answer else panic("it's in sight")
+      :measured(shot, _) = simulator.ask(:measure(faces)).answer else panic("it's in sight")
       expect shot.warnings.has(:on_mark) == (simulator.target() is some(:mark(_)))
     }
   }
@@ -141,7 +142,7 @@ test "shots are disputed just while a wrong sight is kept under a setup" (
     }
 
     for faces in Faces.all {
-      :measured(shot) = simulator.ask(:measure(faces)).answer else panic("it's in sight")
+      :measured(shot, _) = simulator.ask(:measure(faces)).answer else panic("it's in sight")
       expect (shot.point is not none) == is_set_up
       expect shot.warnings.has(:setup_disputed) == (is_set_up and not wrong.is_empty())
     }
@@ -169,8 +170,8 @@ fn Simulator.steer_to(edit self, spot: Spot) -> F64? {
 // Steps by one both-face shot's directions, rounded as a caller reads them. Returns how far that
 // leaves the assistant from `spot`, or none if there's no room.
 fn Simulator.follow_directions(edit self, spot: Spot) -> F64? {
-  :measured(shot) = @ask(:measure(:both)).answer else panic("the assistant is in sight")
-  directions = shot.directions else panic("P is current")
+  :measured(_, given) = @ask(:measure(:both)).answer else panic("the assistant is in sight")
+  directions = given else panic("P is current")
   step = @ask(:sim(:step(directions.away.round_to(3), directions.right.round_to(3))))
   if step.answer is :refused(:station(:no_room)) { return none }
 
@@ -282,7 +283,7 @@ test "a day's measurements are true, or say why they may not be" (seed: u32, ste
       reply = simulator.ask(:measure(if rng.chance(0.5) { Faces.both } else { :current }))
       expect (reply.setup is :invalid) == has_moved
       expect (reply.answer is :refused(:station(:out_of_level))) == not is_level
-      :measured(measurement) = reply.answer else continue
+      :measured(measurement, _) = reply.answer else continue
       expect (measurement.point is not none) == (is_set_up and not has_moved)
       expect simulator.target() == chosen or measurement.warnings.has(:relocked)
       simulator.check_against_truth(measurement)

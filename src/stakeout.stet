@@ -43,6 +43,9 @@ fn DesignPoint.allows_peg_at(self, foot: Point) -> Bool {
 // How to move the pole's foot onto the design point `stake`, as seen from the instrument.
 pub data Directions { stake: Name, away: F64, right: F64, fill: F64, pole: PoleLength }
 
+// A shot has directions if it has coordinates, and a design point is current.
+pub data DirectedShot { shot: Measurement, directions: Directions? }
+
 pub type Stakeout {
   // In the order that they were added. They're frozen, or every request and tick would copy them.
   pub readonly points: Frozen<Map<Name, DesignPoint>> = Frozen.of(Map()),
@@ -126,23 +129,25 @@ pub fn Stakeout.choose(edit self, name: Name, edit station: Station) {
 pub fn Stakeout.choose_none(edit self) { @current = none }
 
 // Measures as the station does, and adds the directions to the current point.
-pub fn Stakeout.measure(self, faces: Faces, edit station: Station) -> Measurement {
+pub fn Stakeout.measure(self, faces: Faces, edit station: Station) -> DirectedShot {
   claim if succeeds and station.setup is :valid(pose) and @current is not none {
-    @directs(result, pose.position)
+    @directs(result.shot, result.directions, pose.position)
   }
 
   claim if succeeds {
-    result.warnings.has(:on_mark)
-      == (result.directions is not none and result.point is some(point) and is_near_a_mark(point))
+    result.shot.warnings.has(:on_mark)
+      == (result.directions is not none
+        and result.shot.point is some(point)
+        and is_near_a_mark(point))
   }
 
-  var shot = station.measure(faces)
+  var shot = station.measure(faces), directions: Directions? = none
   if @current is some(name) and shot.point is some(reflector) and station.setup is :valid(pose) {
-    shot.directions = @directions_to(name, reflector, pose.position)
+    directions = @directions_to(name, reflector, pose.position)
     if is_on_mark(reflector) { shot.warnings.push(:on_mark) }
   }
 
-  shot
+  DirectedShot { shot, directions }
 }
 
 fn is_on_mark(reflector: Point) -> Bool {
@@ -152,10 +157,12 @@ fn is_on_mark(reflector: Point) -> Bool {
 }
 
 // Measures in both faces, and records the pole's foot as the current point's peg.
-pub fn Stakeout.peg(edit self, edit station: Station) -> Measurement {
+pub fn Stakeout.peg(edit self, edit station: Station) -> DirectedShot {
   claim (fails :no_stake) == (@current is none)
   claim (fails :no_setup) == (@current is not none and station.setup is not :valid(_))
-  claim if succeeds and station.setup is :valid(pose) { @directs(result, pose.position) }
+  claim if succeeds and station.setup is :valid(pose) {
+    @directs(result.shot, result.directions, pose.position)
+  }
 
   // A good shot is only refused if it misses the point.
   claim if @current is some(name) and station.setup is :valid(_) and station.is_ready_for(:both) {
@@ -166,14 +173,15 @@ pub fn Stakeout.peg(edit self, edit station: Station) -> Measurement {
 
   name = @current else fail StakeoutRefusal.no_stake
   if station.setup is not :valid(_) { fail StakeoutRefusal.no_setup }
-  shot = @measure(:both, edit station)
-  foot = @foot_below(shot.point else panic("a valid setup gives coordinates"))
+  directed = @measure(:both, edit station)
+  foot = @foot_below(directed.shot.point else panic("a valid setup gives coordinates"))
 
   point = @points.value[name]
   if not point.allows_peg_at(foot) { fail StakeoutRefusal.off_point }
-  pegged = DesignPoint { ..point, peg: Peg { foot, pole: @pole, warnings: shot.warnings } }
+  peg = Peg { foot, pole: @pole, warnings: directed.shot.warnings }
+  pegged = DesignPoint { ..point, peg }
   @points.edit_value(points => points[name] = pegged)
-  shot
+  directed
 }
 
 fn Stakeout.directions_to(self, name: Name, reflector: Point, instrument: Point) -> Directions {
@@ -212,8 +220,13 @@ pub spec fn Stakeout.records(self, name: Name, shot: Measurement) -> Bool {
 }
 
 // A shot's directions are to the current point, and are worked out from its own coordinates.
-pub spec fn Stakeout.directs(self, shot: Measurement, instrument: Point) -> Bool {
-  directions = shot.directions else return false
+pub spec fn Stakeout.directs(
+  self,
+  shot: Measurement,
+  given: Directions?,
+  instrument: Point,
+) -> Bool {
+  directions = given else return false
   reflector = shot.point else return false
   design = @points.value.get(directions.stake)?.position else return false
   (move, line) = (design.xy() - reflector.xy(), reflector.xy() - instrument.xy())

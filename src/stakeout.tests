@@ -133,15 +133,16 @@ test "directions are warned of within 20 cm of a mark in space, and no further" 
 
 test "a shot of a mark is only warned of if it has directions, and last of all" {
   var station = set_up(), stakeout = with_point(somewhere)
-  expect stakeout.measure(:both, edit station).warnings == []
+  expect stakeout.measure(:both, edit station).shot.warnings == []
   stakeout.choose("P", edit station)
   find(edit station, :mark(:h))
   expect station.sight(:h).warnings == [:mark_mismatch]
 
   find(edit station, :mark(:b))
-  expect stakeout.measure(:both, edit station).warnings == [:crowded, :setup_disputed, :on_mark]
+  expect stakeout.measure(:both, edit station).shot.warnings
+    == [:crowded, :setup_disputed, :on_mark]
   station.bump(0)
-  expect stakeout.measure(:both, edit station).warnings == [:crowded]
+  expect stakeout.measure(:both, edit station).shot.warnings == [:crowded]
 }
 
 // ## Pegs
@@ -158,7 +159,7 @@ test "a peg may be 10 mm off in any direction on the plan, and any height" (turn
   var stakeout = with_point(Vec3.of(spot, F64(z)))
   stakeout.choose("P", edit station)
   if is_kept {
-    expect stakeout.peg(edit station).point == reflector
+    expect stakeout.peg(edit station).shot.point == reflector
     expect stakeout.point("P").peg
       == Peg { foot: reflector - vec3(0.0, 0.0, 2.0), pole: 2.0, warnings: [] }
   } else {

@@ -4,7 +4,6 @@ import ./angles { Reading }
 import ./lot { Spot }
 import ./marks { Mark, Point }
 import ./resection { BadFit, Fit, Pose, Sight }
-import ./stakeout { Directions }
 import ./telescope { Sweep, Telescope }
 import ./world { Echo, Tilt, World }
 
@@ -33,8 +32,7 @@ pub data Measurement {
   reading: Reading,
   distance: F64,
   faces: Faces,
-  point: Point?,                   // the reflector's coordinates, if the setup is valid
-  directions: Directions? = none,  // from `point`, while a design point is being staked
+  point: Point?,  // the reflector's coordinates, if the setup is valid
   warnings: List<Warning>,
 }
 
@@ -169,7 +167,7 @@ fn Station.observe(edit self, faces: Faces) -> Measurement {
   claim succeeds == @is_ready_for(faces)
   claim if @world.tripod.tilt > 180 { fails :out_of_level }
   claim if succeeds { (result.point is not none) == (@setup is :valid(_)) }
-  claim if succeeds { result.faces == faces and result.directions is none }
+  claim if succeeds { result.faces == faces }
 
   // Both faces give the true direction to 3 steps, or about 1", whatever the alignment errors are.
   claim if succeeds and faces is :both and @telescope.lock is some(held) {
