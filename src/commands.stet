@@ -54,8 +54,8 @@ fn carry_out(edit station: Station, edit stakeout: Stakeout, request: Request) -
       :done
     }
     :fit => {
-      fit = station.fit() catch problem { return :bad_fit(problem) }
-      :fitted(fit, station.sights.map(sight => sight.mark))
+      change = station.fit() catch problem { return :bad_fit(problem) }
+      :fitted(change, station.sights.map(sight => sight.mark))
     }
     :point(name, position) => {
       stakeout.add(name, position)

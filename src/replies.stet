@@ -1,9 +1,10 @@
 // What a command answers, and how that's worded on the wire.
 import ./angles { Angle, Reading, degree }
 import ./marks { Mark, Point }
-import ./resection { BadFit, Fit }
+import ./resection { BadFit }
+import ./setup { Setup, SetupChange }
 import ./stakeout { DesignPoint, Directions, Name, PoleLength, StakeoutRefusal }
-import ./station { Aim, Measurement, Setup, StationRefusal, Warning }
+import ./station { Aim, Measurement, StationRefusal, Warning }
 import ./trainer { Truth }
 import ./world { Tilt }
 
@@ -24,7 +25,7 @@ pub type Answer =
   | measured(Measurement, Directions?)
   | done
   | tilt(seconds: Tilt, is_level: Bool)
-  | fitted(fit: Fit, marks: List<Mark>)
+  | fitted(change: SetupChange, marks: List<Mark>)
   | bad_fit(BadFit)
   | erased(foot: Point)
   | pole(PoleLength)
@@ -70,7 +71,7 @@ fn Answer.words(self) -> Text {
     :measured(measurement, directions) => "OK {measurement_fields(measurement, directions)}"
     :done => "OK"
     :tilt(tilt, is_level) => "OK tilt={tilt} level={if is_level { "yes" } else { "no" }}"
-    :fitted(fit, marks) => "OK {fit_fields(fit, marks)}"
+    :fitted(change, marks) => "OK {fit_fields(change, marks)}"
     :bad_fit(:too_few_marks) => "ERR too_few_marks"
     :bad_fit(:marks_in_line) => "ERR marks_in_line"
     :bad_fit(:narrow_view) => "ERR narrow_view"
@@ -83,11 +84,12 @@ fn Answer.words(self) -> Text {
   }
 }
 
-fn fit_fields(fit: Fit, marks: [Mark]) -> Text {
+fn fit_fields(change: SetupChange, marks: [Mark]) -> Text {
+  SetupChange { fit, moved } = change
   pose = pose_fields(fit.pose.position, fit.pose.heading)
   labels = marks.map(mark => mark.label()).join(",")
   fields = "{pose} marks={labels} {worst_fields(fit.worst_mark, fit.worst_residual)}"
-  if fit.moved is some(shift) { "{fields} moved={meters(shift)}" } else { fields }
+  if moved is some(shift) { "{fields} moved={meters(shift)}" } else { fields }
 }
 
 fn worst_fields(mark: Mark, residual: F64) -> Text {

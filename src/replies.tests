@@ -1,5 +1,5 @@
 import vectors { vec3 }
-import ./resection { Pose }
+import ./resection { Fit, Pose }
 import ./stakeout { Peg }
 
 const pose: Pose = Pose { position: vec3(50.0, 40.0, 103.0), heading: -0.5 }
@@ -37,10 +37,10 @@ test "warnings have commas between them, and none hides another" {
 }
 
 test "a fit is worded in full, and so is each reason to refuse one" {
-  expect line_of(:fitted(Fit { pose, worst_mark: :c, worst_residual: 0.0014 }, [:b, :c, :a]))
-    .starts_with(
-      "OK station=50.000,40.000,103.000 heading=331.3521 marks=B,C,A worst=C residual=0.001 "
-    )
+  fit = Fit { pose, worst_mark: :c, worst_residual: 0.0014 }
+  expect line_of(:fitted(SetupChange { fit, moved: none }, [:b, :c, :a])).starts_with(
+    "OK station=50.000,40.000,103.000 heading=331.3521 marks=B,C,A worst=C residual=0.001 "
+  )
   expect line_of(:bad_fit(:narrow_view)) == "ERR narrow_view setup=unset"
   expect line_of(:bad_fit(:misfit(:h, 0.0621))) == "ERR misfit worst=H residual=0.062 setup=unset"
 }

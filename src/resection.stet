@@ -33,12 +33,7 @@ pub fn Pose.residual(self, sight: Sight) -> F64 {
   (@locate(sight.offset()) - sight.mark.published()).length()
 }
 
-pub data Fit {
-  pose: Pose,
-  worst_mark: Mark,
-  worst_residual: F64,
-  moved: F64? = none,  // how far it shifted the station of a valid setup, if that's enough to tell
-}
+pub data Fit { pose: Pose, worst_mark: Mark, worst_residual: F64 }
 
 pub type BadFit =
   | too_few_marks

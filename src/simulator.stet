@@ -93,9 +93,9 @@ pub fn Simulator.run(edit self, caller: CallerId, request: Request) -> Reply {
 
   // A position only ever comes from a fit to well-placed marks.
   claim if result.answer is :fitted(_, _) { resection.are_well_placed(@station.sights) }
-  claim if result.answer is :fitted(fit, _) {
+  claim if result.answer is :fitted(change, _) {
     @station.setup is :valid(pose)
-      and identical(pose, fit.pose)
+      and identical(pose, change.fit.pose)
       and resection.lands_on_marks(pose, @station.sights)
   }
 
@@ -174,15 +174,15 @@ pub fn Simulator.run(edit self, caller: CallerId, request: Request) -> Reply {
   // Whatever shifts a valid setup's station by over 2 cm says how far, and nothing else does.
   claim if old @station.setup is :valid(was) and @station.setup is :valid(now) {
     shift = (now.position - was.position).length()
-    if result.answer is :fitted(fit, _) {
-      if shift > 0.02 { identical(fit.moved, some(shift)) } else { fit.moved is none }
+    if result.answer is :fitted(change, _) {
+      if shift > 0.02 { identical(change.moved, some(shift)) } else { change.moved is none }
     } else {
       identical(now, was)
     }
   }
 
-  claim if old @station.setup is not :valid(_) and result.answer is :fitted(fit, _) {
-    fit.moved is none
+  claim if old @station.setup is not :valid(_) and result.answer is :fitted(change, _) {
+    change.moved is none
   }
 
   // No other request clears a lock's warnings, or changes its target.

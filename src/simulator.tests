@@ -131,8 +131,8 @@ test "shots are disputed just while a wrong sight is kept under a setup" (
         _ = simulator.ask(:forget(mark))
         wrong.swap_remove(mark)
       }
-      :fit => if simulator.ask(:fit).answer is :fitted(fit, _) {
-        expect fit.moved is none
+      :fit => if simulator.ask(:fit).answer is :fitted(change, _) {
+        expect change.moved is none
         is_set_up = true
       }
       :bump => {

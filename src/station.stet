@@ -3,7 +3,8 @@ import random
 import ./angles { Reading }
 import ./lot { Spot }
 import ./marks { Mark, Point }
-import ./resection { BadFit, Fit, Pose, Sight }
+import ./resection { BadFit, Sight }
+import ./setup { Setup, SetupChange }
 import ./telescope { Sweep, Telescope }
 import ./world { Echo, Tilt, World }
 
@@ -11,8 +12,7 @@ import ./world { Echo, Tilt, World }
 const angle_noise = 3  // about 1"
 const distance_noise = 0.001
 
-const mark_tolerance = 0.02   // A sight that's further than this from its mark gets a warning.
-const shift_tolerance = 0.02  // A fit that moves the station further than this says so.
+const mark_tolerance = 0.02  // A sight that's further than this from its mark gets a warning.
 
 // Why the instrument didn't do as it was told, or the tripod or the assistant couldn't be moved.
 pub type StationRefusal = no_target | lost_sight | target_moving | out_of_level | no_room
@@ -35,9 +35,6 @@ pub data Measurement {
   point: Point?,  // the reflector's coordinates, if the setup is valid
   warnings: List<Warning>,
 }
-
-// What the instrument believes about where it stands. It's invalid once the tripod has moved.
-pub type Setup = unset | valid(Pose) | invalid
 
 pub type Station {
   pub readonly world: World,
@@ -303,25 +300,15 @@ pub fn Station.forget(edit self, mark: Mark) { @sights.retain(sight => sight.mar
 
 pub fn Station.forget_all(edit self) { @sights.clear() }
 
-pub fn Station.fit(edit self) -> Fit fails BadFit {
+pub fn Station.fit(edit self) -> SetupChange fails BadFit {
   claim if succeeds { resection.are_well_placed(@sights) and @setup is :valid(_) }
   claim if succeeds {
     @setup is :valid(pose)
-      and identical(pose, result.pose)
+      and identical(pose, result.fit.pose)
       and resection.lands_on_marks(pose, @sights)
   }
 
   claim if fails { identical(@setup, old @setup) }
 
-  found = resection.fit(@sights)
-  moved = @shift_to(found.pose)
-  @setup = :valid(found.pose)
-  Fit { ..found, moved }
-}
-
-// How far `pose` is from a valid setup's station, if that's enough to tell of.
-fn Station.shift_to(self, pose: Pose) -> F64? {
-  :valid(present) = @setup else return none
-  shift = (pose.position - present.position).length()
-  if shift > shift_tolerance { shift } else { none }
+  @setup.adopt(resection.fit(@sights))
 }

@@ -1,5 +1,6 @@
 import vectors { Vec3, vec2, vec3 }
 import ./fieldwork { find, finish_walk, sight_all }
+import ./resection { Pose }
 import ./site_plan
 import ./world { Tripod }
 
@@ -188,7 +189,7 @@ test "a sight of the sign in place of mark B is warned of, and spoils the fit" {
 test "with a valid setup, even a lone sight is checked, and a refused fit changes nothing" {
   var station = Station(1)
   _ = sight_all(edit station, [:a, :c, :d])
-  pose = station.fit().pose
+  pose = station.fit().fit.pose
   station.forget_all()
   expect sight_all(edit station, [:h]) == [:mark_mismatch]
   expect station.sights.map(sight => sight.mark) == [:h]
@@ -281,7 +282,7 @@ test "a fit tells of a shift of over 2 cm in space, from a valid setup only" {
   direction = each(vec3(1.0, 0.0, 0.0), vec3(0.0, 0.0, -1.0), vec3(0.48, -0.64, 0.6))
   for (shift, moved) in [(0.0199, none), (0.0201, some(0.0201))] {
     station.setup =
-      :valid(Pose { ..first.pose, position: first.pose.position + direction.scale(shift) })
+      :valid(Pose { ..first.fit.pose, position: first.fit.pose.position + direction.scale(shift) })
     expect station.fit().moved?.round_to(6) == moved
   }
 
@@ -329,7 +330,7 @@ test "three wrong reflectors that agree pass a fit, and a fourth mark shows it" 
     expect station.sight(mark).warnings == [:crowded]
   }
 
-  expect station.fit().pose.position.z.is_near(102.5, 0.005)
+  expect station.fit().fit.pose.position.z.is_near(102.5, 0.005)
   expect sight_all(edit station, [:a]) == [:mark_mismatch]
   expect station.fit() fails :misfit(_, _)
 }
