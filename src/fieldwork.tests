@@ -1,6 +1,7 @@
 // Jobs that the tests of several modules do with a Station.
 import ./marks { Mark }
-import ./station { Station, Warning }
+import ./station { Station }
+import ./warnings { Warning }
 import ./world { Reflector }
 
 // Locks onto a reflector, by an aim that only a test could know.

@@ -4,8 +4,9 @@ import ./marks { Mark, Point }
 import ./resection { BadFit }
 import ./setup { Setup, SetupChange }
 import ./stakeout { DesignPoint, Directions, Name, PoleLength, StakeoutRefusal }
-import ./station { Aim, Measurement, StationRefusal, Warning }
+import ./station { Aim, Measurement, StationRefusal }
 import ./trainer { Truth }
+import ./warnings { Warning }
 import ./world { Tilt }
 
 pub type Refusal = station(StationRefusal) | stakeout(StakeoutRefusal)

@@ -8,6 +8,7 @@ import ./resection { Sight }
 import ./stakeout { DesignPoint, Stakeout }
 import ./station { Station }
 import ./telescope
+import ./warnings
 
 pub type CallerId = distinct Int
 
@@ -150,8 +151,14 @@ pub fn Simulator.run(edit self, caller: CallerId, request: Request) -> Reply {
   }
 
   claim if request is :sight(mark) and result.answer is :measured(measurement, _) {
-    measurement.warnings.has(:mark_mismatch) == (old @station).disputes(mark, measurement)
+    sight = Sight { mark, reading: measurement.reading, distance: measurement.distance }
+    measurement.warnings.has(:mark_mismatch)
+      == warnings.is_mark_mismatch_spec(old @station.setup, old @station.sights, sight)
   }
+
+  // Warnings come in the order that README.md promises, and none comes twice.
+  claim if result.answer is :aim(aim) { warnings.are_in_order(aim.warnings) }
+  claim if result.answer is :measured(shot, _) { warnings.are_in_order(shot.warnings) }
 
   // No coordinates but a sight's come unwarned while a kept sight is over 2 cm from its mark.
   claim if result.answer is :measured(shot, _) {
@@ -164,7 +171,7 @@ pub fn Simulator.run(edit self, caller: CallerId, request: Request) -> Reply {
   // No directions come unwarned from within 20 cm of a mark.
   claim if result.answer is :measured(shot, directions) {
     shot.warnings.has(:on_mark)
-      == (directions is not none and shot.point is some(point) and stakeout.is_near_a_mark(point))
+      == (directions is not none and shot.point is some(point) and warnings.is_on_mark_spec(point))
   }
 
   claim if result.answer is :aim(aim) {

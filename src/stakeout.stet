@@ -2,13 +2,13 @@
 // instrument stands, so it outlasts every setup.
 import vectors { Vec3, vec3 }
 import ./angles { Reading }
-import ./marks { Mark, Point }
-import ./station { Faces, Measurement, Station, Warning }
+import ./marks { Point }
+import ./station { Faces, Measurement, Station }
+import ./warnings { Warning }
 import ./world { min_range }
 
 const max_points = 500
 const peg_tolerance = 0.010
-const mark_radius = 0.20  // A reflector this near a mark's is more likely that one than the pole's.
 const name_letters = ascii_set_where(c => c is 'A'..='Z' | '0'..='9' | '-')
 
 // Why a point wasn't kept, found, chosen or pegged.
@@ -138,22 +138,16 @@ pub fn Stakeout.measure(self, faces: Faces, edit station: Station) -> DirectedSh
     result.shot.warnings.has(:on_mark)
       == (result.directions is not none
         and result.shot.point is some(point)
-        and is_near_a_mark(point))
+        and warnings.is_on_mark_spec(point))
   }
 
   var shot = station.measure(faces), directions: Directions? = none
   if @current is some(name) and shot.point is some(reflector) and station.setup is :valid(pose) {
     directions = @directions_to(name, reflector, pose.position)
-    if is_on_mark(reflector) { shot.warnings.push(:on_mark) }
+    shot.warnings += warnings.of_directions(reflector)
   }
 
   DirectedShot { shot, directions }
-}
-
-fn is_on_mark(reflector: Point) -> Bool {
-  claim result == is_near_a_mark(reflector)
-
-  Mark.all.any(mark => (reflector - mark.published()).length() <= mark_radius)
 }
 
 // Measures in both faces, and records the pole's foot as the current point's peg.
@@ -203,10 +197,6 @@ fn Stakeout.directions_to(self, name: Name, reflector: Point, instrument: Point)
 
 fn Stakeout.foot_below(self, reflector: Point) -> Point {
   Vec3.of(reflector.xy(), reflector.z - @pole)
-}
-
-pub spec fn is_near_a_mark(point: Point) -> Bool {
-  any mark in Mark.all { (point - mark.published()).length() <= 0.20 }
 }
 
 // The point's peg is the foot of the pole below a both-face shot, and has that shot's warnings.

@@ -1,5 +1,6 @@
 import vectors { vec2, vec3 }
 import ./fieldwork { find, finish_walk, sight_all }
+import ./marks { Mark }
 
 const somewhere: Point = vec3(62.0, 47.0, 102.0)
 
@@ -122,13 +123,6 @@ test "directions are as seen from the instrument, in either face and whatever it
     expect directions.away.is_near(-2.0, tolerance) and directions.right.is_near(3.0, tolerance)
     expect directions.fill.is_near(fill, tolerance)
   }
-}
-
-test "directions are warned of within 20 cm of a mark in space, and no further" {
-  direction = each(vec3(1.0, 0.0, 0.0), vec3(0.0, 0.0, -1.0), vec3(-0.48, 0.64, 0.6))
-  mark = each(Mark.all)
-  expect is_on_mark(mark.published() + direction.scale(0.1999))
-  expect not is_on_mark(mark.published() + direction.scale(0.2001))
 }
 
 test "a shot of a mark is only warned of if it has directions, and last of all" {

@@ -6,19 +6,15 @@ import ./marks { Mark, Point }
 import ./resection { BadFit, Sight }
 import ./setup { Setup, SetupChange }
 import ./telescope { Sweep, Telescope }
+import ./warnings { Warning }
 import ./world { Echo, Tilt, World }
 
 // The most that noise adds to one reading, either way.
 const angle_noise = 3  // about 1"
 const distance_noise = 0.001
 
-const mark_tolerance = 0.02  // A sight that's further than this from its mark gets a warning.
-
 // Why the instrument didn't do as it was told, or the tripod or the assistant couldn't be moved.
 pub type StationRefusal = no_target | lost_sight | target_moving | out_of_level | no_room
-
-// A reason to doubt what's reported.
-pub type Warning = crowded | relocked | mark_mismatch | out_of_level | setup_disputed | on_mark
 
 pub type LockState = unlocked | locked | coasting
 
@@ -117,18 +113,11 @@ pub fn Station.aim(self) -> Aim {
     some(held) => if held.is_coasting() { :coasting } else { :locked }
   }
 
-  Aim { reading: @telescope.pointing, lock, warnings: @warnings() }
-}
-
-fn Station.warnings(self) -> List<Warning> {
-  var warnings = List<Warning>()
-  if @telescope.lock is some(lock) {
-    if lock.is_crowded { warnings.push(:crowded) }
-    if lock.was_relocked { warnings.push(:relocked) }
+  Aim {
+    reading: @telescope.pointing,
+    lock,
+    warnings: warnings.of_aim(@telescope.lock, @world.tripod),
   }
-
-  if not @world.tripod.is_level() { warnings.push(:out_of_level) }
-  warnings
 }
 
 pub fn Station.turn_to(edit self, reading: Reading) { @telescope.turn_to(reading) }
@@ -147,24 +136,29 @@ pub fn Station.search(edit self, sweep: Sweep) {
 
 // ## Measuring
 
-// Measures the target, and warns if any kept sight says that the setup may be wrong.
+// Measures the target, with the warnings of a shot. `sight` does the same for a sight.
 pub fn Station.measure(edit self, faces: Faces) -> Measurement {
   claim succeeds == @is_ready_for(faces)
   claim if succeeds { (result.point is not none) == (@setup is :valid(_)) }
-  claim if succeeds { not result.warnings.has(:on_mark) }
+  claim if succeeds { @passes_on_lock_warnings(result) }
 
-  var measurement = @observe(faces)
-  if @sights.any(sight => @misplaces(sight)) { measurement.warnings.push(:setup_disputed) }
-  measurement
+  // These three are only for sights, for directions and for angles.
+  claim if succeeds { not result.warnings.has(:mark_mismatch) }
+  claim if succeeds { not result.warnings.has(:on_mark) }
+  claim if succeeds { not result.warnings.has(:out_of_level) }
+
+  var shot = @measure_without_warnings(faces)
+  shot.warnings = warnings.of_shot(@telescope.lock, @setup, @sights)
+  shot
 }
 
-// Every distance that a caller gets comes from here.
-fn Station.observe(edit self, faces: Faces) -> Measurement {
+// Every distance that a caller gets comes from here, through `measure` or `sight`.
+fn Station.measure_without_warnings(edit self, faces: Faces) -> Measurement {
   claim if succeeds { @has_clear_shot() }
   claim succeeds == @is_ready_for(faces)
   claim if @world.tripod.tilt > 180 { fails :out_of_level }
   claim if succeeds { (result.point is not none) == (@setup is :valid(_)) }
-  claim if succeeds { result.faces == faces }
+  claim if succeeds { result.faces == faces and result.warnings.is_empty() }
 
   // Both faces give the true direction to 3 steps, or about 1", whatever the alignment errors are.
   claim if succeeds and faces is :both and @telescope.lock is some(held) {
@@ -174,15 +168,6 @@ fn Station.observe(edit self, faces: Faces) -> Measurement {
   // The coordinates are where the angles and the distance that come with them lead.
   claim if succeeds and @setup is :valid(pose) {
     identical(result.point, some(pose.locate(result.reading.offset(result.distance))))
-  }
-
-  claim if succeeds {
-    every warning in result.warnings { warning is (:crowded | :relocked) }
-  }
-
-  claim if succeeds and @telescope.lock is some(held) {
-    result.warnings.has(:crowded) == held.is_crowded
-      and result.warnings.has(:relocked) == held.was_relocked
   }
 
   if not @world.tripod.is_level() { fail StationRefusal.out_of_level }
@@ -208,7 +193,7 @@ fn Station.observe(edit self, faces: Faces) -> Measurement {
   }
 
   point = if @setup is :valid(pose) { pose.locate(reading.offset(distance)) } else { none }
-  Measurement { reading, distance, faces, point, warnings: @warnings() }
+  Measurement { reading, distance, faces, point, warnings: [] }
 }
 
 // The instrument is level to within 3', and nothing stands between it and its target.
@@ -228,6 +213,13 @@ pub spec fn Station.is_ready_for(self, faces: Faces) -> Bool {
     and not (faces is :both and is_walking)
 }
 
+// A measurement has `crowded` and `relocked` just when the lock does.
+spec fn Station.passes_on_lock_warnings(self, measurement: Measurement) -> Bool {
+  lock = @telescope.lock else return true
+  measurement.warnings.has(:crowded) == lock.is_crowded
+    and measurement.warnings.has(:relocked) == lock.was_relocked
+}
+
 fn shoot(echo: Echo, face: angles.Face, edit noise: random.Rng) -> (Reading, F64) {
   claim angles.are_within(3, echo.reading(face), result.0)
 
@@ -241,8 +233,15 @@ fn shoot(echo: Echo, face: angles.Face, edit noise: random.Rng) -> (Reading, F64
 
 // Measures the locked reflector in both faces, and keeps that as the sight of `mark`.
 pub fn Station.sight(edit self, mark: Mark) -> Measurement {
+  claim if succeeds { @passes_on_lock_warnings(result) }
   claim if succeeds {
-    result.warnings.has(:mark_mismatch) == (old self).disputes(mark, result)
+    every warning in result.warnings { warning is (:crowded | :relocked | :mark_mismatch) }
+  }
+
+  claim if succeeds {
+    taken = Sight { mark, reading: result.reading, distance: result.distance }
+    result.warnings.has(:mark_mismatch)
+      == warnings.is_mark_mismatch_spec(old @setup, old @sights, taken)
   }
 
   claim if fails { identical(@sights, old @sights) }
@@ -253,47 +252,12 @@ pub fn Station.sight(edit self, mark: Mark) -> Measurement {
       and identical(kept, Sight { mark, reading: result.reading, distance: result.distance })
   }
 
-  var measurement = @observe(:both)
+  var measurement = @measure_without_warnings(:both)
   sight = Sight { mark, reading: measurement.reading, distance: measurement.distance }
+  measurement.warnings = warnings.of_sight(@telescope.lock, @setup, @sights, sight)
   @forget(mark)
-
-  prove @sights.any(other => are_at_odds(sight, other))
-    == (old @sights).any(other => other.mark != mark and disagree(sight, other))
-  if @misplaces(sight) or @sights.any(other => are_at_odds(sight, other)) {
-    measurement.warnings.push(:mark_mismatch)
-  }
-
   @sights.push(sight)
   measurement
-}
-
-// Whether there's a valid setup, under which the sight lands too far from its mark.
-fn Station.misplaces(self, sight: Sight) -> Bool {
-  @setup is :valid(pose) and pose.residual(sight) > mark_tolerance
-}
-
-// Taken as a sight of `mark`, a measurement is over 2 cm from where the setup puts that mark, or
-// from wherever the sight of another could put it.
-pub spec fn Station.disputes(self, mark: Mark, measurement: Measurement) -> Bool {
-  sight = Sight { mark, reading: measurement.reading, distance: measurement.distance }
-  (@setup is :valid(pose) and pose.residual(sight) > 0.02)
-    or @sights.any(other => other.mark != mark and disagree(sight, other))
-}
-
-// With one sight on its mark, no level turn brings the other within 2 cm of its own.
-spec fn disagree(a: Sight, b: Sight) -> Bool {
-  (seen, known) = (a.offset() - b.offset(), a.mark.published() - b.mark.published())
-  not ((seen.xy().length() - known.xy().length()).hypot(seen.z - known.z) <= 0.02)
-}
-
-// Even without a setup, two sights have to be as far apart as their marks are, both on the plan and
-// in height.
-fn are_at_odds(a: Sight, b: Sight) -> Bool {
-  claim result == disagree(a, b)
-
-  (seen, known) = (a.offset() - b.offset(), a.mark.published() - b.mark.published())
-  gap = (seen.xy().length() - known.xy().length()).hypot(seen.z - known.z)
-  not (gap <= mark_tolerance)
 }
 
 pub fn Station.forget(edit self, mark: Mark) { @sights.retain(sight => sight.mark != mark) }
