@@ -116,7 +116,7 @@ fn side(from: Mark, to: Mark) -> (i128, i128) {
 fn length_squared(side: (i128, i128)) -> i128 { side.0 * side.0 + side.1 * side.1 }
 
 fn has_wide_view(sights: [Sight]) -> Bool {
-  claim result == are_spread_out(sights)
+  claim result == has_wide_view_spec(sights)
 
   sights.any(
     a => sights.any(
@@ -146,10 +146,10 @@ pub spec fn are_well_placed(sights: [Sight]) -> Bool {
           and stands_off(c.mark, a.mark, b.mark)
       }
     }
-  }) and are_spread_out(sights)
+  }) and has_wide_view_spec(sights)
 }
 
-spec fn are_spread_out(sights: [Sight]) -> Bool {
+spec fn has_wide_view_spec(sights: [Sight]) -> Bool {
   any a in sights {
     any b in sights {
       45 * degree <= (a.reading.horizontal - b.reading.horizontal).abs() <= 315 * degree

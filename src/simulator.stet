@@ -239,7 +239,7 @@ pub fn Simulator.run(edit self, caller: CallerId, request: Request) -> Reply {
     if (old @stakeout).points.value.get(name) is some(was) {
       @stakeout.points.value.get(name) is some(now)
         and identical(now.position, position)
-        and if was.peg is some(peg) and not now.is_met_by(peg.foot) {
+        and if was.peg is some(peg) and not now.allows_peg_at_spec(peg.foot) {
           now.peg is none and result.answer is :erased(_)
         } else {
           identical(now.peg, was.peg) and result.answer is :done

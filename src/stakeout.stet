@@ -54,14 +54,10 @@ pub type Stakeout {
 }
   // Every peg lies within 10 mm of its design point on the plan.
   claim every _, point in @points.value {
-    if point.peg is some(peg) { point.is_met_by(peg.foot) }
+    if point.peg is some(peg) { point.allows_peg_at_spec(peg.foot) }
   }
   claim @points.value.size <= 500
   claim if @current is some(name) { @points.value.has(name) }
-
-pub spec fn DesignPoint.is_met_by(self, spot: Point) -> Bool {
-  (@position - spot).xy().length() <= 0.010
-}
 
 pub fn Stakeout.new() -> Stakeout { Stakeout {} }
 
@@ -162,7 +158,11 @@ pub fn Stakeout.peg(edit self, edit station: Station) -> DirectedShot {
   claim if @current is some(name) and station.setup is :valid(_) and station.is_ready_for(:both) {
     last Station.measure returned taken
       and taken.point is some(reflector)
-      and if @points.value[name].is_met_by(reflector) { succeeds } else { fails :off_point }
+      and if @points.value[name].allows_peg_at_spec(reflector) {
+        succeeds
+      } else {
+        fails :off_point
+      }
   }
 
   name = @current else fail StakeoutRefusal.no_stake
@@ -197,6 +197,12 @@ fn Stakeout.directions_to(self, name: Name, reflector: Point, instrument: Point)
 
 fn Stakeout.foot_below(self, reflector: Point) -> Point {
   Vec3.of(reflector.xy(), reflector.z - @pole)
+}
+
+// ## What claims check the code against
+
+pub spec fn DesignPoint.allows_peg_at_spec(self, foot: Point) -> Bool {
+  (@position - foot).xy().length() <= 0.010
 }
 
 // The point's peg is the foot of the pole below a both-face shot, and has that shot's warnings.
