@@ -265,6 +265,7 @@ pub fn Station.forget(edit self, mark: Mark) { @sights.retain(sight => sight.mar
 pub fn Station.forget_all(edit self) { @sights.clear() }
 
 pub fn Station.fit(edit self) -> SetupChange fails BadFit {
+  claim if resection.are_sound(@sights) { succeeds }
   claim if succeeds { resection.are_well_placed(@sights) and @setup is :valid(_) }
   claim if succeeds {
     @setup is :valid(pose)
