@@ -160,6 +160,12 @@ pub fn Simulator.run(edit self, caller: CallerId, request: Request) -> Reply {
       == warnings.is_mark_mismatch_spec(old @station.setup, old @station.sights, sight)
   }
 
+  // Nothing but a sight has that warning.
+  claim if result.answer is :aim(aim) { not aim.warnings.has(:mark_mismatch) }
+  claim if request is not :sight(_) and result.answer is :measured(shot, _) {
+    not shot.warnings.has(:mark_mismatch)
+  }
+
   // ## Rule 7: Coordinates
 
   // They come from the setup, and from the angles and distance in the same reply.
