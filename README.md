@@ -1,14 +1,31 @@
 # Robotic Survey Instrument
 
-A TCP server that plays a total station on a made-up lot, so that field software can be tried indoors. It searches for reflectors, follows a walking assistant, measures in both faces, fits its position to known marks, and stakes out points from a drawing.
+This program lets a surveying firm try its field software indoors. It's a TCP server that plays a *total station*, which is a motorized telescope on a tripod that measures the angles and distance to a reflector. It stands on a made-up lot with trees, fences and an assistant who walks about with a reflector on a pole.
 
+Its main job has two parts. First it works out where it stands, and then it steers the assistant to the points of a drawing, which is called *staking out*.
+
+## The words used here
+- A **mark** is a fixed reflector whose coordinates have been published. There are eight, named A to H.
+- The telescope has a **lock** when it has centered on a reflector, its **target**, and follows it. It's **coasting** while that target is hidden.
+- Its two **circles** are the scales that give its horizontal and vertical angles.
+- A **face** is one of the two ways to point it at a target: upright, or flipped over and turned round. Its hidden alignment errors are opposite in the two faces, so measuring in both cancels them.
+- A **sight** is a measurement that's kept as being of a certain mark. Any other measurement is a **shot**.
+- A **fit** works out the instrument's position, its **station**, and its heading from three or more sights. The result is the **setup**, which turns measurements into coordinates.
+- A **design point** is a place on the drawing, at the height that the finished ground should have. The one being staked out is the **current** point.
+- A **peg** is the record of where the pole's foot stood once it had reached a design point.
+- The **fill** is how far the ground there has to be raised. If it has to be lowered, that's a **cut**, and the fill is negative.
+- A distance **on the plan** leaves out height, and one **in space** includes it.
+
+## Running it
     stet build
     tmp/main --listen 127.0.0.1:7000 --seed 1
 
-The seed is optional. It chooses the hidden alignment errors, the noise and where the horizontal circle's zero lies. Nothing is saved, so a restart loses the drawing and every peg. There's no sign-in, so listen only where you trust the callers.
+The seed chooses the hidden alignment errors, the noise and where the horizontal circle's zero lies, and is 1 if it's left out. Nothing is saved, so a restart loses the drawing and every peg. There's no sign-in, so listen only where you trust the callers.
 
-## A first setup
-Connect with any line client, and send the lines that are marked `>`.
+Connect with any line client, such as `nc 127.0.0.1 7000`, and send the lines that are marked `>`. The examples below are one session, on a server that has just started.
+
+### A first setup
+Lock onto marks B, C and A in turn, sight each, and fit. The server answers with its `station`, as east, north and height. Mark B has a road sign close behind it, so its replies warn that it's `crowded`.
 
     > SEARCH
     OK hz=25.7507 v=88.8726 target=locked warn=crowded setup=unset
@@ -28,27 +45,18 @@ Connect with any line client, and send the lines that are marked `>`.
     OK hz=281.2938 v=90.6875 sd=50.003 face=both warn=none setup=unset
     > FIT
     OK station=50.000,40.000,103.000 heading=25.5764 marks=B,C,A worst=C residual=0.001 setup=valid
+
+Now lock onto the assistant, and measure in both faces. With a valid setup, the reply has the reflector's coordinates as `point`.
+
     > TURN 42.5 87
     OK hz=42.5000 v=87.0000 target=unlocked warn=none setup=valid
     > LOCK
     OK hz=42.6096 v=86.6126 target=locked warn=none setup=valid
     > MEASURE BOTH
     OK hz=42.6223 v=86.5993 sd=10.789 face=both point=59.999,43.999,103.640 warn=none setup=valid
-    > SIM BUMP
-    OK setup=invalid
-    > MEASURE
-    ERR out_of_level setup=invalid
-    > LEVEL
-    OK setup=invalid
-    > MEASURE
-    OK hz=42.7065 v=86.6126 sd=10.787 face=one warn=none setup=invalid
 
-Three wrong reflectors that agree with each other pass a fit, and nothing shows it until another mark is sighted. So a fourth mark is worth sighting before `FIT`.
-
-While a kept sight disagrees with the setup, shots say `setup_disputed`. The instrument can't tell whether the sight or the setup is wrong, and `misfit` may blame the right sight. So check the reflectors, sight again or `FORGET` the wrong ones, and `FIT`. If that fit has `moved`, peg again, since the earlier pegs stay as they were recorded.
-
-## Staking a point
-This goes on from the first setup's `MEASURE BOTH`, in place of the bump. The assistant takes three seconds to get there, between the two `PEG`s.
+### Staking a point
+Add a design point, and make it current. A shot then says how far the assistant has to move `away` from the instrument and to the `right`, and `SIM STEP` walks the assistant by that much. Send the first `PEG` straight after it, while the assistant is still walking, and the second three seconds later.
 
     > POINT P1 62 47 102
     OK setup=valid
@@ -67,7 +75,8 @@ This goes on from the first setup's `MEASURE BOTH`, in place of the bump. The as
     > PEGS
     OK pegged=P1 left=none setup=valid
 
-If the drawing is reissued, a new level keeps the peg. A shift that leaves the peg over 10 mm from its point takes it off the record for good, and the reply says where it was.
+### Revising a point
+If the drawing is reissued, a new height keeps the peg. A shift that leaves the peg over 10 mm from its point takes it off the record for good, and the reply says where it was.
 
     > REVISE P1 62 47 102.15
     OK setup=valid
@@ -77,6 +86,23 @@ If the drawing is reissued, a new level keeps the peg. A shift that leaves the p
     OK erased=62.001,47.000,101.710 setup=valid
     > PEGS
     OK pegged=none left=P1 setup=valid
+
+### Bumping the tripod
+After a bump there's no distance until the instrument is leveled, and there are no coordinates until it's set up again.
+
+    > SIM BUMP
+    OK setup=invalid
+    > MEASURE
+    ERR out_of_level setup=invalid
+    > LEVEL
+    OK setup=invalid
+    > MEASURE
+    OK hz=34.2209 v=87.0873 sd=13.907 face=one warn=none setup=invalid
+
+### If a setup may be wrong
+Three wrong reflectors that agree with each other pass a fit, and nothing shows it until another mark is sighted. So a fourth mark is worth sighting before `FIT`.
+
+While a kept sight disagrees with the setup, shots say `setup_disputed`. The instrument can't tell whether the sight or the setup is wrong, and a fit that's refused as a `misfit` may blame the right sight. So check the reflectors, sight again or `FORGET` the wrong ones, and `FIT`. If that fit says that the station has `moved`, peg again, since the earlier pegs stay as they were recorded.
 
 ## The protocol
 A request is a line of up to 1,024 bytes, in either case, and a blank one is ignored. Its reply is a line: `OK` or `ERR reason`, then `name=value` fields. Lengths are in meters and angles in degrees, and coordinates are `east,north,height` of a reflector's center or of the telescope's, or for `design`, `peg` and `erased`, of the ground. `hz` runs clockwise from the circle's zero, whose bearing is `heading`. `v` runs from straight up, and is over 180 in face two. `sd` is the slope distance.
@@ -109,11 +135,11 @@ A request is a line of up to 1,024 bytes, in either case, and a blank one is ign
 | `PEGS name` | Gives that point's `design`, then its `peg`, `fill`, `pole` and `warn`, or just `peg=none` | `no_such_point` |
 | `RELEASE` | Lets another caller operate | |
 
-\* All callers share one instrument, and its setup outlasts their connections. The first caller to send one of these operates the instrument until it sends `RELEASE` or hangs up. Until then, others get `ERR busy` for them.
+\* All callers share one instrument, and its setup outlasts their connections. The first caller to send one of these is its operator, and has the turn until it sends `RELEASE` or hangs up. Until then, others get `ERR busy` for them.
 
 **Setup.** Every reply to a well-formed request ends with `setup=unset`, `valid` or `invalid`, and a measurement has coordinates (`point`) only while it's valid. A fit needs three marks that each stand 10 m off the line through the other two, two sights that are 45° apart, and no sight more than 10 mm from its mark. Bumping or moving the tripod makes the setup invalid, and drops the sights. A measurement still gives angles and a distance then.
 
-**Staking out.** A point's name is 1 to 16 ASCII letters, digits or hyphens, and is shown in capitals. While a point is current, any caller's `MEASURE`, `MEASURE BOTH` or event that has `point` follows it with `stake`, `away`, `right`, `fill` and `pole`. A `SIGHT` doesn't.
+**Staking out.** A point's name is 1 to 16 ASCII letters, digits or hyphens, and is shown in capitals. While a point is current, any caller's `MEASURE`, `MEASURE BOTH` or event that has `point` follows it with directions, which are `stake`, `away`, `right`, `fill` and `pole`. A `SIGHT` doesn't.
 - `away` and `right` are the level move from the pole's foot to the design point, along and square to the line from the instrument to the reflector, as seen from the instrument in either face.
 - `fill` is the design height less the foot's, so a cut is negative. `pole` is the length that it was worked out with, which in `PEGS name` is the length when the point was pegged.
 - `too_close` means that the point is under 1.5 m from the station on the plan, and `off_point` that the foot is over 10 mm from the point on the plan. Height isn't judged.
@@ -135,7 +161,7 @@ A request is a line of up to 1,024 bytes, in either case, and a blank one is ign
 A malformed request gets `ERR bad_argument`. After `ERR unknown_command`, `ERR line_too_long` or `ERR server_full`, the server hangs up.
 
 ### For the trainer
-Any caller may send these at any time.
+These requests change or reveal the made-up world, as a trainer who's running an exercise would. Any caller may send these at any time.
 
 | Request | What it does | Refusals |
 |-|-|-|
@@ -154,34 +180,53 @@ It runs 100 m east and 80 m north. The tripod starts at 50,40 and the assistant 
 - So does a vest on the tall fence. Lock onto the assistant and send `SIM WALK 72 18 60 18`, and the vest steals the lock.
 
 ## What's proved, and what's only tested
-The numbers are those of the rules in NOTES.md. Three gaps apply to all of them:
-- The proofs are about the answer to a request. Reading requests, connections, sending events and the assistant's walk are only tested.
-- So is writing that answer as a line, with its numbers and fields, except where the table says otherwise.
-- The proofs don't rule out a crash, or a request that never ends.
+What's proved holds for every sequence of requests, and what's tested has been tried on examples and random cases. `stet prove` checks the proofs, and `stet test --scripts` runs the tests.
 
-| Rule | Proved | Only tested |
-|-|-|-|
-| 1. Obstructions | A measurement is only given if the line to its target was found to be clear. When the instrument refuses one, the reply has just the reason and the setup. | Finding whether a line is clear: where the trees and fences stand, and what they hide. |
-| 2. Level | A measurement is only given while the lean is 180" or less. A bump leaves at least the lean that was asked for, and only `LEVEL` brings the instrument back to level. Until then, angles come with `out_of_level`. | What a lean does to the angles. |
-| 3. Badly placed marks | A fit is accepted just when the marks meet the 10 m and 45° rules under Setup, and each sight is worked out to land within 10 mm of its mark. That's checked on every fit. Marks on one straight line are always refused. No mark has two sights, and a new sight replaces only its own mark's. | Working out the position and where each sight lands, and so that a fit with mark H or one wrong reflector is refused. |
-| 4. Bumps | Any movement of the tripod makes the setup invalid and drops the sights. Until a fit succeeds, the reply to each well-formed request ends with `setup=invalid`, and no measurement has coordinates. | Just the gaps above. |
-| 5. Two faces | `MEASURE BOTH`, `SIGHT` and `PEG` give the true direction to 0.0003° on each circle, for any alignment errors and noise that the instrument can have. | Working out that direction from where things stand, and how large the errors are in one face. |
-| 6. Wrong reflectors | A new lock gets `crowded` just when a second reflector is found within 2° of where the telescope stops, as under Warnings. It gets `relocked` whenever the tracker changes reflectors, or picks one up after coasting. Both warnings stay on angles and measurements, and in their reply's line, until a new lock or letting go. A sight gets `mark_mismatch` just when it's worked out to be over 2 cm from the setup or another sight. | Finding the reflectors in sight, choosing one and centering on it, starting to coast when it's hidden, and the arithmetic behind the 2 cm. A wrong reflector that stands alone gets no warning when it's locked. |
-| 7. Coordinates | A measurement's coordinates are worked out from the accepted fit, and from the angles and distance in the same reply. | That the formula and the distance are right, and so the 5 mm and the other limits under Accuracy. |
-| 8. Pegs | Every peg's measured place is within 10 mm of its design point on the plan. A peg only comes from a `PEG` of the current point, in both faces and under a valid setup. It's the pole's length below that shot's coordinates, and has its warnings. Until a point is dropped or revised it doesn't move, and only another `PEG` of it changes its peg. A revision keeps the peg unchanged if it's within 10 mm of the new coordinates on the plan, and otherwise erases it. | That `DROP` removes the point and its peg, and which points `PEGS` lists as pegged. Apart from `on_mark`, nothing checks that the locked reflector is the one on the pole. |
-| 9. Directions | A measurement has directions just when it has coordinates, a point is current and it isn't a `SIGHT`. They're worked out from those coordinates, the current point, the pole and the fitted station. A measurement has `on_mark` just when it has directions and those coordinates are within 20 cm of a mark's, and angles never have it. | That `away`, `right` and `fill` mean what Staking out says, and that after a good setup 20 cm takes in every shot of a mark's reflector. |
-| 10. Following directions | Nothing beyond rules 7 and 9. | That they lead to within 10 mm of the point, even on the boundary. Also `SIM STEP`, and where `STAKE` turns to. |
-| 11. Revised coordinates | Unless another caller is operating, `REVISE` of a point that exists is accepted, and the point then has exactly those coordinates. Directions and `PEGS name` use the point as it now stands. | Working out the `fill` that `PEGS name` gives. |
-| 12. Other points | A revision changes no other point or peg, nor the points' order, the current point, the pole or the instrument. An unknown name is refused, and a refused revision changes no point or peg. | Just the gaps above. |
-| 13. Disputed setups | A measurement has `setup_disputed` just when it isn't a `SIGHT`, the setup is valid, and a kept sight is worked out to land over 2 cm from its mark. Angles never have it. Only a fit replaces one valid setup with another, and it has `moved`, with the distance, just when that shifts the station by over 2 cm. | Working out where a sight lands, and the order of the warnings. |
-| 14. Poles | Directions and pegs hold the pole's length that their fill and foot were worked out with. `POLE` alone gives the present length to any caller, and takes no turn. | That each line with `fill` has that length after it. |
-| 15. Erased pegs | Apart from a `DROP` of its point, any request that leaves a pegged point with no peg answers with that peg's place. A revision only does so when it erases one. | Just the gaps above. |
+The proofs are about the answer that's worked out for a request, and they don't rule out a crash or a request that never ends. Reading requests, handling connections, sending events and the assistant's walk are only tested. So is writing an answer as a line, apart from three things that are proved. The line states an invalid setup, it names every warning of its angles or measurement, and when the instrument refuses to measure it has just the reason and the setup.
 
-These are proved too:
-- `MEASURE` does give a measurement if the instrument is level and locked onto a target that's found to be in sight and in range. So do `MEASURE BOTH` and `SIGHT`, if the target is still and no other caller is operating.
-- Apart from `SIM`, only the operator's requests change the telescope, the sights or the setup. The operator keeps its turn until that's released, and `ERR busy` is only given during another's turn. That hanging up releases it is only tested.
-- The points, the pegs, the pole and the current point only change when the operator's `POINT`, `REVISE`, `DROP`, `POLE`, `STAKE` or `PEG` is carried out, and never on a refusal.
-- Unless another caller is operating, `POLE` keeps the length that it's given. `POINT` likewise keeps its coordinates, if the name is free and there's room.
-- A `STAKE name` that isn't refused makes that point current. `STAKE` never moves a telescope that's locked or coasting, and a refused one never moves it at all.
+Where a request is said to be accepted below, that's unless another caller is operating.
 
-That `STAKE` and `PEG` are refused just for the reasons listed is proved of the functions that decide it. That the caller gets their decision unchanged is only tested.
+### Measuring
+It's proved that:
+- A measurement is only given along a line that was found to be clear, and with a lean of 180" or less.
+- `MEASURE`, `MEASURE BOTH` and `SIGHT` are then accepted if the target is locked and in range, and for both faces, still.
+- A bump leaves at least the lean that was asked for. Only `LEVEL` undoes one of over 180", and until then angles have `out_of_level`.
+- Both faces give the true direction to 0.0003° on each circle.
+- Coordinates are worked out from the accepted fit, and from the angles and distance in the same reply.
+
+The geometry is only tested: where the trees and fences stand and what they hide, the true direction and distance, what a lean does to the angles, and the formula for coordinates. So are the errors in one face, the 5 mm, and the other limits under Accuracy.
+
+### Setting up
+It's proved that:
+- A fit is accepted just when its marks are placed as Setup says, and each sight is worked out to land within 10 mm of its mark. That's checked on every fit. Marks on one straight line are always refused, and no mark counts twice.
+- Any movement of the tripod drops the sights and makes the setup invalid. Until a fit succeeds, each reply to a well-formed request says so, and none has a measurement's coordinates.
+- Only a fit replaces a valid setup with another, and it has `moved` just when the station shifts by over 2 cm.
+
+Working out the position, and where each sight lands, is only tested. So it's only tested that a fit with mark H or one wrong reflector is refused.
+
+### Warnings
+It's proved that:
+- A new lock is `crowded` just when a second reflector is found within 2°. It's `relocked` whenever the tracker changes reflectors, or picks one up after coasting. Both last until a new lock or letting go.
+- `mark_mismatch` and `setup_disputed` are given just when a sight is worked out to be over 2 cm out, as Warnings describes, and `on_mark` just when directions come from within 20 cm of a mark.
+- An answer's warnings are in the order listed there.
+
+Finding the reflectors in sight, choosing one, centering on it and starting to coast are only tested. So is the arithmetic behind the 2 cm, and that after a good setup 20 cm takes in every shot of a mark. A wrong reflector that stands alone gets no warning when it's locked, and apart from `on_mark`, nothing checks that the locked reflector is the one on the pole.
+
+### Staking out
+It's proved that:
+- A shot has directions just when it has coordinates and a point is current. They're worked out from those coordinates, the station, the pole, and the point as it now stands.
+- A peg only comes from a `PEG` of the current point, in both faces and under a valid setup. It's the pole's length below that shot, has its warnings, and as measured is within 10 mm of its point on the plan.
+- Directions and pegs hold the pole's length that they were worked out with, and any caller can ask for the present one.
+- Unless another caller is operating, `POLE` keeps just what it's given. So does `POINT` if the name is free and there's room, and `REVISE` if the point exists.
+- An accepted `STAKE name` makes that point current. `STAKE` never moves a telescope that's locked or coasting, or when it's refused.
+- A revision changes just its own point. It erases the peg just when that's now over 10 mm away on the plan, and then says where it was. Otherwise only `DROP` or another `PEG` of that point changes a peg.
+
+It's only tested that `away`, `right` and `fill` mean what Staking out says, and that following them leads to within 10 mm of the point, even on the boundary. So are `SIM STEP`, where `STAKE` turns to, and that `DROP` removes the point and its peg. So are which points `PEGS` lists as pegged, the `fill` in `PEGS name`, and that each line with `fill` has `pole` after it. That `STAKE` and `PEG` are refused just for the reasons listed is proved of the functions that decide it, but that the caller gets their decision unchanged is only tested.
+
+### Taking turns
+It's proved that:
+- Apart from `SIM`, only the operator's requests change the telescope, the sights or the setup.
+- The points, the pegs, the pole and the current point only change at the operator's request, and never on a refusal.
+- The operator keeps its turn until that's released, and `ERR busy` is only given during another's turn.
+
+That hanging up releases the turn is only tested.
