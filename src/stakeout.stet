@@ -140,7 +140,7 @@ pub fn Stakeout.measure(self, faces: Faces, edit station: Station) -> DirectedSh
   var shot = station.measure(faces), directions: Directions? = none
   if @current is some(name) and shot.point is some(reflector) and station.setup is :valid(pose) {
     directions = @directions_to(name, reflector, pose.position)
-    shot.warnings += warnings.of_directions(reflector)
+    warnings.add_for_directions(edit shot.warnings, reflector)
   }
 
   DirectedShot { shot, directions }

@@ -40,9 +40,9 @@ pub fn of_shot(lock: Lock?, setup: Setup, kept: [Sight]) -> List<Warning> {
   warnings
 }
 
-// These follow a shot's own, if it has directions.
-pub fn of_directions(reflector: Point) -> List<Warning> {
-  if is_on_mark(reflector) { [:on_mark] } else { [] }
+// A shot that has directions gets this one too, after its own.
+pub fn add_for_directions(edit warnings: List<Warning>, reflector: Point) {
+  if is_on_mark(reflector) { warnings.push(:on_mark) }
 }
 
 // The telescope notes these as it locks and follows.
