@@ -194,11 +194,11 @@ It's proved that:
 - Both faces give the true direction to 0.0003° on each circle.
 - Coordinates are worked out from the accepted fit, and from the angles and distance in the same reply.
 
-The geometry is only tested: where the trees and fences stand and what they hide, the true direction and distance, what a lean does to the angles, and the formula for coordinates. So are the errors in one face, the 5 mm, and the other limits under Accuracy.
+The geometry is only tested: where the trees and fences stand and what they hide, the true direction and distance, what a lean does to the angles, and the formula for coordinates. So are the errors in one face and the limits on accuracy, such as the 5 mm.
 
 ### Setting up
 It's proved that:
-- A fit is accepted just when its marks are placed as Setup says, and each sight is worked out to land within 10 mm of its mark. That's checked on every fit. Marks on one straight line are always refused, and no mark counts twice.
+- A fit is accepted just when its marks are placed as the protocol requires, and each sight is worked out to land within 10 mm of its mark. That's checked on every fit. Marks on one straight line are always refused, and no mark counts twice.
 - Any movement of the tripod drops the sights and makes the setup invalid. Until a fit succeeds, each reply to a well-formed request says so, and none has a measurement's coordinates.
 - Only a fit replaces a valid setup with another, and it has `moved` just when the station shifts by over 2 cm.
 
@@ -207,8 +207,8 @@ Working out the position, and where each sight lands, is only tested. So it's on
 ### Warnings
 It's proved that:
 - A new lock is `crowded` just when a second reflector is found within 2°. It's `relocked` whenever the tracker changes reflectors, or picks one up after coasting. Both last until a new lock or letting go.
-- `mark_mismatch` and `setup_disputed` are given just when a sight is worked out to be over 2 cm out, as Warnings describes, and `on_mark` just when directions come from within 20 cm of a mark.
-- An answer's warnings are in the order listed there.
+- `mark_mismatch` and `setup_disputed` are given just when a sight is worked out to be over 2 cm out, as the protocol describes, and `on_mark` just when directions come from within 20 cm of a mark.
+- An answer's warnings are in the order that the protocol gives.
 
 Finding the reflectors in sight, choosing one, centering on it and starting to coast are only tested. So is the arithmetic behind the 2 cm, and that after a good setup 20 cm takes in every shot of a mark. A wrong reflector that stands alone gets no warning when it's locked, and apart from `on_mark`, nothing checks that the locked reflector is the one on the pole.
 
@@ -221,7 +221,7 @@ It's proved that:
 - An accepted `STAKE name` makes that point current. `STAKE` never moves a telescope that's locked or coasting, or when it's refused.
 - A revision changes just its own point. It erases the peg just when that's now over 10 mm away on the plan, and then says where it was. Otherwise only `DROP` or another `PEG` of that point changes a peg.
 
-It's only tested that `away`, `right` and `fill` mean what Staking out says, and that following them leads to within 10 mm of the point, even on the boundary. So are `SIM STEP`, where `STAKE` turns to, and that `DROP` removes the point and its peg. So are which points `PEGS` lists as pegged, the `fill` in `PEGS name`, and that each line with `fill` has `pole` after it. That `STAKE` and `PEG` are refused just for the reasons listed is proved of the functions that decide it, but that the caller gets their decision unchanged is only tested.
+It's only tested that `away`, `right` and `fill` mean what the protocol says, and that following them leads to within 10 mm of the point, even on the boundary. So are `SIM STEP`, where `STAKE` turns to, and that `DROP` removes the point and its peg. So are which points `PEGS` lists as pegged, the `fill` in `PEGS name`, and that each line with `fill` has `pole` after it. That `STAKE` and `PEG` are refused just for the reasons listed is proved of the functions that decide it, but that the caller gets their decision unchanged is only tested.
 
 ### Taking turns
 It's proved that:
